@@ -1,0 +1,98 @@
+// Reads the rows of a CSV file, and their cells, with errors that name the line.
+import csv
+import unicode
+import ./clock { Minutes, Time }
+import ./names { Name }
+
+pub data BadRow { line: Int, message: Text }
+
+pub BadRow is Shown {
+  fn text(self) -> Text { "line {@line}: {@message}" }
+}
+
+pub type Row { pub readonly line: Int, cells: Map<Text, Text> }
+
+// Passes each row that isn't blank to `handle`. The header has to have all of `columns`, even those
+// whose cells may be blank, so that a misspelled heading can't hide a closure or a passenger's
+// need.
+pub fn each_row<E>(text: Str, columns: [Str], handle: fn(Row) fails E) {
+  var reader = open(text) catch e { fail malformed(e) }
+  for column in columns {
+    if not reader.names.any(name => name == column) {
+      fail BadRow { line: 1, message: "there's no column called {column}" }
+    }
+  }
+
+  while (reader.next() catch e { fail malformed(e) }) {
+    if reader.row.all(cell => cell.is_blank()) { continue }
+    var cells = Map<Text, Text>()
+    for column in columns {
+      cells[column] = unicode.trim(reader.get(column) else panic("the header has every column"))
+    }
+
+    handle(Row { line: reader.line, cells })
+  }
+}
+
+fn open(text: Str) -> csv.Reader {
+  var reader = csv.named_reader(text, csv.guess_separator(text))
+  reader.rename_columns(name => name.trim().lower_ascii())
+  reader
+}
+
+fn malformed(error: csv.ParseError) -> BadRow {
+  BadRow { line: error.line, message: "{error.kind.message()}" }
+}
+
+pub fn Row.error(self, message: Str) -> BadRow { BadRow { line: @line, message } }
+
+pub fn Row.cell(self, column: Str) -> Str {
+  @cells.get(column) else panic("only the columns that were given to each_row are read")
+}
+
+// The error for a cell that doesn't hold what's `wanted`.
+pub fn Row.misfit(self, column: Str, wanted: Str) -> BadRow {
+  cell = @cell(column)
+  found = if cell.is_empty() { "blank" } else { "\"{cell}\"" }
+  @error("{column} is {found}, but should be {wanted}")
+}
+
+pub fn Row.optional_name(self, column: Str) -> Name? {
+  if @cell(column).is_empty() { none } else { Name(@cell(column)) }
+}
+
+pub fn Row.name(self, column: Str) -> Name {
+  @optional_name(column) else fail @error("{column} is blank")
+}
+
+pub fn Row.time(self, column: Str) -> Time {
+  clock.parse(@cell(column)) else fail @misfit(column, "a time such as 09:05")
+}
+
+pub fn Row.optional_time(self, column: Str) -> Time? {
+  if @cell(column).is_empty() { none } else { @time(column) }
+}
+
+pub fn Row.minutes(self, column: Str) -> Minutes {
+  if @cell(column).to_int() is some(number) and Minutes.of(number) is some(minutes) {
+    return minutes
+  }
+
+  fail @misfit(column, "a whole number of minutes from 0 to 1440")
+}
+
+// There's no default, since guessing "no" could send someone up the stairs.
+pub fn Row.yes_or_no(self, column: Str) -> Bool {
+  match @cell(column).lower_ascii() {
+    "yes" => true
+    "no" => false
+    else => fail @misfit(column, "yes or no")
+  }
+}
+
+// Reads a cell that holds either `word` or nothing.
+pub fn Row.flag(self, column: Str, word: Str) -> Bool {
+  if @cell(column).is_empty() { return false }
+  if not @cell(column).equals_no_case_ascii(word) { fail @misfit(column, "{word} or blank") }
+  true
+}

@@ -1,0 +1,50 @@
+fn all_rows(text: Str) -> List<Row> {
+  var found = List<Row>()
+  each_row(text, ["a", "b"], row => found.push(row))
+  found
+}
+
+fn row_with(cell: Str) -> Row { all_rows("a,b\n{cell},x\n")[0] }
+
+test "reads a spreadsheet's export, whatever the order of its columns" {
+  found = all_rows("\u{feff} B ;other;A\r\n1;x; 2 \r\n;;\r\n\r\n\"3;4\";y;5\r\n")
+  expect found.map(row => "{row.line} {row.cell("a")} {row.cell("b")}") == ["2 2 1", "5 5 3;4"]
+}
+
+test "refuses a file without a column, or with a broken row" {
+  expect all_rows("a,c\n1,2\n") fails BadRow { line: 1, message: "there's no column called b" }
+  expect all_rows("") fails BadRow { line: 1, .. }
+  expect all_rows("a,b,A\n") fails BadRow { line: 1, .. }
+  expect all_rows(each("a,b\n1,2\n3\n", "a,b\n1,2\n3,4,5\n", "a,b\n1,2\n\"3,4\n")) fails BadRow {
+    line: 3,
+    ..,
+  }
+}
+
+test "reads each kind of cell" {
+  expect row_with("09:05").time("a") == 545
+  expect row_with("").optional_time("a") is none
+  expect row_with("1440").minutes("a") == 1440
+  expect row_with("Yes").yes_or_no("a") and not row_with("NO").yes_or_no("a")
+  expect row_with("Closed").flag("a", "closed") and not row_with("").flag("a", "closed")
+}
+
+test "refuses a cell that doesn't fit, and doesn't guess" {
+  expect row_with("9.05").optional_time("a") fails BadRow {
+    line: 2,
+    message: "a is \"9.05\", but should be a time such as 09:05",
+  }
+
+  expect row_with("").yes_or_no("a") fails BadRow {
+    line: 2,
+    message: "a is blank, but should be yes or no",
+  }
+
+  expect row_with(each("", "-1", "1441", "2.5", "99999999999999999999")).minutes("a") fails BadRow {
+    line: 2,
+    ..,
+  }
+
+  expect row_with("shut").flag("a", "closed") fails BadRow { line: 2, .. }
+  expect row_with(" ").name("a") fails BadRow { line: 2, message: "a is blank" }
+}
