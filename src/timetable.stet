@@ -1,0 +1,106 @@
+// Today's timetable, as the run of each portion of each train.
+import ./clock { Time }
+import ./names { Name }
+import ./rows { Row }
+
+// A stop at a station. Passengers can only get off if it has an arrival time, and only board if it
+// has a departure time.
+pub data Call { station: Name, arrives: Time?, departs: Time?, platform: Name?, is_cancelled: Bool }
+
+// Coaches that stay together, so that a passenger can stay seated from any call to a later one. A
+// train that doesn't divide is one portion with no name.
+pub data Portion { train: Name, name: Name?, calls: List<Call> }
+
+pub data Position { portion: Size, call: Size }
+
+pub type Timetable {
+  pub readonly portions: List<Portion> = [],
+  calls_by_station: Map<Text, List<Position>> = Map(),
+}
+
+pub fn Timetable.calls_at(self, station: Name) -> [Position] {
+  @calls_by_station.get(station.key) else return []
+}
+
+pub fn Timetable.call(self, position: Position) -> read Call {
+  @portions[position.portion].calls[position.call]
+}
+
+const columns = ["train", "portion", "station", "arrives", "departs", "platform", "status"]
+
+pub fn parse(text: Str) -> Timetable {
+  var timetable = Timetable {}, portions_by_train = Map<Text, List<Size>>()
+  rows.each_row(text, columns, row => {
+    edit siblings = portions_by_train.get_or_insert(row.name("train").key, [])
+    timetable.add_row(row, edit siblings)
+  })
+
+  timetable
+}
+
+// `siblings` has the portions of the row's train so far, and gains any that the row starts.
+fn Timetable.add_row(edit self, row: Row, edit siblings: List<Size>) {
+  train = row.name("train")
+  name = row.optional_name("portion")
+  call = parse_call(row)
+  if siblings.any(at => (@portions[at].name is none) != (name is none)) {
+    fail row.error(
+      "train {train} has rows with and without a portion, but each portion needs all of its stops"
+    )
+  }
+
+  latest = siblings.last_where(at => @portions[at].name?.key == name?.key)
+  if latest is some(at) and not @portions[at].starts_again_at(call) {
+    if @portions[at].goes_back_in_time(call) { fail row.error(backwards) }
+    @add_call(at, call)
+    return
+  }
+
+  at = @portions.size
+  @portions.push(Portion { train, name, calls: [] })
+  siblings.push(at)
+  @add_call(at, call)
+}
+
+fn Timetable.add_call(edit self, portion: Size, take call: Call) {
+  position = Position { portion, call: @portions[portion].calls.size }
+  @calls_by_station.get_or_insert(call.station.key, []).push(position)
+  @portions[portion].calls.push(call)
+}
+
+const backwards = "the train's times go backwards (after midnight, write 24:10 for 00:10)"
+
+fn parse_call(row: Row) -> Call {
+  arrives = row.optional_time("arrives")
+  departs = row.optional_time("departs")
+  if arrives is none and departs is none { fail row.error("arrives and departs are both blank") }
+  if arrives is some(arrival) and departs is some(departure) and departure < arrival {
+    fail row.error(backwards)
+  }
+
+  Call {
+    station: row.name("station"),
+    arrives,
+    departs,
+    platform: row.optional_name("platform"),
+    is_cancelled: row.flag("status", "cancelled"),
+  }
+}
+
+pub fn Portion.last_running_call(self) -> read Call? {
+  @calls.last_where(call => not call.is_cancelled)
+}
+
+// A train that ends at one station and starts from the next doesn't run between them, even if it
+// keeps its number, as when a line is closed in the middle.
+fn Portion.starts_again_at(self, next: Call) -> Bool {
+  next.arrives is none and @last_running_call() is some(last) and last.departs is none
+}
+
+// Cancelled calls are left out, since they often keep their old times when the others change.
+fn Portion.goes_back_in_time(self, next: Call) -> Bool {
+  last = @last_running_call() else return false
+  before = last.departs else last.arrives else panic("every call has a time")
+  after = next.arrives else next.departs else panic("every call has a time")
+  not next.is_cancelled and after < before
+}

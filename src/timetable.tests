@@ -1,0 +1,61 @@
+import ./rows { BadRow }
+
+fn with_rows(lines: Str) -> Timetable {
+  parse("train,portion,station,arrives,departs,platform,status\n{lines}")
+}
+
+fn runs(lines: Str) -> List<Text> {
+  with_rows(lines).portions.map(portion => {
+    "{portion.train}:{portion.calls.map(call => call.station.text).join("")}"
+  })
+}
+
+test "each portion has its own run, even if the rows are mixed" {
+  lines = """
+    1,front,A,,09:00,1,
+    1,rear,A,,09:00,1,
+    2,,A,,09:05,2,
+    1,Front,B,09:30,,1,
+    1,rear,C,09:40,,1,
+    2,,B,24:10,,,cancelled
+    """
+  expect runs(lines) == ["1:AB", "1:AC", "2:AB"]
+
+  timetable = with_rows(lines)
+  calls = timetable.calls_at(Name("b")).map(position => timetable.call(position))
+  expect calls.map(call => call.is_cancelled) == [false, true]
+  expect calls[1].arrives == 1450 and calls[1].departs is none and calls[1].platform is none
+  expect timetable.calls_at(Name("D")).is_empty()
+}
+
+test "a train that's cut in the middle becomes two runs" {
+  lines = """
+    1,,A,,09:00,1,
+    1,,B,09:10,,1,
+    1,,C,09:20,09:21,1,cancelled
+    1,,D,,09:30,1,
+    1,,E,09:40,,1,
+    """
+  expect runs(lines) == ["1:ABC", "1:DE"]
+}
+
+test "stops that only pick up or only set down don't cut a train" {
+  expect runs("1,,A,,09:00,1,\n1,,B,,09:10,1,\n1,,C,09:20,,1,\n1,,D,09:30,,1,") == ["1:ABCD"]
+}
+
+test "a cancelled stop may keep its old time" {
+  expect runs("1,,A,,09:20,1,\n1,,B,09:10,09:11,1,cancelled\n1,,C,09:40,,1,") == ["1:ABC"]
+}
+
+test "refuses a timetable that can't be right" {
+  second_row = each(
+    "1,,B,00:10,,1,",
+    "1,,B,23:59,23:58,1,",
+    "1,,B,,,1,",
+    "1,rear,B,23:59,,1,",
+    "1,,,23:59,,1,",
+    ",,B,23:59,,1,",
+    "1,,B,23:59,,1,canceled?",
+  )
+  expect with_rows("1,,A,,23:50,1,\n{second_row}") fails BadRow { line: 3, .. }
+}
