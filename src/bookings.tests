@@ -1,0 +1,55 @@
+fn with_rows(lines: Str) -> List<Booking> {
+  parse(
+    "booking,passenger,phone,date,step_free,extra_minutes,meet,from,departs,to,arrives,train\n{lines}"
+  )
+}
+
+const first_row = "B1,Ann,0123,2027-01-07,yes,5,08:40,A,09:00,B,09:30,1A10"
+
+test "a booking's rows are its trains, wherever they are in the file" {
+  later_row =
+    each("b1,,,,,,,b,09:45,C,24:10,", "B1,Ann,0123,2027-01-07,YES,5,08:40,B,09:45,C,24:10,")
+  found = with_rows("{first_row}\nB2,Bo,,2027-01-07,no,0,10:00,C,10:20,A,11:00,\n{later_row}")
+  expect found.map(booking => "{booking.reference} {booking.passenger} {booking.phone}")
+    == ["B1 Ann 0123", "B2 Bo "]
+
+  :journey(journey) = found[0].details else panic("B1 should be readable")
+  expect journey.needs == Needs { is_step_free: true, extra_minutes: 5 }
+  expect journey.meet == 520
+  expect journey.legs.map(leg => (leg.departs, leg.arrives)) == [(540, 570), (585, 1450)]
+  expect journey.legs[0].train == Name("1A10") and journey.legs[1].train is none
+}
+
+test "a booking with a bad cell is kept, with who to call" {
+  row = each(
+    "B1,Ann,0123,7/1/27,yes,5,08:40,A,09:00,B,09:30,",
+    "B1,Ann,0123,2027-01-07,,5,08:40,A,09:00,B,09:30,",
+    "B1,Ann,0123,2027-01-07,yes,,08:40,A,09:00,B,09:30,",
+    "B1,Ann,0123,2027-01-07,yes,5,,A,09:00,B,09:30,",
+    "B1,Ann,0123,2027-01-07,yes,5,08:40,A,09:00,a,09:30,",
+    "B1,Ann,0123,2027-01-07,yes,5,23:30,A,23:50,B,00:10,",
+  )
+  found = with_rows(row)
+  expect found.size == 1 and found[0].phone == "0123"
+  expect found[0].details is :unreadable(BadRow { line: 2, .. })
+}
+
+test "rows that don't make one journey are unreadable" {
+  later_row = each(
+    first_row,
+    "B1,Bo,,,,,,B,09:45,C,10:10,",
+    "B1,,,,no,,,B,09:45,C,10:10,",
+    "B1,,,,,,16:40,B,17:00,A,17:30,",
+    "B1,,,,,,,X,09:45,C,10:10,",
+    "B1,,,,,,,B,09:29,C,10:10,",
+  )
+  found = with_rows("{first_row}\n{later_row}")
+  expect found.size == 1 and found[0].details is :unreadable(BadRow { line: 3, .. })
+}
+
+test "a row with no reference fails the file" {
+  expect with_rows("{first_row}\n,,,,,,,B,09:45,C,10:10,") fails BadRow {
+    line: 3,
+    message: "booking is blank",
+  }
+}
