@@ -17,6 +17,15 @@ pub type Timetable {
   pub readonly portions: List<Portion> = [],
   calls_by_station: Map<Text, List<Position>> = Map(),
 }
+  claim every key, positions in @calls_by_station {
+    every position in positions { is_at_station(@portions, position, key) }
+  }
+
+spec fn is_at_station(portions: [Portion], position: Position, key: Str) -> Bool {
+  position.portion < portions.size
+    and position.call < portions[position.portion].calls.size
+    and portions[position.portion].calls[position.call].station.key == key
+}
 
 pub fn Timetable.calls_at(self, station: Name) -> [Position] {
   @calls_by_station.get(station.key) else return []
