@@ -2,12 +2,17 @@
 import ./bookings { Leg }
 import ./clock { Time }
 import ./names { Name }
+import ./stations { Stations }
 import ./timetable { Timetable }
 
 pub fn time_of(text: Str) -> Time { clock.parse(text) else panic("not a time") }
 
 pub fn timetable_of(lines: Str) -> Timetable {
   timetable.parse("train,portion,station,arrives,departs,platform,status\n{lines}")
+}
+
+pub fn stations_of(lines: Str) -> Stations {
+  stations.parse("station,from,to,minutes,way,status\n{lines}")
 }
 
 // Booked on 1A10, from A at 09:00 to C at 10:00.

@@ -1,0 +1,122 @@
+// The ways to walk around each station, and the quickest one that a passenger can use.
+import ./clock { Minutes }
+import ./names { Name }
+import ./rows { Row }
+
+pub table Way | has_steps: Bool | phrase: Str {
+  level       | false           | "on the level"
+  ramp        | false           | "by ramp"
+  lift        | false           | "by lift"
+  stairs      | true            | "by stairs"
+  escalator   | true            | "by escalator"
+}
+
+// A walk from one place to the next. A place is a platform, the entrance, or anywhere between.
+pub data Walk { to: Name, minutes: Minutes, way: Way, is_closed: Bool }
+
+pub data Route { walks: List<Walk> }
+
+pub fn Route.minutes(self) -> Int { @walks.sum(walk => walk.minutes) }
+
+pub fn entrance() -> Name { Name("entrance") }
+
+// The key is a station's and a place's.
+pub type Stations { walks_by_place: Map<(Text, Text), List<Walk>> = Map() }
+
+pub fn Stations.walks_from(self, station: Name, place: Name) -> [Walk] {
+  @walks_by_place.get((station.key, place.key)) else return []
+}
+
+pub fn Stations.has_place(self, station: Name, place: Name) -> Bool {
+  not @walks_from(station, place).is_empty()
+}
+
+pub fn parse(text: Str) -> Stations {
+  var stations = Stations {}
+  rows.each_row(text, ["station", "from", "to", "minutes", "way", "status"], row => {
+    stations.add_row(row)
+  })
+
+  stations
+}
+
+fn Stations.add_row(edit self, row: Row) {
+  station = row.name("station")
+  from = row.name("from")
+  to = row.name("to")
+  minutes = row.minutes("minutes")
+  way = Way.from_name(row.cell("way").lower_ascii())
+    else fail row.misfit("way", "level, ramp, lift, stairs or escalator")
+  walk = Walk { to, minutes, way, is_closed: row.flag("status", "closed") }
+
+  @add_walk(station, from, walk)
+  @add_walk(station, to, Walk { ..walk, to: from })
+}
+
+// If a walk is listed twice, closing either row closes both, since someone may note a broken lift
+// by adding a row and leaving the old one.
+fn Stations.add_walk(edit self, station: Name, from: Name, walk: Walk) {
+  edit walks = @walks_by_place.get_or_insert((station.key, from.key), [])
+  walks.push(walk)
+  if walks.any(other => other.is_closed and other.is_same_way(walk)) {
+    for edit other in walks {
+      if other.is_same_way(walk) { other.is_closed = true }
+    }
+  }
+}
+
+fn Walk.is_same_way(self, other: Walk) -> Bool { @to.key == other.to.key and @way == other.way }
+
+// A walk that a passenger has to make.
+pub data Transfer { station: Name, from: Name, to: Name, is_step_free: Bool }
+
+spec fn place_after(start: Name, walks: [Walk], count: Int) -> Name {
+  if 0 < count <= walks.size { walks[count - 1].to } else { start }
+}
+
+// Rule 2 of NOTES.md. It names the safe ways itself, so that it doesn't rely on `has_steps`.
+pub spec fn is_safe(walks: [Walk], is_step_free: Bool) -> Bool {
+  every walk in walks {
+    not walk.is_closed and (not is_step_free or walk.way is :level | :ramp | :lift)
+  }
+}
+
+// Each walk is one of the station's, and starts where the one before it ended.
+spec fn is_joined_up(stations: Stations, transfer: Transfer, walks: [Walk]) -> Bool {
+  every at in 0..walks.size {
+    stations.walks_from(transfer.station, place_after(transfer.from, walks, at)).has(walks[at])
+  }
+}
+
+pub spec fn is_route_for(stations: Stations, transfer: Transfer, route: Route) -> Bool {
+  is_safe(route.walks, transfer.is_step_free)
+    and is_joined_up(stations, transfer, route.walks)
+    and place_after(transfer.from, route.walks, route.walks.size).key == transfer.to.key
+}
+
+// Dijkstra's algorithm. A station is small, so each route that's waiting keeps all of its walks.
+pub fn Stations.quickest_route(self, transfer: Transfer) -> Route? {
+  claim if result is some(route) { is_route_for(self, transfer, route) }
+
+  var waiting: List<Route> = [Route { walks: [] }], reached = Set<Text>()
+  loop {
+    invariant every route in waiting {
+      is_safe(route.walks, transfer.is_step_free) and is_joined_up(self, transfer, route.walks)
+    }
+
+    route = waiting.remove(try waiting.find_min_by(each_route => each_route.minutes()))
+    place = if route.walks.last() is some(last) { last.to } else { transfer.from }
+    if place.key == transfer.to.key { return route }
+    if not reached.add(place.key) { continue }
+
+    for walk in @walks_from(transfer.station, place) {
+      if walk.is_usable(transfer.is_step_free) and not reached.has(walk.to.key) {
+        waiting.push(Route { walks: route.walks + [walk] })
+      }
+    }
+  }
+}
+
+fn Walk.is_usable(self, is_step_free: Bool) -> Bool {
+  not @is_closed and not (is_step_free and @way.has_steps)
+}

@@ -1,0 +1,78 @@
+import ./examples { stations_of }
+import ./rows { BadRow }
+
+fn route_at_b(lines: Str, from: Str, to: Str, is_step_free: Bool) -> Route? {
+  transfer = Transfer { station: Name("B"), from: Name(from), to: Name(to), is_step_free }
+  stations_of(lines).quickest_route(transfer)
+}
+
+const footbridge = """
+  B,1,2,2,stairs,
+  B,1,2,1,escalator,
+  B,1,Bridge,3,lift,
+  b,2,bridge,4,Lift,
+  """
+
+test "a step-free passenger goes the long way round, in either direction" {
+  expect route_at_b(footbridge, "1", "2", false)?.minutes() == 1
+  expect route_at_b(footbridge, "1", "2", true)?.minutes() == 7
+  expect route_at_b(footbridge, "2", "1", true)?.minutes() == 7
+}
+
+test "a closed lift leaves no step-free route, and another station's lift doesn't help" {
+  lines = "B,1,2,2,stairs,\nB,1,2,3,lift,closed\nC,1,2,3,lift,"
+  expect route_at_b(lines, "1", "2", true) is none
+  expect route_at_b(lines, "1", "2", false)?.minutes() == 2
+}
+
+test "a lift that's listed again as closed is closed" {
+  lines = each("B,1,2,3,lift,\nB,2,1,3,lift,closed", "B,1,2,4,lift,closed\nB,1,2,3,lift,")
+  expect route_at_b(lines, "1", "2", true) is none
+}
+
+test "staying on a platform takes no walk, even at a station that isn't listed" {
+  expect route_at_b("", "1", "1", true) == Route { walks: [] }
+  expect route_at_b("", "1", "2", false) is none
+}
+
+test "a walk has to say whether it has steps" {
+  expect stations_of(each("B,1,2,3,,", "B,1,2,3,bridge,")) fails BadRow { line: 2, .. }
+}
+
+type Place = Int where 0 <= it < 5
+type ShortWalk = Int where 0 <= it <= 9
+data Link { from: Place, to: Place, minutes: ShortWalk, way: Way, is_closed: Bool }
+
+fn is_same_link(a: Link, b: Link) -> Bool {
+  a.way == b.way
+    and (min(a.from, a.to), max(a.from, a.to)) == (min(b.from, b.to), max(b.from, b.to))
+}
+
+// Tries every route of at most `left` walks.
+fn least_minutes(links: [Link], from: Int, to: Int, is_step_free: Bool, left: Int) -> Int? {
+  if from == to { return 0 }
+  if left == 0 { return none }
+  var totals = List<Int>()
+  for link in links {
+    if links.any(other => other.is_closed and is_same_link(link, other)) { continue }
+    if is_step_free and link.way is :stairs | :escalator { continue }
+    if link.from != from and link.to != from { continue }
+    next = link.from + link.to - from
+    if least_minutes(links, next, to, is_step_free, left - 1) is some(rest) {
+      totals.push(link.minutes + rest)
+    }
+  }
+
+  totals.min()
+}
+
+test "finds the quickest route whenever there is one" (links: [Link; 9], is_step_free: Bool) {
+  lines = links.map(link => {
+    "B,{link.from},{link.to},{link.minutes},{link.way.name},{if link.is_closed { "closed" } else { "" }}"
+  })
+
+  for to in 0..5 {
+    expect route_at_b(lines.join("\n"), "0", "{to}", is_step_free)?.minutes()
+      == least_minutes(links, 0, to, is_step_free, 4)
+  }
+}
