@@ -1,6 +1,8 @@
 // Short ways to write inputs, for the tests of several modules.
-import ./bookings { Leg }
+import time
+import ./bookings { Booking, Leg }
 import ./clock { Time }
+import ./journeys { Allowances, Day }
 import ./names { Name }
 import ./stations { Stations }
 import ./timetable { Timetable }
@@ -13,6 +15,20 @@ pub fn timetable_of(lines: Str) -> Timetable {
 
 pub fn stations_of(lines: Str) -> Stations {
   stations.parse("station,from,to,minutes,way,status\n{lines}")
+}
+
+pub fn bookings_of(lines: Str) -> List<Booking> {
+  header = "booking,passenger,phone,date,step_free,extra_minutes,meet,from,departs,to,arrives,train"
+  bookings.parse("{header}\n{lines}")
+}
+
+pub fn day_of(timetable_lines: Str, walk_lines: Str) -> Day {
+  Day {
+    date: time.Date { year: 2027, month: 1, day: 7 },
+    timetable: timetable_of(timetable_lines),
+    stations: stations_of(walk_lines),
+    allowances: Allowances { tolerance: 10, boarding: 3, alighting: 2 },
+  }
 }
 
 // Booked on 1A10, from A at 09:00 to C at 10:00.
@@ -29,4 +45,22 @@ pub fn booked_leg() -> Leg {
 // The timetable's rows for a train from platform 1 at A to platform 2 at C.
 pub fn direct(train: Str, departs: Str, arrives: Str, status: Str = "") -> Text {
   "{train},,A,,{departs},1,{status}\n{train},,C,{arrives},,2,{status}\n"
+}
+
+// From A to B and on to C, with 15 minutes to change from platform 1 to platform 2.
+pub const two_trains = "7,,A,,09:00,1,\n7,,B,09:30,,1,\n8,,B,,09:45,2,\n8,,C,10:00,,3,"
+
+pub const three_stations = """
+  A,entrance,1,1,stairs,
+  A,entrance,1,4,lift,
+  B,1,2,2,stairs,
+  B,1,2,6,ramp,
+  C,entrance,3,1,escalator,
+  C,entrance,3,2,level,
+  """
+
+// A booking on both of `two_trains`.
+pub fn change_at_b(step_free: Str, extra: Int, meet: Str = "08:40", reference: Str = "B1") -> Text {
+  first = "{reference},Ann,0123,2027-01-07,{step_free},{extra},{meet},A,09:00,B,09:30,"
+  "{first}\n{reference},,,,,,,B,09:45,C,10:00,\n"
 }

@@ -18,7 +18,8 @@ pub data Route { walks: List<Walk> }
 
 pub fn Route.minutes(self) -> Int { @walks.sum(walk => walk.minutes) }
 
-pub fn entrance() -> Name { Name("entrance") }
+// Where a passenger is met, and where their journey ends.
+pub const entrance = Name("entrance")
 
 // The key is a station's and a place's.
 pub type Stations { walks_by_place: Map<(Text, Text), List<Walk>> = Map() }

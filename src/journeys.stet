@@ -1,0 +1,259 @@
+// Checks a whole journey against today's trains, platforms and walking times.
+import time
+import ./bookings { Booking, Journey, Leg, Needs }
+import ./clock { Minutes, Time }
+import ./matching { Match, Mismatch, Ride, Stop }
+import ./names { Name }
+import ./rows { BadRow }
+import ./stations { Route, Stations, Transfer }
+import ./timetable { Timetable }
+
+pub data Allowances { tolerance: Minutes, boarding: Minutes, alighting: Minutes }
+
+// All that a booking is checked against.
+pub data Day { date: time.Date, timetable: Timetable, stations: Stations, allowances: Allowances }
+
+// A booked train as it runs today, and the way to it from the entrance or from the train before.
+// Only a route to or from an entrance can be none, which means that the station has none listed.
+pub data Stage { approach: Route?, train: Match }
+
+pub data Itinerary { stages: List<Stage>, way_out: Route? }
+
+// The minutes that a passenger needs before a train leaves.
+pub data TimeNeeded { alighting: Minutes, walking: Int, boarding: Minutes, extra: Minutes }
+
+pub fn TimeNeeded.total(self) -> Int { @alighting + @walking + @boarding + @extra }
+
+pub type Problem =
+  | unreadable(BadRow)
+  | other_day(time.Date)
+  | no_match(Leg, Mismatch)
+  | no_platform(station: Name, Stop)
+  | needs_steps(Transfer)
+  | no_route(Transfer)
+  | late_meeting(station: Name, meet: Time, leaving: Stop, TimeNeeded)
+  | tight_change(station: Name, arriving: Stop, leaving: Stop, TimeNeeded)
+
+pub type Verdict = works(Journey, Itinerary) | broken(List<Problem>)
+
+spec fn leads(day: Day, needs: Needs, station: Name, from: Name?, to: Name?, route: Route) -> Bool {
+  from is some(start)
+    and to is some(end)
+    and stations.is_route_for(
+      day.stations,
+      Transfer { station, from: start, to: end, is_step_free: needs.is_step_free },
+      route,
+    )
+}
+
+// The same for a route to or from the entrance, which is left out only if that isn't listed.
+spec fn leads_if_listed(
+  day: Day,
+  needs: Needs,
+  station: Name,
+  from: Name?,
+  to: Name?,
+  route: Route?,
+) -> Bool {
+  match route {
+    some(known) => leads(day, needs, station, from, to, known)
+    none =>
+      from is not none and to is not none and not day.stations.has_place(station, stations.entrance)
+  }
+}
+
+// Rule 3 of NOTES.md, for someone who can set off at `ready`.
+spec fn is_in_time(day: Day, needs: Needs, ready: Int, route: Route?, leaving: Stop) -> Bool {
+  walking = if route is some(known) { known.walks.sum(walk => walk.minutes) } else { 0 }
+  ready + walking + day.allowances.boarding + needs.extra_minutes <= leaving.time
+}
+
+spec fn starts_well(day: Day, journey: Journey, route: Route?, leaving: Stop) -> Bool {
+  leads_if_listed(
+    day,
+    journey.needs,
+    journey.legs[0].from,
+    stations.entrance,
+    leaving.platform,
+    route,
+  ) and is_in_time(day, journey.needs, journey.meet, route, leaving)
+}
+
+spec fn connects(
+  day: Day,
+  needs: Needs,
+  station: Name,
+  arriving: Stop,
+  route: Route?,
+  leaving: Stop,
+) -> Bool {
+  route is some(known)
+    and leads(day, needs, station, arriving.platform, leaving.platform, known)
+    and is_in_time(day, needs, arriving.time + day.allowances.alighting, route, leaving)
+}
+
+spec fn stage_works(day: Day, journey: Journey, stages: [Stage], at: Int) -> Bool {
+  if not (0 <= at < stages.size and at < journey.legs.size) { return false }
+  leg = journey.legs[at]
+  stage = stages[at]
+  leaving = stage.train.ride.board
+  matching.serves(day.timetable, leg, day.allowances.tolerance, stage.train.ride)
+    and every other in stage.train.coupled {
+      matching.serves(day.timetable, leg, day.allowances.tolerance, other)
+    }
+    and if at == 0 {
+      starts_well(day, journey, stage.approach, leaving)
+    } else {
+      connects(
+        day,
+        journey.needs,
+        leg.from,
+        stages[at - 1].train.ride.alight,
+        stage.approach,
+        leaving,
+      )
+    }
+}
+
+// Rules 1 to 3 of NOTES.md, for every train and every walk of a journey.
+pub spec fn works(day: Day, journey: Journey, itinerary: Itinerary) -> Bool {
+  last = journey.legs.size - 1
+  journey.date == day.date
+    and itinerary.stages.size == journey.legs.size
+    and every at in 0..journey.legs.size { stage_works(day, journey, itinerary.stages, at) }
+    and leads_if_listed(
+      day,
+      journey.needs,
+      journey.legs[last].to,
+      itinerary.stages[last].train.ride.alight.platform,
+      stations.entrance,
+      itinerary.way_out,
+    )
+}
+
+pub fn check(day: Day, booking: Booking) -> Verdict {
+  claim match result {
+    :works(journey, itinerary) =>
+      booking.details == :journey(journey) and works(day, journey, itinerary)
+    :broken(problems) => problems.size > 0
+  }
+
+  match booking.details {
+    :unreadable(mistake) => :broken([:unreadable(mistake)])
+    :journey(journey) if journey.date != day.date => :broken([:other_day(journey.date)])
+    :journey(journey) => check_journey(day, journey)
+  }
+}
+
+// Carries on after a problem, so that one phone call can settle them all.
+fn check_journey(day: Day, journey: Journey) -> Verdict {
+  require journey.date == day.date
+  claim match result {
+    :works(checked, itinerary) => checked == journey and works(day, journey, itinerary)
+    :broken(problems) => problems.size > 0
+  }
+
+  var stages = List<Stage>(), problems = List<Problem>()
+  var arrival: Stop? = none  // Of the train before, if that was found.
+  for at, leg in journey.legs {
+    invariant if problems.is_empty() {
+      stages.size == at
+        and (at == 0 or arrival == stages[at - 1].train.ride.alight)
+        and every done in 0..at { stage_works(day, journey, stages, done) }
+    }
+
+    arriving = arrival.take()
+    train = matching.identify(day.timetable, leg, day.allowances.tolerance) catch mismatch {
+      problems.push(:no_match(leg, mismatch))
+      continue
+    }
+
+    arrival = train.ride.alight
+    {
+      if at == 0 {
+        stages.push(Stage { approach: way_in(day, journey, train.ride.board), train })
+      } else if arriving is some(stop) {
+        stages.push(Stage {
+          approach: change(day, journey.needs, leg.from, stop, train.ride.board),
+          train,
+        })
+      }
+    } catch problem {
+      problems.push(problem)
+    }
+  }
+
+  last_stop = arrival else return :broken(problems)
+  destination = journey.legs[journey.legs.size - 1].to
+  route = way_out(day, journey.needs, destination, last_stop) catch problem {
+    return :broken(problems + [problem])
+  }
+
+  if problems.is_empty() {
+    :works(journey, Itinerary { stages, way_out: route })
+  } else {
+    :broken(problems)
+  }
+}
+
+// The passenger comes at the time that they were told, since nobody calls them if the journey
+// works.
+fn way_in(day: Day, journey: Journey, leaving: Stop) -> Route? {
+  claim if succeeds { starts_well(day, journey, result, leaving) }
+
+  station = journey.legs[0].from
+  route =
+    entrance_route(day, journey.needs, station, stations.entrance, platform_of(station, leaving))
+  needed = TimeNeeded {
+    alighting: 0,
+    walking: if route is some(known) { known.minutes() } else { 0 },
+    boarding: day.allowances.boarding,
+    extra: journey.needs.extra_minutes,
+  }
+
+  if leaving.time - journey.meet < needed.total() {
+    fail Problem.late_meeting(station, journey.meet, leaving, needed)
+  }
+
+  route
+}
+
+fn change(day: Day, needs: Needs, station: Name, arriving: Stop, leaving: Stop) -> Route {
+  claim if succeeds { connects(day, needs, station, arriving, result, leaving) }
+
+  route =
+    find_route(day, needs, station, platform_of(station, arriving), platform_of(station, leaving))
+  needed = TimeNeeded {
+    alighting: day.allowances.alighting,
+    walking: route.minutes(),
+    boarding: day.allowances.boarding,
+    extra: needs.extra_minutes,
+  }
+
+  if leaving.time - arriving.time < needed.total() {
+    fail Problem.tight_change(station, arriving, leaving, needed)
+  }
+
+  route
+}
+
+fn way_out(day: Day, needs: Needs, station: Name, arriving: Stop) -> Route? {
+  entrance_route(day, needs, station, platform_of(station, arriving), stations.entrance)
+}
+
+fn entrance_route(day: Day, needs: Needs, station: Name, from: Name, to: Name) -> Route? {
+  if not day.stations.has_place(station, stations.entrance) { return none }
+  find_route(day, needs, station, from, to)
+}
+
+fn find_route(day: Day, needs: Needs, station: Name, from: Name, to: Name) -> Route {
+  transfer = Transfer { station, from, to, is_step_free: needs.is_step_free }
+  if day.stations.quickest_route(transfer) is some(route) { return route }
+
+  with_steps = day.stations.quickest_route(Transfer { ..transfer, is_step_free: false })
+  fail if with_steps is none { Problem.no_route(transfer) } else { Problem.needs_steps(transfer) }
+}
+
+fn platform_of(station: Name, stop: Stop) -> Name {
+  stop.platform else fail Problem.no_platform(station, stop)
+}

@@ -1,0 +1,72 @@
+import ./examples { bookings_of, change_at_b, day_of, three_stations, two_trains }
+
+fn problems_of(
+  booking: Str,
+  trains: Str = two_trains,
+  walks: Str = three_stations,
+) -> List<Problem> {
+  match check(day_of(trains, walks), bookings_of(booking)[0]) {
+    :works(_, _) => []
+    :broken(problems) => problems
+  }
+}
+
+test "a change needs time to get off, walk and board, and the passenger's extra time" {
+  expect problems_of(change_at_b("yes", 4)) == []
+  expect problems_of(change_at_b("yes", 5))
+    is [:tight_change(_, _, _, TimeNeeded { alighting: 2, walking: 6, boarding: 3, extra: 5 })]
+  expect problems_of(change_at_b("no", 8)) == []
+  expect problems_of(change_at_b("no", 9)) is [:tight_change(_, _, _, _)]
+}
+
+test "a change fails if the second train now leaves before the first arrives" {
+  trains = two_trains.replace("09:30", "09:40").replace("09:45", "09:36")
+  expect problems_of(change_at_b("no", 0), trains) is [:tight_change(_, _, _, _)]
+}
+
+test "the passenger has to reach the first train from the time that they were told" {
+  expect problems_of(change_at_b("yes", 4, "08:49")) == []
+  expect problems_of(change_at_b("yes", 4, "08:50")) is [:late_meeting(_, _, _, _)]
+  expect problems_of(change_at_b("yes", 4, "08:49"), two_trains.replace("09:00", "08:59"))
+    is [:late_meeting(_, _, _, _)]
+}
+
+test "a closure strands a step-free passenger at any of their stations, and nobody else" {
+  way = each("lift,", "ramp,", "level,")
+  walks = three_stations.replace(way, "{way}closed")
+  expect problems_of(change_at_b("yes", 0), walks: walks) is [:needs_steps(_)]
+  expect problems_of(change_at_b("no", 0), walks: walks) == []
+}
+
+test "today's platform is used, and it has to be known" {
+  expect problems_of(change_at_b("yes", 10), two_trains.replace("09:45,2", "09:45,1")) == []
+  expect problems_of(change_at_b("no", 0), two_trains.replace("09:45,2", "09:45,9"))
+    is [:no_route(_)]
+
+  (with_platform, without) = each(
+    ("09:00,1", "09:00,"),
+    ("09:30,,1", "09:30,,"),
+    ("09:45,2", "09:45,"),
+    ("10:00,,3", "10:00,,"),
+  )
+  expect problems_of(change_at_b("no", 0), two_trains.replace(with_platform, without))
+    is [:no_platform(_, _)]
+}
+
+test "a journey can start and end at a station with no walks, but can't change platform there" {
+  expect problems_of(change_at_b("yes", 0), walks: "B,1,2,6,ramp,") == []
+  expect problems_of(change_at_b("yes", 0), walks: "") is [:no_route(_)]
+}
+
+test "every problem is found, and not only the first" {
+  walks = three_stations.replace("level,", "level,closed")
+  expect problems_of(change_at_b("yes", 20), walks: walks)
+    is [:late_meeting(_, _, _, _), :tight_change(_, _, _, _), :needs_steps(_)]
+  expect problems_of(change_at_b("yes", 20), two_trains.replace("09:00", "07:00"), walks)
+    is [:no_match(_, :no_train), :needs_steps(_)]
+}
+
+test "a booking that's unreadable or for another day isn't checked" {
+  expect problems_of(change_at_b("maybe", 0)) is [:unreadable(_)]
+  expect problems_of(change_at_b("no", 0).replace("01-07", "01-08")) is [:other_day(_)]
+}
