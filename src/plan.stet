@@ -1,0 +1,180 @@
+// The day's work for the team: who to meet, where and when, and who to call.
+import ./bookings { Booking, Journey, Leg }
+import ./clock { Time }
+import ./journeys { Day, Itinerary, Problem, Stage, Verdict }
+import ./matching { Match }
+import ./names { Name }
+import ./stations { Route }
+
+pub type Task =
+  | welcome(first: Stage)
+  | board(Leg, Match)
+  | change(off: Match, next: Stage)
+  | leave(off: Match, way_out: Route?)
+
+// `booking` is a position in the list of bookings. With no platform, the place is the entrance.
+pub data Meeting { booking: Size, station: Name, platform: Name?, time: Time, task: Task }
+
+pub data PhoneCall { booking: Size, problems: List<Problem> }
+
+// The meetings are by station and then by time, and the most urgent call is first.
+pub data Plan { meetings: List<Meeting>, calls: List<PhoneCall> }
+
+pub fn make(day: Day, all: [Booking]) -> Plan {
+  // Rule 4 of NOTES.md.
+  claim every at in 0..all.size {
+    result.meetings.any(meeting => meeting.booking == at)
+      != result.calls.any(call => call.booking == at)
+  }
+
+  // Only a journey that works is on the sheet, and it has all of its meetings.
+  claim every at, booking in all {
+    is_on_sheet_if_it_works(day, at, journeys.check(day, booking), result.meetings)
+      and is_called_if_broken(at, journeys.check(day, booking), result.calls)
+  }
+
+  verdicts = all.map(booking => journeys.check(day, booking))
+  Plan { meetings: meeting_sheet(day, verdicts), calls: call_list(day, all, verdicts) }
+}
+
+spec fn is_on_sheet_if_it_works(day: Day, at: Int, verdict: Verdict, meetings: [Meeting]) -> Bool {
+  match verdict {
+    :works(journey, itinerary) => is_met_throughout(day, at, journey, itinerary, meetings)
+    :broken(_) => every meeting in meetings { meeting.booking != at }
+  }
+}
+
+fn meeting_sheet(day: Day, verdicts: [Verdict]) -> List<Meeting> {
+  claim every at, verdict in verdicts { is_on_sheet_if_it_works(day, at, verdict, result) }
+
+  var meetings = List<Meeting>()
+  for at, verdict in verdicts {
+    invariant every meeting in meetings { meeting.booking < at }
+    invariant every done in 0..at { is_on_sheet_if_it_works(day, done, verdicts[done], meetings) }
+
+    if verdict is :works(journey, itinerary) {
+      meetings.append(meetings_for(day, at, journey, itinerary))
+    }
+  }
+
+  meetings.sort_by(meeting => (meeting.station.key[..], meeting.time))
+  meetings
+}
+
+spec fn is_called_if_broken(at: Int, verdict: Verdict, calls: [PhoneCall]) -> Bool {
+  match verdict {
+    :works(_, _) => every call in calls { call.booking != at }
+    :broken(problems) => any call in calls { call.booking == at and call.problems == problems }
+  }
+}
+
+fn call_list(day: Day, all: [Booking], verdicts: [Verdict]) -> List<PhoneCall> {
+  claim every at, verdict in verdicts { is_called_if_broken(at, verdict, result) }
+
+  var calls = List<PhoneCall>()
+  for at, verdict in verdicts {
+    invariant every call in calls { call.booking < at }
+    invariant every done in 0..at { is_called_if_broken(done, verdicts[done], calls) }
+
+    if verdict is :broken(problems) { calls.push(PhoneCall { booking: at, problems }) }
+  }
+
+  calls.sort_by(call => urgency(day, all[call.booking]))
+  calls
+}
+
+// An unreadable booking comes first, since its passenger could be about to set out.
+fn urgency(day: Day, booking: Booking) -> (Int, Int, Int) {
+  match booking.details {
+    :unreadable(_) => (0, 0, 0)
+    :journey(journey) if journey.date == day.date => (1, 0, journey.meet)
+    :journey(journey) => (2, journey.date.day_number(), journey.meet)
+  }
+}
+
+spec fn is_met(
+  meetings: [Meeting],
+  booking: Int,
+  station: Name,
+  platform: Name?,
+  time: Int,
+) -> Bool {
+  any meeting in meetings {
+    meeting.booking == booking
+      and meeting.station == station
+      and meeting.platform == platform
+      and meeting.time == time
+  }
+}
+
+spec fn is_met_on_and_off(
+  day: Day,
+  booking: Int,
+  journey: Journey,
+  leg: Leg,
+  stage: Stage,
+  meetings: [Meeting],
+) -> Bool {
+  ride = stage.train.ride
+  time_to_board = day.allowances.boarding + journey.needs.extra_minutes
+  is_met(meetings, booking, leg.from, ride.board.platform, ride.board.time - time_to_board)
+    and is_met(meetings, booking, leg.to, ride.alight.platform, ride.alight.time)
+}
+
+// Rule 5 of NOTES.md.
+spec fn is_met_throughout(
+  day: Day,
+  booking: Int,
+  journey: Journey,
+  itinerary: Itinerary,
+  meetings: [Meeting],
+) -> Bool {
+  itinerary.stages.size == journey.legs.size
+    and is_met(meetings, booking, journey.legs[0].from, none, journey.meet)
+    and every at, leg in journey.legs {
+      is_met_on_and_off(day, booking, journey, leg, itinerary.stages[at], meetings)
+    }
+}
+
+fn meetings_for(day: Day, booking: Size, journey: Journey, itinerary: Itinerary) -> List<Meeting> {
+  require itinerary.stages.size == journey.legs.size
+  claim is_met_throughout(day, booking, journey, itinerary, result)
+  claim every meeting in result { meeting.booking == booking }
+
+  stages = itinerary.stages
+  time_to_board = day.allowances.boarding + journey.needs.extra_minutes
+  var meetings: List<Meeting> = [
+    Meeting {
+      booking,
+      station: journey.legs[0].from,
+      platform: none,
+      time: journey.meet,
+      task: :welcome(stages[0]),
+    },
+  ]
+  for at, leg in journey.legs {
+    train = stages[at].train
+    meetings.push(Meeting {
+      booking,
+      station: leg.from,
+      platform: train.ride.board.platform,
+      time: Time.of(train.ride.board.time - time_to_board)
+        else panic("a journey that works has time to board"),
+      task: :board(leg, train),
+    })
+
+    meetings.push(Meeting {
+      booking,
+      station: leg.to,
+      platform: train.ride.alight.platform,
+      time: train.ride.alight.time,
+      task: if stages.get(at + 1) is some(next) {
+        :change(train, next)
+      } else {
+        :leave(train, itinerary.way_out)
+      },
+    })
+  }
+
+  meetings
+}
