@@ -1,5 +1,5 @@
 // The day's work for the team: who to meet, where and when, and who to call.
-import ./bookings { Booking, Journey, Leg }
+import ./bookings { Booking, Journey, Leg, Needs }
 import ./clock { Time }
 import ./journeys { Day, Itinerary, Problem, Stage, Verdict }
 import ./matching { Match }
@@ -142,7 +142,6 @@ fn meetings_for(day: Day, booking: Size, journey: Journey, itinerary: Itinerary)
   claim every meeting in result { meeting.booking == booking }
 
   stages = itinerary.stages
-  time_to_board = day.allowances.boarding + journey.needs.extra_minutes
   var meetings: List<Meeting> = [
     Meeting {
       booking,
@@ -158,8 +157,7 @@ fn meetings_for(day: Day, booking: Size, journey: Journey, itinerary: Itinerary)
       booking,
       station: leg.from,
       platform: train.ride.board.platform,
-      time: Time.of(train.ride.board.time - time_to_board)
-        else panic("a journey that works has time to board"),
+      time: boarding_time(day, journey.needs, train),
       task: :board(leg, train),
     })
 
@@ -177,4 +175,10 @@ fn meetings_for(day: Day, booking: Size, journey: Journey, itinerary: Itinerary)
   }
 
   meetings
+}
+
+// When the passenger has to be on the platform, for a train of a journey that works.
+pub fn boarding_time(day: Day, needs: Needs, train: Match) -> Time {
+  Time.of(train.ride.board.time - day.allowances.boarding - needs.extra_minutes)
+    else panic("a journey that works has time to board")
 }

@@ -1,0 +1,79 @@
+// The meeting sheet, as staff read it.
+import ./bookings { Booking, Leg, Needs }
+import ./clock
+import ./journeys { Day, Stage }
+import ./matching { Match, Stop }
+import ./names { Name }
+import ./plan { Meeting }
+import ./stations { Route }
+import ./wording
+
+pub fn render(day: Day, all: [Booking], meetings: [Meeting]) -> Text {
+  var text = "MEETING SHEET for {day.date}\n"
+  if meetings.is_empty() { text.add("\nNobody to meet.\n") }
+  for at, meeting in meetings {
+    if at == 0 or meetings[at - 1].station.key != meeting.station.key {
+      text.add(wording.heading(meeting.station.text))
+    }
+
+    text.add(entry(day, all[meeting.booking], meeting))
+  }
+
+  text
+}
+
+fn entry(day: Day, booking: Booking, meeting: Meeting) -> Text {
+  :journey(journey) = booking.details else panic("an unreadable booking has no meetings")
+  place = if meeting.platform is some(platform) { "Platform {platform}" } else { "Entrance" }
+  instructions: List<Text> = match meeting.task {
+    :welcome(first) => [go_to(day, journey.needs, first)]
+    :board(leg, train) if has_changed(leg, train) => {
+      [board(leg, train), "Changed: booked as {wording.booked_train(leg)}."]
+    }
+    :board(leg, train) => [board(leg, train)]
+    :change(off, next) => [help_off(off), go_to(day, journey.needs, next)]
+    :leave(off, way_out) => [help_off(off), "Go to the entrance{directions(way_out)}"]
+  }
+
+  wording.entry(clock.format(meeting.time), "{place}: {wording.passenger(booking)}", instructions)
+}
+
+fn board(leg: Leg, train: Match) -> Text {
+  leaves = clock.format(train.ride.board.time)
+  arrives = clock.format(train.ride.alight.time)
+  "Board {portions(train)} to {leg.to}. Leaves {leaves}, arrives {arrives}."
+}
+
+// Whether the number or a time on the passenger's confirmation is out of date.
+fn has_changed(leg: Leg, train: Match) -> Bool {
+  rides = [train.ride] + train.coupled
+  is_renumbered = leg.train is some(booked) and not rides.any(ride => ride.train.key == booked.key)
+  is_renumbered or train.ride.drift(leg) > 0
+}
+
+fn help_off(train: Match) -> Text { "Help off {portions(train)}." }
+
+fn portions(train: Match) -> Text {
+  ([train.ride] + train.coupled).map(wording.train).join(" or ")
+}
+
+fn go_to(day: Day, needs: Needs, stage: Stage) -> Text {
+  platform = platform_of(stage.train.ride.board)
+  time = clock.format(plan.boarding_time(day, needs, stage.train))
+  if stage.approach is some(route) and route.walks.is_empty() {
+    return "Stay on platform {platform}, to start boarding at {time}."
+  }
+
+  "Go to platform {platform} for {time}{directions(stage.approach)}"
+}
+
+fn platform_of(stop: Stop) -> Name {
+  stop.platform else panic("a journey that works has platforms")
+}
+
+// The end of a sentence that says where to go.
+fn directions(route: Route?) -> Text {
+  known = route else return ". ROUTE NOT CHECKED: no walks are listed from this station's entrance."
+  walks = known.walks.map(walk => "{walk.way.phrase} to {wording.place(walk.to)}")
+  " ({known.minutes()} min): {walks.join(", then ")}."
+}
