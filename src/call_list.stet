@@ -1,0 +1,85 @@
+// The call list, as staff read it.
+import ./bookings { Booking, Leg }
+import ./clock
+import ./journeys { Day, Problem, TimeNeeded }
+import ./matching { Mismatch, Ride }
+import ./plan { PhoneCall }
+import ./stations { Transfer }
+import ./wording
+
+pub fn render(day: Day, all: [Booking], calls: [PhoneCall]) -> Text {
+  var text = "CALL LIST for {day.date}\n"
+  if calls.is_empty() { text.add("\nNobody to call.\n") }
+  for call in calls { text.add("\n{entry(day, all[call.booking], call.problems)}") }
+  text
+}
+
+fn entry(day: Day, booking: Booking, problems: [Problem]) -> Text {
+  phone = if booking.phone.is_empty() { "NO PHONE NUMBER" } else { booking.phone }
+  title = "{wording.passenger(booking)}: {phone}"
+  reasons = problems.map(problem => describe(day, problem))
+  :journey(journey) = booking.details else return wording.entry("--:--", title, reasons)
+
+  booked = journey.legs.map(leg => "Booked {leg.from} to {leg.to}: {wording.booked_train(leg)}.")
+  label = if journey.date == day.date { clock.format(journey.meet) } else { "--:--" }
+  wording.entry(label, title, booked + reasons)
+}
+
+fn describe(day: Day, problem: Problem) -> Text {
+  match problem {
+    :unreadable(mistake) => "NOT CHECKED: the bookings have a mistake on {mistake}."
+    :other_day(date) => "NOT CHECKED: it's booked for {date}, and this timetable is for {day.date}."
+    :no_match(leg, mismatch) => describe_mismatch(leg, mismatch)
+    :no_platform(station, stop) => {
+      "NO PLATFORM: the timetable gives none at {station} for the train at {clock.format(stop.time)}."
+    }
+    :needs_steps(transfer) => {
+      "NOT STEP-FREE: every open route {between(transfer)} uses stairs or an escalator."
+    }
+    :no_route(transfer) => "NO ROUTE: no open route is listed {between(transfer)}."
+    :late_meeting(station, meet, leaving, needed) => {
+      times = "the meeting is at {clock.format(meet)} and the train leaves at {clock.format(leaving.time)}"
+      "MEETING TOO LATE: at {station}, {times}. {breakdown(needed)}"
+    }
+    :tight_change(station, arriving, leaving, needed) => {
+      times = "one train arrives at {clock.format(arriving.time)} and the next leaves at {clock.format(leaving.time)}"
+      "CONNECTION TOO SHORT: at {station}, {times}. {breakdown(needed)}"
+    }
+  }
+}
+
+fn describe_mismatch(leg: Leg, mismatch: Mismatch) -> Text {
+  trip = "from {leg.from} to {leg.to}"
+  match mismatch {
+    :no_train => "NO TRAIN: nothing runs {trip} at about the booked times."
+    :cancelled(ride) => "CANCELLED: {with_times(ride)} no longer runs {trip}."
+    :ambiguous(one, other) => {
+      "WHICH TRAIN? {with_times(one)} and {with_times(other)} fit equally well {trip}."
+    }
+    :doubtful(ride, booked) => {
+      doubt = "{booked} is still listed nearer to the booked time at one of those stations"
+      "WHICH TRAIN? {with_times(ride)} runs {trip}, but may be another train, since {doubt}."
+    }
+  }
+}
+
+fn with_times(ride: Ride) -> Text {
+  "{wording.train(ride)} ({clock.format(ride.board.time)} to {clock.format(ride.alight.time)})"
+}
+
+fn between(transfer: Transfer) -> Text {
+  "at {transfer.station} from {wording.place(transfer.from)} to {wording.place(transfer.to)}"
+}
+
+fn breakdown(needed: TimeNeeded) -> Text {
+  parts = [
+    (Int(needed.alighting), "to get off"),
+    (needed.walking, "to walk"),
+    (Int(needed.boarding), "to board"),
+    (Int(needed.extra), "extra"),
+  ]
+    .filter(((minutes, _)) => minutes > 0)
+    .map(((minutes, purpose)) => "{minutes} {purpose}")
+  if parts.is_empty() { return "The train will have left." }
+  "That needs {needed.total()} min: {parts.join(", ")}."
+}

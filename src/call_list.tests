@@ -1,0 +1,59 @@
+import ./examples { bookings_of, change_at_b, day_of, direct, three_stations, two_trains }
+
+fn list_for(lines: Str, trains: Str = two_trains, walks: Str = three_stations) -> Text {
+  day = day_of(trains, walks)
+  all = bookings_of(lines)
+  render(day, all, plan.make(day, all).calls)
+}
+
+test "gives who to call, what they booked and each problem" {
+  lines = change_at_b("yes", 5, "08:50")
+    + "B2,Bo,,2027-01-07,perhaps,0,08:40,A,09:00,B,09:30,\n"
+    + "B3,Cy,0456,2027-01-08,no,0,08:40,A,09:00,B,09:30,1A10\n"
+  expect list_for(lines, walks: three_stations.replace("level,", "level,closed")) == """
+    CALL LIST for 2027-01-07
+
+      --:--  B2 Bo: NO PHONE NUMBER
+             NOT CHECKED: the bookings have a mistake on line 4: step_free is
+             "perhaps", but should be yes or no.
+
+      08:50  B1 Ann (step-free, 5 min extra): 0123
+             Booked A to B: 09:00 to 09:30.
+             Booked B to C: 09:45 to 10:00.
+             MEETING TOO LATE: at A, the meeting is at 08:50 and the train leaves at
+             09:00. That needs 12 min: 4 to walk, 3 to board, 5 extra.
+             CONNECTION TOO SHORT: at B, one train arrives at 09:30 and the next
+             leaves at 09:45. That needs 16 min: 2 to get off, 6 to walk, 3 to
+             board, 5 extra.
+             NOT STEP-FREE: every open route at C from platform 3 to entrance uses
+             stairs or an escalator.
+
+      --:--  B3 Cy: 0456
+             Booked A to B: 1A10, 09:00 to 09:30.
+             NOT CHECKED: it's booked for 2027-01-08, and this timetable is for
+             2027-01-07.
+
+    """
+}
+
+// The problems of a booking on 1A10, from A at 09:00 to C at 10:00, on one line.
+fn reasons(trains: Str) -> Text {
+  list = list_for("B1,Ann,0123,2027-01-07,no,0,08:40,A,09:00,C,10:00,1A10", trains)
+  list.lines()[4..].map(line => line.trim()).join(" ")
+}
+
+test "words the other problems" {
+  expect reasons(direct("7", "09:00", "10:00", "cancelled"))
+    == "CANCELLED: 7 (09:00 to 10:00) no longer runs from A to C."
+  expect reasons(direct("7", "08:58", "09:58") + direct("8", "09:02", "10:02"))
+    == "WHICH TRAIN? 7 (08:58 to 09:58) and 8 (09:02 to 10:02) fit equally well from A to C."
+  expect reasons(direct("1A10", "09:00", "11:00") + direct("8", "09:02", "10:02"))
+    == "WHICH TRAIN? 8 (09:02 to 10:02) runs from A to C, but may be another train, since "
+      + "1A10 is still listed nearer to the booked time at one of those stations."
+  expect reasons(direct("7", "09:00", "10:00"))
+    == "NO ROUTE: no open route is listed at C from platform 2 to entrance."
+  expect reasons("7,,A,,09:00,,\n7,,C,10:00,,3,")
+    == "NO PLATFORM: the timetable gives none at A for the train at 09:00."
+}
+
+expect list_for("") == "CALL LIST for 2027-01-07\n\nNobody to call.\n"
