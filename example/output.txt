@@ -25,6 +25,8 @@ CALL LIST for 2027-01-07
   10:40  B103 Cy Okafor: 07700 900103
          Booked Avonford to Dunmere: 1D22, 11:00 to 12:10.
          NO TRAIN: nothing runs from Avonford to Dunmere at about the booked
-         times.
+         times. 1D22 leaves at 11:00, but doesn't go on to Dunmere. The nearest
+         direct train is 1D24 (11:30 to 12:40), whose access hasn't been
+         checked.
 
 3 bookings: 1 to meet, 2 to call.

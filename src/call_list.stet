@@ -1,6 +1,7 @@
 // The call list, as staff read it.
 import ./bookings { Booking, Leg }
 import ./clock
+import ./diagnosis { Clue }
 import ./journeys { Day, Problem, TimeNeeded }
 import ./matching { Mismatch, Ride }
 import ./plan { PhoneCall }
@@ -29,7 +30,7 @@ fn describe(day: Day, problem: Problem) -> Text {
   match problem {
     :unreadable(mistake) => "NOT CHECKED: the bookings have a mistake on {mistake}."
     :other_day(date) => "NOT CHECKED: it's booked for {date}, and this timetable is for {day.date}."
-    :no_match(leg, mismatch) => describe_mismatch(leg, mismatch)
+    :no_match(leg, mismatch) => describe_mismatch(day, leg, mismatch)
     :no_platform(station, stop) => {
       "NO PLATFORM: the timetable gives none at {station} for the train at {clock.format(stop.time)}."
     }
@@ -48,11 +49,15 @@ fn describe(day: Day, problem: Problem) -> Text {
   }
 }
 
-fn describe_mismatch(leg: Leg, mismatch: Mismatch) -> Text {
+fn describe_mismatch(day: Day, leg: Leg, mismatch: Mismatch) -> Text {
   trip = "from {leg.from} to {leg.to}"
   match mismatch {
-    :no_train => "NO TRAIN: nothing runs {trip} at about the booked times."
-    :cancelled(ride) => "CANCELLED: {with_times(ride)} no longer runs {trip}."
+    :no_train => {
+      clue = diagnosis.find_clue(day.timetable, leg, day.allowances.tolerance)
+      why = if clue is some(found) { " {describe_clue(leg, found)}" } else { "" }
+      "NO TRAIN: nothing runs {trip} at about the booked times.{why} {nearest(day, leg)}"
+    }
+    :cancelled(ride) => "CANCELLED: {with_times(ride)} no longer runs {trip}. {nearest(day, leg)}"
     :ambiguous(one, other) => {
       "WHICH TRAIN? {with_times(one)} and {with_times(other)} fit equally well {trip}."
     }
@@ -61,6 +66,26 @@ fn describe_mismatch(leg: Leg, mismatch: Mismatch) -> Text {
       "WHICH TRAIN? {with_times(ride)} runs {trip}, but may be another train, since {doubt}."
     }
   }
+}
+
+fn describe_clue(leg: Leg, clue: Clue) -> Text {
+  match clue {
+    :unknown_station(station) => "The timetable has no station called {station}."
+    :divided(train, picks_up, sets_down) => {
+      "{train} picks up in its {picks_up} portion, but sets down from its {sets_down} portion."
+    }
+    :misses_destination(train, departs) => {
+      "{train} leaves at {clock.format(departs)}, but doesn't go on to {leg.to}."
+    }
+    :misses_origin(train, arrives) => {
+      "{train} arrives at {clock.format(arrives)}, but doesn't come from {leg.from}."
+    }
+  }
+}
+
+fn nearest(day: Day, leg: Leg) -> Text {
+  ride = diagnosis.nearest_ride(day.timetable, leg) else return "There's no direct train."
+  "The nearest direct train is {with_times(ride)}, whose access hasn't been checked."
 }
 
 fn with_times(ride: Ride) -> Text {

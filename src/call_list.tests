@@ -44,7 +44,7 @@ fn reasons(trains: Str) -> Text {
 
 test "words the other problems" {
   expect reasons(direct("7", "09:00", "10:00", "cancelled"))
-    == "CANCELLED: 7 (09:00 to 10:00) no longer runs from A to C."
+    == "CANCELLED: 7 (09:00 to 10:00) no longer runs from A to C. There's no direct train."
   expect reasons(direct("7", "08:58", "09:58") + direct("8", "09:02", "10:02"))
     == "WHICH TRAIN? 7 (08:58 to 09:58) and 8 (09:02 to 10:02) fit equally well from A to C."
   expect reasons(direct("1A10", "09:00", "11:00") + direct("8", "09:02", "10:02"))
@@ -54,6 +54,36 @@ test "words the other problems" {
     == "NO ROUTE: no open route is listed at C from platform 2 to entrance."
   expect reasons("7,,A,,09:00,,\n7,,C,10:00,,3,")
     == "NO PLATFORM: the timetable gives none at A for the train at 09:00."
+}
+
+// What's said after it's said that no train was found.
+fn explanation(trains: Str) -> Text {
+  reasons(trains).strip_prefix("NO TRAIN: nothing runs from A to C at about the booked times. ")
+    else panic("there should be no train")
+}
+
+test "says what has happened to a train that can't be found" {
+  expect explanation("7,,A,,09:00,1,\n7,,B,09:30,,1,")
+    == "7 leaves at 09:00, but doesn't go on to C. There's no direct train."
+  expect explanation("7,,A,,09:00,1,\n7,,B,09:30,,1,\n1A10,,A,,09:02,1,\n1A10,,B,09:32,,1,")
+    == "1A10 leaves at 09:02, but doesn't go on to C. There's no direct train."
+  expect explanation("7,,B,,09:30,1,\n7,,C,10:00,,1,\n8,,A,,12:00,1,")
+    == "7 arrives at 10:00, but doesn't come from A. There's no direct train."
+  expect explanation(
+    "7,front,A,,09:00,1,\n7,front,B,09:30,,1,\n7,rear,B,,09:35,1,\n7,rear,C,10:00,,1,"
+  )
+    == "7 picks up in its front portion, but sets down from its rear portion. There's no direct train."
+  expect explanation("") == "The timetable has no station called A. There's no direct train."
+  expect explanation("7,,A,,12:00,1,")
+    == "The timetable has no station called C. There's no direct train."
+}
+
+test "names the nearest train that runs, and doesn't call a slower train shortened" {
+  trains = direct("6", "07:00", "08:00")
+    + direct("7", "09:00", "10:40")
+    + direct("8", "09:15", "10:15", "cancelled")
+  expect explanation(trains)
+    == "The nearest direct train is 7 (09:00 to 10:40), whose access hasn't been checked."
 }
 
 expect list_for("") == "CALL LIST for 2027-01-07\n\nNobody to call.\n"

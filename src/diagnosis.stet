@@ -1,0 +1,86 @@
+// Works out what has probably happened to a booked train that can't be found. This only words the
+// phone call, and never decides whether a journey works.
+import ./bookings { Leg }
+import ./clock { Minutes, Time }
+import ./matching { Ride }
+import ./names { Name }
+import ./timetable { Portion, Timetable }
+
+pub type Clue =
+  | unknown_station(Name)
+  | divided(train: Name, picks_up: Name, sets_down: Name)
+  | misses_destination(train: Name, departs: Time)
+  | misses_origin(train: Name, arrives: Time)
+
+// A portion that serves one end of a leg, at about the booked time.
+data Sighting { portion: read Portion, time: Time }
+
+pub fn find_clue(today: Timetable, leg: Leg, tolerance: Minutes) -> Clue? {
+  if today.calls_at(leg.from).is_empty() { return :unknown_station(leg.from) }
+
+  leaving = sightings(today, leg.from, :departure, leg.departs, tolerance)
+  arriving = sightings(today, leg.to, :arrival, leg.arrives, tolerance)
+  for first in leaving {
+    for second in arriving {
+      if first.portion.train.key == second.portion.train.key
+          and first.portion.name is some(picks_up)
+          and second.portion.name is some(sets_down)
+          and picks_up.key != sets_down.key {
+        return :divided(first.portion.train, picks_up, sets_down)
+      }
+    }
+  }
+
+  // A train that makes the trip at other times has been retimed, and not shortened.
+  direct = matching.direct_rides(today, leg).filter(ride => not ride.is_cancelled)
+  if likeliest(leaving, direct, leg, leg.departs) is some(seen) {
+    return :misses_destination(seen.portion.train, seen.time)
+  }
+
+  if likeliest(arriving, direct, leg, leg.arrives) is some(seen) {
+    return :misses_origin(seen.portion.train, seen.time)
+  }
+
+  if today.calls_at(leg.to).is_empty() { :unknown_station(leg.to) } else { none }
+}
+
+// The running train between the leg's stations that's nearest to the booked times, however far.
+pub fn nearest_ride(today: Timetable, leg: Leg) -> Ride? {
+  matching.direct_rides(today, leg)
+    .filter(ride => not ride.is_cancelled)
+    .min_by(ride => ride.drift(leg))
+}
+
+type Event = arrival | departure
+
+fn sightings(
+  today: Timetable,
+  station: Name,
+  event: Event,
+  booked: Time,
+  tolerance: Minutes,
+) -> List<Sighting> {
+  var found = List<Sighting>()
+  for position in today.calls_at(station) {
+    call = today.call(position)
+    listed = match event {
+      :arrival => call.arrives
+      :departure => call.departs
+    }
+
+    if listed is some(time)
+        and not call.is_cancelled
+        and matching.is_near(time, booked, tolerance) {
+      found.push(Sighting { portion: today.portions[position.portion], time })
+    }
+  }
+
+  found
+}
+
+// Of the trains that don't make the trip, the one with the booked number, or else the booked time.
+fn likeliest(seen: [Sighting], direct: [Ride], leg: Leg, booked: Time) -> Sighting? {
+  partial = seen.filter(one => not direct.any(ride => ride.train.key == one.portion.train.key))
+  partial.first_where(one => one.portion.train.key == leg.train?.key)
+    else partial.first_where(one => one.time == booked)
+}
