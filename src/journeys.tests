@@ -70,3 +70,26 @@ test "a booking that's unreadable or for another day isn't checked" {
   expect problems_of(change_at_b("maybe", 0)) is [:unreadable(_)]
   expect problems_of(change_at_b("no", 0).replace("01-07", "01-08")) is [:other_day(_)]
 }
+
+// The claims rule out accepting a journey that doesn't work. This also rules out needless calls.
+test "a journey works exactly when there's a way and enough time" {
+  is_step_free = each(false, true)
+  is_ramp_closed = each(false, true)
+  extra = each(0, 3, 4, 8)
+  leaves_a = each(-8, -5, 0)
+  reaches_b = each(-1, 0, 1)
+  leaves_b = each(-1, 0, 1)
+
+  trains = two_trains
+    .replace("09:00", clock.format(540 + leaves_a))
+    .replace("09:30", clock.format(570 + reaches_b))
+    .replace("09:45", clock.format(585 + leaves_b))
+  walks = three_stations.replace("ramp,", if is_ramp_closed { "ramp,closed" } else { "ramp," })
+  booking = change_at_b(if is_step_free { "yes" } else { "no" }, extra, "08:45")
+
+  (walk_at_a, walk_at_b) = if is_step_free { (4, 6) } else { (1, 2) }
+  should_work = not (is_step_free and is_ramp_closed)
+    and 15 + leaves_a >= walk_at_a + 3 + extra
+    and 15 + leaves_b - reaches_b >= 2 + walk_at_b + 3 + extra
+  expect problems_of(booking, trains, walks).is_empty() == should_work
+}

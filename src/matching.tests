@@ -70,3 +70,72 @@ test "a shortened train that keeps its number isn't confused with its neighbor" 
   expect accepted(shortened + direct("8", "09:05", "10:05")) fails :doubtful(_, _)
   expect accepted(shortened + direct("8", "09:00", "10:00")) == "8 -"
 }
+
+// A portion that passes B, and may stop at A before and at C after. Its times are in minutes from
+// the booked ones.
+type Shift = Int where -3 <= it <= 3
+data Run { at_a: Stopping, at_c: Stopping, leaves: Shift, arrives: Shift, uses_bay: Bool }
+
+// Stopping has two cases, so that it's generated more often.
+type Stopping = stops | also_stops | cancelled | absent
+
+const run_trains = ["7", "7", "8", "1A10"]
+const run_portions = ["front", "rear", "", ""]
+
+fn rows_of(number: Int, run: Run) -> Text {
+  start = "{run_trains[number]},{run_portions[number]}"
+  var lines = ""
+  if run.at_a is not :absent {
+    status = if run.at_a is :cancelled { "cancelled" } else { "" }
+    lines.add(
+      "{start},A,,{clock.format(540 + run.leaves)},{if run.uses_bay { 2 } else { 1 }},{status}\n"
+    )
+  }
+
+  lines.add("{start},B,09:30,09:31,1,\n")
+  if run.at_c is not :absent {
+    status = if run.at_c is :cancelled { "cancelled" } else { "" }
+    lines.add("{start},C,{clock.format(600 + run.arrives)},,1,{status}\n")
+  }
+
+  lines
+}
+
+// The run to accept with a tolerance of 2 minutes, by the rules as README.md and NOTES.md word
+// them.
+fn model_choice(runs: [Run]) -> Int? {
+  var fitting = List<(Int, Bool, Int)>()
+  for number, run in runs {
+    if run.at_a is :absent or run.at_c is :absent { continue }
+    if run.leaves.abs() > 2 or run.arrives.abs() > 2 { continue }
+    is_cancelled = run.at_a is :cancelled or run.at_c is :cancelled
+    fitting.push((run.leaves.abs() + run.arrives.abs(), is_cancelled, number))
+  }
+
+  fitting.sort()
+  (distance, _, chosen) = try fitting.first_where(((_, is_cancelled, _)) => not is_cancelled)
+  best = runs[chosen]
+  for (other_distance, is_cancelled, number) in fitting {
+    other = runs[number]
+    is_coupled =
+      (other.leaves, other.arrives, other.uses_bay) == (best.leaves, best.arrives, best.uses_bay)
+    if is_coupled or run_trains[number] == run_trains[chosen] { continue }
+    if other_distance < distance or (other_distance == distance and not is_cancelled) {
+      return none
+    }
+  }
+
+  booked = runs[3]
+  if booked.at_a is not :absent and booked.leaves.abs() < best.leaves.abs() { return none }
+  if booked.at_c is not :absent and booked.arrives.abs() < best.arrives.abs() { return none }
+  chosen
+}
+
+test "accepts just the train that a plain model does" (runs: [Run; 4]) {
+  var lines = ""
+  for number, run in runs { lines.add(rows_of(number, run)) }
+
+  expected = model_choice(runs).map(number => "{run_trains[number]} {run_portions[number]}")
+  ride: Ride? = identify(timetable_of(lines), booked_leg(), 2).ride catch _ { none }
+  expect ride.map(found => "{found.train} {found.portion?.text else ""}") == expected
+}
