@@ -60,8 +60,8 @@ fn run(options: Options) -> Int {
   sheet = meeting_sheet.render(day, all, work.meetings)
   calls = call_list.render(day, all, work.calls)
   to_meet = work.meetings.count(meeting => meeting.task is :welcome(_))
-  totals =
-    "{all.size.with_noun("booking", "bookings")}: {to_meet} to meet, {work.calls.size} to call."
+  outcome = "{to_meet.with_commas()} to meet, {work.calls.size.with_commas()} to call"
+  totals = "{all.size.with_noun("booking", "bookings")}: {outcome}."
   io.with_stdout(print => print("{sheet}\n{calls}\n{totals}\n")) catch e {
     fail Failure.lost_output("the output is incomplete: {e}")
   }
