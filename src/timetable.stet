@@ -59,10 +59,16 @@ fn Timetable.add_row(edit self, row: Row, edit siblings: List<Size>) {
   }
 
   latest = siblings.last_where(at => @portions[at].name?.key == name?.key)
-  if latest is some(at) and not @portions[at].starts_again_at(call) {
-    if @portions[at].goes_back_in_time(call) { fail row.error(backwards) }
-    @add_call(at, call)
-    return
+  if latest is some(at) {
+    if @portions[at].repeats_station(call) {
+      fail row.error("train {train} stops at {call.station} twice running, but a stop is one row")
+    }
+
+    if not @portions[at].starts_again_at(call) {
+      if @portions[at].goes_back_in_time(call) { fail row.error(backwards) }
+      @add_call(at, call)
+      return
+    }
   }
 
   at = @portions.size
@@ -96,8 +102,14 @@ fn parse_call(row: Row) -> Call {
   }
 }
 
-pub fn Portion.last_running_call(self) -> read Call? {
+fn Portion.last_running_call(self) -> read Call? {
   @calls.last_where(call => not call.is_cancelled)
+}
+
+// A second row for a stop may be meant to correct the first, whose old platform would still be
+// used.
+fn Portion.repeats_station(self, next: Call) -> Bool {
+  @last_running_call() is some(last) and last.station.key == next.station.key
 }
 
 // A train that ends at one station and starts from the next doesn't run between them, even if it

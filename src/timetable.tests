@@ -59,3 +59,8 @@ test "refuses a timetable that can't be right" {
   )
   expect with_rows("1,,A,,23:50,1,\n{second_row}") fails BadRow { line: 3, .. }
 }
+
+test "refuses a second row for the same stop" {
+  second_row = each("1,,A,,09:00,2,", "1,,a,,09:00,1,cancelled")
+  expect with_rows("1,,A,,09:00,1,\n{second_row}") fails BadRow { line: 3, .. }
+}
