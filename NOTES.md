@@ -24,3 +24,35 @@ which were also chosen here.
 4. My booking is on the meeting sheet or on the call list: never neither, and never both.
 5. If I'm on the meeting sheet, someone meets me for every train, on and off, at today's platform
    and time.
+
+## Other rules
+Bookings
+- A booking for another day, or with a mistake in a cell, goes on the call list as not checked. So
+  does one whose rows disagree, or whose next train doesn't leave from where the last one arrived.
+- The run stops, with no sheet, at a bookings row with no reference, at a row of any file that isn't
+  valid CSV, and at any mistake in the timetable or the walks. The message names the file and line.
+- The meeting at the entrance never moves, since the passenger hasn't been told of a change. If it's
+  now too late for the train, they're called.
+
+Trains
+- Portions with the same times and platforms at both stops count as one train, even with different
+  numbers, and the sheet names them all. Portions with the same number never make a tie.
+- A running train that's just as near as a cancelled one is taken to be its replacement. A cancelled
+  portion doesn't count against another portion of the same train.
+- A stop with no departure, followed by one with no arrival, means that the train doesn't run between
+  them. A cancelled stop only means that it passes through.
+- A timetable is refused if a portion's times go backwards (cancelled stops aside), if it stops at
+  one station twice running, or if a train has rows both with and without a portion.
+- A passenger is called if one of their stops has no platform.
+- Two booked trains are always treated as a change, even if one train now makes both trips.
+
+Walks
+- A change on the same platform takes no walking time, and needs no listed walks.
+- If two rows give the same way between the same places, closing either closes both. To list two
+  lifts that close separately, route one through a place of its own.
+
+Output
+- Every station's meetings are printed, in order of the station's name and then of time.
+- The call list has unreadable bookings first, then today's by meeting time, then other days'. Each
+  has all of the problems that could be found, and none of its meetings is on the sheet.
+- The nearest direct train that the call list names is a lead for staff, and hasn't been checked.
