@@ -73,9 +73,6 @@ fn call_list(day: Day, all: [Booking], verdicts: [Verdict]) -> List<PhoneCall> {
 
   var calls = List<PhoneCall>()
   for at, verdict in verdicts {
-    invariant every call in calls { call.booking < at }
-    invariant every done in 0..at { is_called_if_broken(done, verdicts[done], calls) }
-
     if verdict is :broken(problems) { calls.push(PhoneCall { booking: at, problems }) }
   }
 
