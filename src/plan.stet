@@ -95,12 +95,14 @@ spec fn is_met(
   station: Name,
   platform: Name?,
   time: Int,
+  task: Task,
 ) -> Bool {
   any meeting in meetings {
     meeting.booking == booking
       and meeting.station == station
       and meeting.platform == platform
       and meeting.time == time
+      and meeting.task == task
   }
 }
 
@@ -108,17 +110,25 @@ spec fn is_met_on_and_off(
   day: Day,
   booking: Int,
   journey: Journey,
-  leg: Leg,
-  stage: Stage,
+  itinerary: Itinerary,
+  at: Int,
   meetings: [Meeting],
 ) -> Bool {
+  leg = journey.legs.get(at) else return false
+  stage = itinerary.stages.get(at) else return false
   ride = stage.train.ride
-  time_to_board = day.allowances.boarding + journey.needs.extra_minutes
-  is_met(meetings, booking, leg.from, ride.board.platform, ride.board.time - time_to_board)
-    and is_met(meetings, booking, leg.to, ride.alight.platform, ride.alight.time)
+  ready = ride.board.time - day.allowances.boarding - journey.needs.extra_minutes
+  onward = if at + 1 < itinerary.stages.size {
+    Task.change(stage.train, itinerary.stages[at + 1])
+  } else {
+    Task.leave(stage.train, itinerary.way_out)
+  }
+
+  is_met(meetings, booking, leg.from, ride.board.platform, ready, :board(leg, stage.train))
+    and is_met(meetings, booking, leg.to, ride.alight.platform, ride.alight.time, onward)
 }
 
-// Rule 5 of NOTES.md.
+// Rule 5 of NOTES.md. The tasks are the checked itinerary's own trains and routes.
 spec fn is_met_throughout(
   day: Day,
   booking: Int,
@@ -127,9 +137,16 @@ spec fn is_met_throughout(
   meetings: [Meeting],
 ) -> Bool {
   itinerary.stages.size == journey.legs.size
-    and is_met(meetings, booking, journey.legs[0].from, none, journey.meet)
-    and every at, leg in journey.legs {
-      is_met_on_and_off(day, booking, journey, leg, itinerary.stages[at], meetings)
+    and is_met(
+      meetings,
+      booking,
+      journey.legs[0].from,
+      none,
+      journey.meet,
+      :welcome(itinerary.stages[0]),
+    )
+    and every at in 0..journey.legs.size {
+      is_met_on_and_off(day, booking, journey, itinerary, at, meetings)
     }
 }
 
