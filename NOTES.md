@@ -41,8 +41,9 @@ Trains
   portion doesn't count against another portion of the same train.
 - A stop with no departure, followed by one with no arrival, means that the train doesn't run between
   them. A cancelled stop only means that it passes through.
-- A timetable is refused if a portion's times go backwards (cancelled stops aside), if it stops at
-  one station twice running, or if a train has rows both with and without a portion.
+- A timetable is refused if a portion's times go backwards (cancelled stops aside), even across such
+  a cut, if it stops at one station twice running, or if a train has rows both with and without a
+  portion.
 - A passenger is called if one of their stops has no platform.
 - Two booked trains are always treated as a change, even if one train now makes both trips.
 

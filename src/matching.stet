@@ -93,7 +93,7 @@ pub fn direct_rides(today: Timetable, leg: Leg) -> List<Ride> {
     portion = today.portions[position.portion]
     first = portion.calls[position.call]
     departs = first.departs else continue
-    for later in position.call + 1..portion.calls.size {
+    for later in position.call + 1..portion.end_of_run(position.call) {
       second = portion.calls[later]
       if second.station.key != leg.to.key { continue }
       arrives = second.arrives else continue

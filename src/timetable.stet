@@ -7,9 +7,23 @@ import ./rows { Row }
 // has a departure time.
 pub data Call { station: Name, arrives: Time?, departs: Time?, platform: Name?, is_cancelled: Bool }
 
-// Coaches that stay together, so that a passenger can stay seated from any call to a later one. A
+// Coaches that stay together, with all of their calls, even if their run is cut in the middle. A
 // train that doesn't divide is one portion with no name.
 pub data Portion { train: Name, name: Name?, calls: List<Call> }
+
+// A passenger who boards at the call `first` can stay on for the calls before this one. A train
+// that ends at one station and starts from the next doesn't run between them, even if it keeps its
+// number, as when a line is closed in the middle.
+pub fn Portion.end_of_run(self, first: Size) -> Size {
+  var has_ended = false
+  for at in first..@calls.size {
+    call = @calls[at]
+    if has_ended and call.arrives is none { return at }
+    if not call.is_cancelled { has_ended = call.departs is none }
+  }
+
+  @calls.size
+}
 
 pub data Position { portion: Size, call: Size }
 
@@ -58,17 +72,15 @@ fn Timetable.add_row(edit self, row: Row, edit siblings: List<Size>) {
     )
   }
 
-  latest = siblings.last_where(at => @portions[at].name?.key == name?.key)
-  if latest is some(at) {
+  known = siblings.first_where(at => @portions[at].name?.key == name?.key)
+  if known is some(at) {
     if @portions[at].repeats_station(call) {
       fail row.error("train {train} stops at {call.station} twice running, but a stop is one row")
     }
 
-    if not @portions[at].starts_again_at(call) {
-      if @portions[at].goes_back_in_time(call) { fail row.error(backwards) }
-      @add_call(at, call)
-      return
-    }
+    if @portions[at].goes_back_in_time(call) { fail row.error(backwards) }
+    @add_call(at, call)
+    return
   }
 
   at = @portions.size
@@ -110,12 +122,6 @@ fn Portion.last_running_call(self) -> read Call? {
 // used.
 fn Portion.repeats_station(self, next: Call) -> Bool {
   @last_running_call() is some(last) and last.station.key == next.station.key
-}
-
-// A train that ends at one station and starts from the next doesn't run between them, even if it
-// keeps its number, as when a line is closed in the middle.
-fn Portion.starts_again_at(self, next: Call) -> Bool {
-  next.arrives is none and @last_running_call() is some(last) and last.departs is none
 }
 
 // Cancelled calls are left out, since they often keep their old times when the others change.

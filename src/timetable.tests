@@ -5,9 +5,18 @@ fn with_rows(lines: Str) -> Timetable {
 }
 
 fn runs(lines: Str) -> List<Text> {
-  with_rows(lines).portions.map(portion => {
-    "{portion.train}:{portion.calls.map(call => call.station.text).join("")}"
-  })
+  var found = List<Text>()
+  for portion in with_rows(lines).portions {
+    var start = 0
+    while start < portion.calls.size {
+      end = portion.end_of_run(start)
+      stations = portion.calls[start..end].map(call => call.station.text)
+      found.push("{portion.train}:{stations.join("")}")
+      start = end
+    }
+  }
+
+  found
 }
 
 test "each portion has its own run, even if the rows are mixed" {
@@ -63,4 +72,23 @@ test "refuses a timetable that can't be right" {
 test "refuses a second row for the same stop" {
   second_row = each("1,,A,,09:00,2,", "1,,a,,09:00,1,cancelled")
   expect with_rows("1,,A,,09:00,1,\n{second_row}") fails BadRow { line: 3, .. }
+}
+
+test "times can't go backwards across a cut, as when a train is listed twice" {
+  first_run = "T2,,A,,09:00,1,\nT2,,C,10:00,,1,"
+  expect with_rows("{first_run}\nT2,,A,,09:00,4,\nT2,,C,10:00,,1,") fails BadRow {
+    line: 4,
+    message: backwards,
+  }
+
+  expect with_rows("{first_run}\nT2,,D,,09:59,1,") fails BadRow { line: 4, message: backwards }
+  expect runs("{first_run}\nT2,,D,,10:00,1,") == ["T2:AC", "T2:D"]
+}
+
+test "a cut that ends at a cancelled stop doesn't hide the rows above it" {
+  start = "T2,,A,,09:00,1,\nT2,,C,10:00,,1,\nT2,,D,,10:10,1,cancelled"
+  expect with_rows("{start}\n{each("T2,,E,09:30,,1,", "T2,,C,10:20,,1,")}") fails BadRow {
+    line: 5,
+    ..,
+  }
 }
