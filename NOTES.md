@@ -40,7 +40,8 @@ Trains
 - A running train that's just as near as a cancelled one is taken to be its replacement. A cancelled
   portion doesn't count against another portion of the same train.
 - A stop with no departure, followed by one with no arrival, means that the train doesn't run between
-  them. A cancelled stop only means that it passes through.
+  them, even if either is cancelled or only cancelled stops lie between. Otherwise a cancelled stop
+  only means that it passes through.
 - A timetable is refused if a portion's times go backwards (cancelled stops aside), even across such
   a cut, if it stops at one station twice running, or if a train has rows both with and without a
   portion.

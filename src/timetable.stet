@@ -13,13 +13,13 @@ pub data Portion { train: Name, name: Name?, calls: List<Call> }
 
 // A passenger who boards at the call `first` can stay on for the calls before this one. A train
 // that ends at one station and starts from the next doesn't run between them, even if it keeps its
-// number, as when a line is closed in the middle.
+// number, as when a line is closed in the middle. Cancelling either stop doesn't reopen the line.
 pub fn Portion.end_of_run(self, first: Size) -> Size {
   var has_ended = false
   for at in first..@calls.size {
     call = @calls[at]
     if has_ended and call.arrives is none { return at }
-    if not call.is_cancelled { has_ended = call.departs is none }
+    has_ended = call.departs is none or (has_ended and call.is_cancelled)
   }
 
   @calls.size

@@ -48,6 +48,13 @@ test "a train that's cut in the middle becomes two runs" {
   expect runs(lines) == ["1:ABC", "1:DE"]
 }
 
+test "cancelling the stop on either side of a cut doesn't join the two runs" {
+  before = each("", "cancelled")
+  after = each("", "cancelled")
+  expect runs("1,,A,,09:00,1,\n1,,B,09:10,,1,{before}\n1,,D,,09:30,1,{after}\n1,,E,09:40,,1,")
+    == ["1:AB", "1:DE"]
+}
+
 test "stops that only pick up or only set down don't cut a train" {
   expect runs("1,,A,,09:00,1,\n1,,B,,09:10,1,\n1,,C,09:20,,1,\n1,,D,09:30,,1,") == ["1:ABCD"]
 }
