@@ -79,6 +79,12 @@ fn Timetable.add_row(edit self, row: Row, edit siblings: List<Size>) {
     }
 
     if @portions[at].goes_back_in_time(call) { fail row.error(backwards) }
+    if @portions[at].repeats_stop(call) {
+      fail row.error(
+        "train {train} already has a row for this stop at {call.station}, but a stop is one row"
+      )
+    }
+
     @add_call(at, call)
     return
   }
@@ -126,8 +132,26 @@ fn Portion.repeats_station(self, next: Call) -> Bool {
 
 // Cancelled calls are left out, since they often keep their old times when the others change.
 fn Portion.goes_back_in_time(self, next: Call) -> Bool {
-  last = @last_running_call() else return false
-  before = last.departs else last.arrives else panic("every call has a time")
-  after = next.arrives else next.departs else panic("every call has a time")
-  not next.is_cancelled and after < before
+  not next.is_cancelled and @has_gone_past(next)
 }
+
+fn Portion.has_gone_past(self, next: Call) -> Bool {
+  @last_running_call() is some(last) and next.start() < last.end()
+}
+
+// A train can come back to a station, as on a circular line, but only later. Any other second row
+// is about the same stop, and there's no telling which of the two is right.
+fn Portion.repeats_stop(self, next: Call) -> Bool {
+  @calls.any(call => {
+    call.station.key == next.station.key
+      and if call.is_cancelled {
+        not next.is_cancelled and next.start() <= call.end()
+      } else {
+        next.start() <= call.end() or @has_gone_past(next)
+      }
+  })
+}
+
+fn Call.start(self) -> Time { @arrives else @departs else panic("every call has a time") }
+
+fn Call.end(self) -> Time { @departs else @arrives else panic("every call has a time") }

@@ -99,3 +99,39 @@ test "a cut that ends at a cancelled stop doesn't hide the rows above it" {
     ..,
   }
 }
+
+const a_to_c = "T2,,A,,09:00,1,\nT2,,B,09:30,09:31,1,\nT2,,C,10:00,,1,"
+
+test "refuses a stop that's listed again as cancelled, whatever times that row has kept" {
+  cancelled =
+    each("B,09:30,09:31,1", "b,09:25,09:26,", "B,09:35,09:36,1", "B,,09:31,1", "A,,09:00,1")
+  expect with_rows("{a_to_c}\nT2,,{cancelled},cancelled") fails BadRow { line: 5, .. }
+  expect with_rows("{a_to_c}\nT3,,A,,11:00,1,\nT2,,B,09:30,09:31,1,cancelled") fails BadRow {
+    line: 6,
+    message: "train T2 already has a row for this stop at B, but a stop is one row",
+  }
+}
+
+test "refuses a stop that's listed as cancelled and again as running" {
+  expect with_rows("T2,,B,09:30,09:31,1,cancelled\n{a_to_c}") fails BadRow { line: 4, .. }
+}
+
+test "refuses a stop that's listed twice, even if the train takes no time to get anywhere" {
+  status = each("", "cancelled")
+  expect with_rows("1,,A,,09:00,1,\n1,,B,09:00,,1,\n1,,A,,09:00,4,{status}") fails BadRow {
+    line: 4,
+    ..,
+  }
+}
+
+test "either lap of a circular line can be cancelled" {
+  first = each("", "cancelled")
+  second = each("", "cancelled")
+  lines = """
+    1,,A,,09:00,1,{first}
+    1,,B,09:10,09:11,1,
+    1,,A,09:20,09:21,1,{second}
+    1,,C,09:30,,1,
+    """
+  expect runs(lines) == ["1:ABAC"]
+}
