@@ -36,9 +36,11 @@ Bookings
 
 Trains
 - Portions with the same times and platforms at both stops count as one train, even with different
-  numbers, and the sheet names them all. Portions with the same number never make a tie.
+  numbers, and the sheet names them all. That train has all of their numbers. Portions with the same
+  number never make a tie: of those that nothing counts against, the first by number and then by
+  name is taken.
 - A running train that's just as near as a cancelled one is taken to be its replacement. A cancelled
-  portion doesn't count against another portion of the same train.
+  portion doesn't count against a train that has its number.
 - A stop with no departure, followed by one with no arrival, means that the train doesn't run between
   them, even if either is cancelled or only cancelled stops lie between. Otherwise a cancelled stop
   only means that it passes through.

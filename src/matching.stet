@@ -56,32 +56,51 @@ pub fn identify(today: Timetable, leg: Leg, tolerance: Minutes) -> Match {
     every other in result.coupled { serves(today, leg, tolerance, other) }
   }
 
-  fitting = direct_rides(today, leg).filter(ride => {
+  var fitting = direct_rides(today, leg).filter(ride => {
     is_near(ride.board.time, leg.departs, tolerance)
       and is_near(ride.alight.time, leg.arrives, tolerance)
   })
 
+  fitting.sort_by(ride => ride.rank(leg))
   running = fitting.filter(ride => not ride.is_cancelled)
-  best = running.min_by(ride => ride.drift(leg)) else fail Mismatch.cancelled(
-    fitting.min_by(ride => ride.drift(leg)) else fail Mismatch.no_train
-  )
+  nearest =
+    running.first() else fail Mismatch.cancelled(fitting.first() else fail Mismatch.no_train)
+  train = with_coupled(nearest, running)
+  mismatch = objection(today, leg, fitting, train) else return train
 
+  // A portion that's just as near may run under more numbers, and so escape the objection.
+  running
+      .filter(ride => ride.drift(leg) == nearest.drift(leg))
+      .map(ride => with_coupled(ride, running))
+      .first_where(other => objection(today, leg, fitting, other) is none)
+    else fail mismatch
+}
+
+fn with_coupled(ride: Ride, running: [Ride]) -> Match {
+  Match { ride, coupled: running.filter(other => other != ride and other.is_same_trip(ride)) }
+}
+
+pub fn Match.has_number(self, train: Name) -> Bool {
+  @ride.train.key == train.key or @coupled.any(other => other.train.key == train.key)
+}
+
+// Why `train`, which is as near as any that runs, can't be taken for the booked one.
+fn objection(today: Timetable, leg: Leg, fitting: [Ride], train: Match) -> Mismatch? {
+  best = train.ride
   for other in fitting {
-    if other.train.key == best.train.key or other.is_same_trip(best) { continue }
+    if train.has_number(other.train) { continue }
 
     // A cancelled train that only ties has been replaced, which is one way to renumber it.
     if other.is_cancelled {
-      if other.drift(leg) < best.drift(leg) { fail Mismatch.cancelled(other) }
+      if other.drift(leg) < best.drift(leg) { return :cancelled(other) }
     } else if other.drift(leg) == best.drift(leg) {
-      fail Mismatch.ambiguous(best, other)
+      return :ambiguous(best, other)
     }
   }
 
-  if leg.train is some(booked) and is_listed_nearer(today, booked, leg, best) {
-    fail Mismatch.doubtful(best, booked)
-  }
-
-  Match { ride: best, coupled: running.filter(other => other != best and other.is_same_trip(best)) }
+  booked = try leg.train
+  if train.has_number(booked) or not is_listed_nearer(today, booked, leg, best) { return none }
+  :doubtful(best, booked)
 }
 
 // Every ride between the leg's stations, at any time of day, including those that are cancelled.
@@ -119,6 +138,11 @@ pub fn Ride.drift(self, leg: Leg) -> Int {
   (@board.time - leg.departs).abs() + (@alight.time - leg.arrives).abs()
 }
 
+// Puts the nearest first, and breaks a tie in a way that doesn't depend on the order of the trains.
+pub fn Ride.rank(self, leg: Leg) -> (Int, Str, Str) {
+  (@drift(leg), @train.key, if @portion is some(name) { name.key[..] } else { "" })
+}
+
 // Portions that share both platforms and times are one train, whatever their numbers.
 fn Ride.is_same_trip(self, other: Ride) -> Bool {
   @board.is_same(other.board) and @alight.is_same(other.alight)
@@ -131,7 +155,6 @@ fn Stop.is_same(self, other: Stop) -> Bool {
 // A number never identifies a train, but it can cast doubt. If the booked number keeps one of the
 // booked times better than `best` does, it has probably been shortened, and `best` is its neighbor.
 fn is_listed_nearer(today: Timetable, booked: Name, leg: Leg, best: Ride) -> Bool {
-  if best.train.key == booked.key { return false }
   leaves_nearer = today.calls_at(leg.from).any(position => {
     today.portions[position.portion].train.key == booked.key
       and is_nearer(today.call(position).departs, best.board.time, leg.departs)

@@ -1,8 +1,8 @@
 import ./examples { booked_leg, direct, timetable_of }
 
 // The train and portion of each ride that's accepted.
-fn accepted(lines: Str) -> Text {
-  found = identify(timetable_of(lines), booked_leg(), 10)
+fn accepted(lines: Str, leg: Leg = booked_leg(), tolerance: Minutes = 10) -> Text {
+  found = identify(timetable_of(lines), leg, tolerance)
   ([found.ride] + found.coupled)
     .map(ride => "{ride.train} {ride.portion?.text else "-"}")
     .join(", ")
@@ -37,6 +37,27 @@ test "portions that run together are one train" {
   expect accepted(front + direct("8", "09:00", "10:00")) == "7 front, 8 -"
   expect accepted(front + "7,rear,A,,09:00,1,\n7,rear,C,10:00,,3,") == "7 front"
   expect accepted(front + "8,,A,,09:00,4,\n8,,C,10:00,,3,") fails :ambiguous(_, _)
+}
+
+test "a cancelled portion doesn't count against a train that its other portion is coupled to" {
+  t1 = direct("T1", "09:02", "10:02")
+  t2 = """
+    T2,front,A,,09:02,1,
+    T2,front,C,10:02,,2,
+    T2,rear,A,,09:00,1,cancelled
+    T2,rear,C,10:00,,2,cancelled
+
+    """
+  lines = each(t1 + t2, t2 + t1)
+  booked: Name? = each(some(Name("T2")), some(Name("T1")), none)
+  expect accepted(lines, Leg { ..booked_leg(), train: booked }) == "T1 -, T2 front"
+}
+
+test "a portion doesn't tie with a train that its other portion is coupled to" {
+  front = "7,front,A,,09:00,1,\n7,front,C,10:00,,3,\n"
+  rear = "7,rear,A,,09:00,1,\n7,rear,C,10:00,,2,\n"
+  other = direct("8", "09:00", "10:00")
+  expect accepted(each(front + rear + other, other + rear + front)) == "7 rear, 8 -"
 }
 
 test "the train has to pick up at the first stop, and then set down at the second" {
@@ -79,8 +100,9 @@ data Run { at_a: Stopping, at_c: Stopping, leaves: Shift, arrives: Shift, uses_b
 // Stopping has two cases, so that it's generated more often.
 type Stopping = stops | also_stops | cancelled | absent
 
-const run_trains = ["7", "7", "8", "1A10"]
-const run_portions = ["front", "rear", "", ""]
+// These are in the order in which ties are broken.
+const run_trains = ["6", "7", "7", "8"]
+const run_portions = ["", "front", "rear", ""]
 
 fn rows_of(number: Int, run: Run) -> Text {
   start = "{run_trains[number]},{run_portions[number]}"
@@ -101,41 +123,75 @@ fn rows_of(number: Int, run: Run) -> Text {
   lines
 }
 
-// The run to accept with a tolerance of 2 minutes, by the rules as README.md and NOTES.md word
+fn Run.distance(self) -> Int { @leaves.abs() + @arrives.abs() }
+
+fn Run.is_cancelled(self) -> Bool { @at_a is :cancelled or @at_c is :cancelled }
+
+fn Run.trip(self) -> (Int, Int, Bool) { (@leaves, @arrives, @uses_bay) }
+
+// The runs to accept with a tolerance of 2 minutes, by the rules as README.md and NOTES.md word
 // them.
-fn model_choice(runs: [Run]) -> Int? {
-  var fitting = List<(Int, Bool, Int)>()
-  for number, run in runs {
-    if run.at_a is :absent or run.at_c is :absent { continue }
-    if run.leaves.abs() > 2 or run.arrives.abs() > 2 { continue }
-    is_cancelled = run.at_a is :cancelled or run.at_c is :cancelled
-    fitting.push((run.leaves.abs() + run.arrives.abs(), is_cancelled, number))
+fn model_choice(runs: [Run], booked: Str) -> List<Int> {
+  all: List<Int> = [0, 1, 2, 3]
+  fitting = all.filter(at => {
+    run = runs[at]
+    run.at_a is not :absent
+      and run.at_c is not :absent
+      and max(run.leaves.abs(), run.arrives.abs()) <= 2
+  })
+
+  running = fitting.filter(at => not runs[at].is_cancelled())
+  for chosen in running {
+    best = runs[chosen]
+    if running.any(at => runs[at].distance() < best.distance()) { continue }
+
+    coupled = running.filter(at => runs[at].trip() == best.trip())
+    others = all.filter(at => not coupled.any(own => run_trains[own] == run_trains[at]))
+    has_rival = others.any(at => {
+      run = runs[at]
+      is_nearer = fitting.has(at) and run.distance() < best.distance()
+      is_tied = running.has(at) and run.distance() == best.distance()
+      leaves_nearer = run.at_a is not :absent and run.leaves.abs() < best.leaves.abs()
+      arrives_nearer = run.at_c is not :absent and run.arrives.abs() < best.arrives.abs()
+      is_nearer or is_tied or (run_trains[at] == booked and (leaves_nearer or arrives_nearer))
+    })
+
+    if not has_rival { return coupled }
   }
 
-  fitting.sort()
-  (distance, _, chosen) = try fitting.first_where(((_, is_cancelled, _)) => not is_cancelled)
-  best = runs[chosen]
-  for (other_distance, is_cancelled, number) in fitting {
-    other = runs[number]
-    is_coupled =
-      (other.leaves, other.arrives, other.uses_bay) == (best.leaves, best.arrives, best.uses_bay)
-    if is_coupled or run_trains[number] == run_trains[chosen] { continue }
-    if other_distance < distance or (other_distance == distance and not is_cancelled) {
-      return none
-    }
-  }
-
-  booked = runs[3]
-  if booked.at_a is not :absent and booked.leaves.abs() < best.leaves.abs() { return none }
-  if booked.at_c is not :absent and booked.arrives.abs() < best.arrives.abs() { return none }
-  chosen
+  []
 }
 
-test "accepts just the train that a plain model does" (runs: [Run; 4]) {
-  var lines = ""
-  for number, run in runs { lines.add(rows_of(number, run)) }
+fn expect_as_modeled(runs: [Run], booked: Str, orders: [[Int; 4]]) {
+  expected = model_choice(runs, booked)
+    .map(at => "{run_trains[at]} {if run_portions[at] == "" { "-" } else { run_portions[at] }}")
+    .join(", ")
+  leg = Leg { ..booked_leg(), train: Name(booked) }
+  for order in orders {
+    lines = order.map(at => rows_of(at, runs[at])).join("")
+    expect (accepted(lines, leg, 2) catch _ { "" }) == expected
+  }
+}
 
-  expected = model_choice(runs).map(number => "{run_trains[number]} {run_portions[number]}")
-  ride: Ride? = identify(timetable_of(lines), booked_leg(), 2).ride catch _ { none }
-  expect ride.map(found => "{found.train} {found.portion?.text else ""}") == expected
+// Each run comes first once.
+const four_orders = [[0, 1, 2, 3], [3, 2, 1, 0], [1, 3, 0, 2], [2, 0, 3, 1]]
+
+test "accepts just the train that a plain model does, in any order" (runs: [Run; 4]) {
+  expect_as_modeled(runs, each("6", "7", "8", "1A10"), four_orders)
+}
+
+// Generated runs are seldom coupled, so this tries every mix of a few that are.
+test "agrees with the model wherever portions are coupled, tied or cancelled" {
+  late = Run { at_a: :stops, at_c: :stops, leaves: 1, arrives: 1, uses_bay: false }
+  kinds = [
+    late,
+    Run { ..late, uses_bay: true },
+    Run { ..late, leaves: 0, arrives: 2 },
+    Run { ..late, leaves: 0, arrives: 0, at_c: :cancelled },
+    Run { ..late, leaves: 0, at_c: :absent },
+  ]
+  for mix in 0..625 {
+    runs = [1, 5, 25, 125].map(place => kinds[mix / place % 5])
+    for booked in ["7", "8"] { expect_as_modeled(runs, booked, four_orders[..2]) }
+  }
 }

@@ -46,8 +46,7 @@ fn board(leg: Leg, train: Match) -> Text {
 
 // Whether the number or a time on the passenger's confirmation is out of date.
 fn has_changed(leg: Leg, train: Match) -> Bool {
-  rides = [train.ride] + train.coupled
-  is_renumbered = leg.train is some(booked) and not rides.any(ride => ride.train.key == booked.key)
+  is_renumbered = leg.train is some(booked) and not train.has_number(booked)
   is_renumbered or train.ride.drift(leg) > 0
 }
 
