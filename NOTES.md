@@ -51,6 +51,7 @@ Trains
   unless both are cancelled. A later visit starts after the upper row ends and, if that row is
   running, not before any running stop above it. So a stop is cancelled by changing its row.
 - A passenger is called if one of their stops has no platform.
+- The order of the trains and portions in the timetable makes no difference to what's printed.
 - Two booked trains are always treated as a change, even if one train now makes both trips.
 
 Walks

@@ -87,3 +87,15 @@ test "names the nearest train that runs, and doesn't call a slower train shorten
 }
 
 expect list_for("") == "CALL LIST for 2027-01-07\n\nNobody to call.\n"
+
+test "the reasons don't depend on the order of the trains" {
+  (one, other) = each(
+    (direct("7", "08:30", "09:30"), direct("8", "09:30", "10:30")),
+    (direct("7", "08:58", "09:58"), direct("8", "09:02", "10:02")),
+    (direct("7", "09:00", "10:00", "cancelled"), direct("8", "09:00", "10:00", "cancelled")),
+    ("7,,A,,09:00,1,\n7,,B,09:30,,1,\n", "8,,A,,09:00,2,\n8,,B,09:30,,2,\n"),
+    ("7,,A,,12:00,1,\n7,,C,13:00,,1,\n8,,C,10:00,,1,\n", "9,,C,10:00,,2,\n"),
+    ("7,front,A,,09:00,1,\n7,rear,C,10:00,,1,\n", "7,middle,A,,09:00,1,\n"),
+  )
+  expect reasons(one + other) == reasons(other + one)
+}

@@ -48,7 +48,7 @@ pub fn find_clue(today: Timetable, leg: Leg, tolerance: Minutes) -> Clue? {
 pub fn nearest_ride(today: Timetable, leg: Leg) -> Ride? {
   matching.direct_rides(today, leg)
     .filter(ride => not ride.is_cancelled)
-    .min_by(ride => ride.drift(leg))
+    .min_by(ride => ride.rank(leg))
 }
 
 type Event = arrival | departure
@@ -75,6 +75,8 @@ fn sightings(
     }
   }
 
+  // The first that fits is named, which mustn't depend on the order of the trains.
+  found.sort_by(seen => (seen.portion.train.key[..], seen.portion.name?.key else ""))
   found
 }
 
