@@ -31,12 +31,14 @@ spec fn is_ride_on(portion: Portion, first: Call, second: Call, leg: Leg, ride: 
     and ride.is_cancelled == (first.is_cancelled or second.is_cancelled)
 }
 
-// One portion calls at both of the leg's stations, in order, just as the ride says.
+// One portion calls at both of the leg's stations, in order and with no cut between, just as the
+// ride says.
 pub spec fn is_in_timetable(today: Timetable, leg: Leg, ride: Ride) -> Bool {
   any portion in today.portions {
     any second in 0..portion.calls.size {
       any first in 0..second {
         is_ride_on(portion, portion.calls[first], portion.calls[second], leg, ride)
+          and timetable.runs_through(portion.calls, first, second)
       }
     }
   }
