@@ -31,55 +31,196 @@ spec fn is_ride_on(portion: Portion, first: Call, second: Call, leg: Leg, ride: 
     and ride.is_cancelled == (first.is_cancelled or second.is_cancelled)
 }
 
+spec fn is_ride_between(portion: Portion, start: Int, end: Int, leg: Leg, ride: Ride) -> Bool {
+  0 <= start < end < portion.calls.size
+    and is_ride_on(portion, portion.calls[start], portion.calls[end], leg, ride)
+    and timetable.runs_through(portion.calls, start, end)
+}
+
 // One portion calls at both of the leg's stations, in order and with no cut between, just as the
 // ride says.
 pub spec fn is_in_timetable(today: Timetable, leg: Leg, ride: Ride) -> Bool {
   any portion in today.portions {
-    any second in 0..portion.calls.size {
-      any first in 0..second {
-        is_ride_on(portion, portion.calls[first], portion.calls[second], leg, ride)
-          and timetable.runs_through(portion.calls, first, second)
-      }
+    any start in 0..portion.calls.size {
+      any end in start + 1..portion.calls.size { is_ride_between(portion, start, end, leg, ride) }
     }
   }
 }
 
-// Rule 1 of NOTES.md.
-pub spec fn serves(today: Timetable, leg: Leg, tolerance: Int, ride: Ride) -> Bool {
+// The ride is listed at about the booked times, though it may be cancelled.
+spec fn fits(today: Timetable, leg: Leg, tolerance: Int, ride: Ride) -> Bool {
+  opaque
   is_in_timetable(today, leg, ride)
-    and not ride.is_cancelled
     and leg.departs - tolerance <= ride.board.time <= leg.departs + tolerance
     and leg.arrives - tolerance <= ride.alight.time <= leg.arrives + tolerance
+}
+
+// Rule 1 of NOTES.md.
+pub spec fn serves(today: Timetable, leg: Leg, tolerance: Int, ride: Ride) -> Bool {
+  fits(today, leg, tolerance, ride) and not ride.is_cancelled
+}
+
+spec fn distance(leg: Leg, ride: Ride) -> Int {
+  (ride.board.time - leg.departs).abs() + (ride.alight.time - leg.arrives).abs()
+}
+
+pub spec fn are_coupled(one: Ride, other: Ride) -> Bool {
+  one.board.time == other.board.time
+    and one.board.platform?.key == other.board.platform?.key
+    and one.alight.time == other.alight.time
+    and one.alight.platform?.key == other.alight.platform?.key
+}
+
+// The ride, or one that's coupled to it, runs under this number.
+spec fn runs_as(today: Timetable, leg: Leg, tolerance: Int, ride: Ride, number: Name) -> Bool {
+  any other: Ride {
+    serves(today, leg, tolerance, other)
+      and are_coupled(ride, other)
+      and other.train.key == number.key
+  }
+}
+
+spec fn keeps_time_better(call: Call, leg: Leg, ride: Ride) -> Bool {
+  (call.station.key == leg.from.key
+      and call.departs is some(departure)
+      and (departure - leg.departs).abs() < (ride.board.time - leg.departs).abs())
+    or (call.station.key == leg.to.key
+      and call.arrives is some(arrival)
+      and (arrival - leg.arrives).abs() < (ride.alight.time - leg.arrives).abs())
+}
+
+spec fn has_nearer_call(today: Timetable, number: Name, leg: Leg, ride: Ride) -> Bool {
+  opaque
+  any portion in today.portions {
+    portion.train.key == number.key
+      and any call in portion.calls { keeps_time_better(call, leg, ride) }
+  }
+}
+
+spec fn is_nearest(today: Timetable, leg: Leg, tolerance: Int, ride: Ride) -> Bool {
+  serves(today, leg, tolerance, ride) and every other: Ride {
+    if serves(today, leg, tolerance, other) { distance(leg, ride) <= distance(leg, other) }
+  }
+}
+
+// No other train ties with the ride, or is cancelled and nearer, or casts doubt by its number.
+spec fn is_unrivaled(today: Timetable, leg: Leg, tolerance: Int, ride: Ride) -> Bool {
+  every other: Ride {
+    if fits(today, leg, tolerance, other)
+        and not runs_as(today, leg, tolerance, ride, other.train) {
+      if other.is_cancelled {
+        distance(leg, other) >= distance(leg, ride)
+      } else {
+        distance(leg, other) != distance(leg, ride)
+      }
+    }
+  }
+    and if leg.train is some(booked) {
+      runs_as(today, leg, tolerance, ride, booked) or not has_nearer_call(today, booked, leg, ride)
+    }
+}
+
+// "Which train is the booked one" in README.md. Nothing here reads the order of the trains.
+spec fn is_booked_train(today: Timetable, leg: Leg, tolerance: Int, ride: Ride) -> Bool {
+  is_nearest(today, leg, tolerance, ride) and is_unrivaled(today, leg, tolerance, ride)
+}
+
+// `coupled` has every other running portion that makes the same trip, and nothing else.
+spec fn names_all_coupled(today: Timetable, leg: Leg, tolerance: Int, train: Match) -> Bool {
+  every other: Ride {
+    train.coupled.has(other)
+      == (other != train.ride
+        and serves(today, leg, tolerance, other)
+        and are_coupled(train.ride, other))
+  }
+}
+
+// Reordering the trains changes neither whether a booked train is found, nor which rides qualify.
+pub proof fn order_of_trains_is_ignored(
+  one: Timetable,
+  other: Timetable,
+  leg: Leg,
+  tolerance: Minutes,
+  ride: Ride,
+) {
+  require is_permutation(one.portions, other.portions)
+  claim is_booked_train(one, leg, tolerance, ride) == is_booked_train(other, leg, tolerance, ride)
+
+  prove every portion: Portion { one.portions.has(portion) == other.portions.has(portion) }
+  prove every each_ride: Ride {
+    fits(one, leg, tolerance, each_ride) == fits(other, leg, tolerance, each_ride)
+  }
+
+  prove every number: Name {
+    has_nearer_call(one, number, leg, ride) == has_nearer_call(other, number, leg, ride)
+  }
 }
 
 pub fn identify(today: Timetable, leg: Leg, tolerance: Minutes) -> Match {
   claim if succeeds { serves(today, leg, tolerance, result.ride) }
   claim if succeeds {
-    every other in result.coupled { serves(today, leg, tolerance, other) }
+    every other in result.coupled {
+      serves(today, leg, tolerance, other) and are_coupled(result.ride, other)
+    }
   }
 
-  var fitting = direct_rides(today, leg).filter(ride => {
+  claim if succeeds { is_booked_train(today, leg, tolerance, result.ride) }
+  claim if succeeds { names_all_coupled(today, leg, tolerance, result) }
+  claim if fails {
+    every ride: Ride { not is_booked_train(today, leg, tolerance, ride) }
+  }
+
+  fitting = fitting_rides(today, leg, tolerance)
+  running = fitting.filter(ride => not ride.is_cancelled)
+  nearest =
+    running.first() else fail Mismatch.cancelled(fitting.first() else fail Mismatch.no_train)
+  train = with_coupled(nearest, fitting)
+  mismatch = objection(today, leg, tolerance, fitting, train) else return train
+
+  // A portion that's just as near may run under more numbers, and so escape the objection.
+  for at, ride in running {
+    invariant every done in 0..at { not is_booked_train(today, leg, tolerance, running[done]) }
+
+    if ride.drift(leg) > nearest.drift(leg) { continue }
+    other = with_coupled(ride, fitting)
+    if objection(today, leg, tolerance, fitting, other) is none { return other }
+  }
+
+  fail mismatch
+}
+
+// The rides at about the booked times, nearest first.
+fn fitting_rides(today: Timetable, leg: Leg, tolerance: Minutes) -> List<Ride> {
+  claim every ride: Ride { result.has(ride) == fits(today, leg, tolerance, ride) }
+  claim every at in 0..result.size {
+    every before in 0..at { distance(leg, result[before]) <= distance(leg, result[at]) }
+  }
+
+  var rides = direct_rides(today, leg).filter(ride => {
     is_near(ride.board.time, leg.departs, tolerance)
       and is_near(ride.alight.time, leg.arrives, tolerance)
   })
 
-  fitting.sort_by(ride => ride.rank(leg))
-  running = fitting.filter(ride => not ride.is_cancelled)
-  nearest =
-    running.first() else fail Mismatch.cancelled(fitting.first() else fail Mismatch.no_train)
-  train = with_coupled(nearest, running)
-  mismatch = objection(today, leg, fitting, train) else return train
-
-  // A portion that's just as near may run under more numbers, and so escape the objection.
-  running
-      .filter(ride => ride.drift(leg) == nearest.drift(leg))
-      .map(ride => with_coupled(ride, running))
-      .first_where(other => objection(today, leg, fitting, other) is none)
-    else fail mismatch
+  rides.sort_by(ride => ride.rank(leg))
+  rides
 }
 
-fn with_coupled(ride: Ride, running: [Ride]) -> Match {
-  Match { ride, coupled: running.filter(other => other != ride and other.is_same_trip(ride)) }
+fn with_coupled(ride: Ride, fitting: [Ride]) -> Match {
+  claim result.ride == ride
+  claim every other: Ride {
+    result.coupled.has(other)
+      == (fitting.has(other)
+        and other != ride
+        and not other.is_cancelled
+        and are_coupled(ride, other))
+  }
+
+  Match {
+    ride,
+    coupled: fitting.filter(
+      other => not other.is_cancelled and other != ride and other.is_same_trip(ride)
+    ),
+  }
 }
 
 pub fn Match.has_number(self, train: Name) -> Bool {
@@ -87,7 +228,22 @@ pub fn Match.has_number(self, train: Name) -> Bool {
 }
 
 // Why `train`, which is as near as any that runs, can't be taken for the booked one.
-fn objection(today: Timetable, leg: Leg, fitting: [Ride], train: Match) -> Mismatch? {
+fn objection(
+  today: Timetable,
+  leg: Leg,
+  tolerance: Minutes,
+  fitting: [Ride],
+  train: Match,
+) -> Mismatch? {
+  proved require every ride: Ride { fitting.has(ride) == fits(today, leg, tolerance, ride) }
+  proved require serves(today, leg, tolerance, train.ride)
+    and names_all_coupled(today, leg, tolerance, train)
+  claim (result is none) == is_unrivaled(today, leg, tolerance, train.ride)
+
+  prove every number: Name {
+    train.has_number(number) == runs_as(today, leg, tolerance, train.ride, number)
+  }
+
   best = train.ride
   for other in fitting {
     if train.has_number(other.train) { continue }
@@ -108,24 +264,70 @@ fn objection(today: Timetable, leg: Leg, fitting: [Ride], train: Match) -> Misma
 // Every ride between the leg's stations, at any time of day, including those that are cancelled.
 pub fn direct_rides(today: Timetable, leg: Leg) -> List<Ride> {
   claim every ride in result { is_in_timetable(today, leg, ride) }
+  claim every ride: Ride {
+    if is_in_timetable(today, leg, ride) { result.has(ride) }
+  }
 
+  positions = today.calls_at(leg.from)
   var rides = List<Ride>()
-  for position in today.calls_at(leg.from) {
-    portion = today.portions[position.portion]
-    first = portion.calls[position.call]
-    departs = first.departs else continue
-    for later in position.call + 1..portion.end_of_run(position.call) {
-      second = portion.calls[later]
-      if second.station.key != leg.to.key { continue }
-      arrives = second.arrives else continue
-      rides.push(Ride {
-        train: portion.train,
-        portion: portion.name,
-        board: Stop { time: departs, platform: first.platform },
-        alight: Stop { time: arrives, platform: second.platform },
-        is_cancelled: first.is_cancelled or second.is_cancelled,
-      })
+  for at, position in positions {
+    invariant every ride in rides { is_in_timetable(today, leg, ride) }
+    invariant every done in 0..at {
+      has_rides_from(rides, today.portions[positions[done].portion], positions[done].call, leg)
     }
+
+    rides.append(rides_from(today.portions[position.portion], position.call, leg))
+  }
+
+  prove every at, portion in today.portions {
+    every start in 0..portion.calls.size {
+      if portion.calls[start].station.key == leg.from.key {
+        positions.has(timetable.Position { portion: at, call: start })
+          and has_rides_from(rides, portion, start, leg)
+      }
+    }
+  }
+
+  rides
+}
+
+spec fn has_rides_from(rides: [Ride], portion: Portion, start: Int, leg: Leg) -> Bool {
+  every ride: Ride {
+    every end in start + 1..portion.calls.size {
+      if is_ride_between(portion, start, end, leg, ride) { rides.has(ride) }
+    }
+  }
+}
+
+// The rides that start at one call of a portion. On a circular line there may be several.
+fn rides_from(portion: Portion, start: Size, leg: Leg) -> List<Ride> {
+  require start < portion.calls.size
+  proved require portion.calls[start].station.key == leg.from.key
+  claim every ride: Ride {
+    result.has(ride) == any end in start + 1..portion.calls.size {
+      is_ride_between(portion, start, end, leg, ride)
+    }
+  }
+
+  first = portion.calls[start]
+  departs = first.departs else return []
+  var rides = List<Ride>()
+  for later in start + 1..portion.end_of_run(start) {
+    invariant every ride: Ride {
+      rides.has(ride)
+        == any end in start + 1..later { is_ride_between(portion, start, end, leg, ride) }
+    }
+
+    second = portion.calls[later]
+    if second.station.key != leg.to.key { continue }
+    arrives = second.arrives else continue
+    rides.push(Ride {
+      train: portion.train,
+      portion: portion.name,
+      board: Stop { time: departs, platform: first.platform },
+      alight: Stop { time: arrives, platform: second.platform },
+      is_cancelled: first.is_cancelled or second.is_cancelled,
+    })
   }
 
   rides
@@ -157,6 +359,8 @@ fn Stop.is_same(self, other: Stop) -> Bool {
 // A number never identifies a train, but it can cast doubt. If the booked number keeps one of the
 // booked times better than `best` does, it has probably been shortened, and `best` is its neighbor.
 fn is_listed_nearer(today: Timetable, booked: Name, leg: Leg, best: Ride) -> Bool {
+  claim result == has_nearer_call(today, booked, leg, best)
+
   leaves_nearer = today.calls_at(leg.from).any(position => {
     today.portions[position.portion].train.key == booked.key
       and is_nearer(today.call(position).departs, best.board.time, leg.departs)

@@ -135,6 +135,13 @@ spec fn is_at_station(portions: [Portion], position: Position, key: Str) -> Bool
 }
 
 pub fn Timetable.calls_at(self, station: Name) -> [Position] {
+  claim every position in result { is_at_station(@portions, position, station.key) }
+  claim every at, portion in @portions {
+    every number, call in portion.calls {
+      if call.station.key == station.key { result.has(Position { portion: at, call: number }) }
+    }
+  }
+
   @calls_by_station.get(station.key) else return []
 }
 
