@@ -100,6 +100,7 @@ spec fn stage_works(day: Day, journey: Journey, stages: [Stage], at: Int) -> Boo
   matching.serves(day.timetable, leg, day.allowances.tolerance, stage.train.ride)
     and every other in stage.train.coupled {
       matching.serves(day.timetable, leg, day.allowances.tolerance, other)
+        and matching.are_coupled(stage.train.ride, other)
     }
     and if at == 0 {
       starts_well(day, journey, stage.approach, leaving)

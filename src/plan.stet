@@ -27,7 +27,10 @@ pub fn make(day: Day, all: [Booking]) -> Plan {
       != result.calls.any(call => call.booking == at)
   }
 
-  // Only a journey that works is on the sheet, and it has all of its meetings.
+  claim every meeting in result.meetings { meeting.booking < all.size }
+  claim every call in result.calls { call.booking < all.size }
+
+  // Only a journey that works is on the sheet, and it has all of its meetings and no others.
   claim every at, booking in all {
     is_on_sheet_if_it_works(day, at, journeys.check(day, booking), result.meetings)
       and is_called_if_broken(at, journeys.check(day, booking), result.calls)
@@ -40,12 +43,14 @@ pub fn make(day: Day, all: [Booking]) -> Plan {
 spec fn is_on_sheet_if_it_works(day: Day, at: Int, verdict: Verdict, meetings: [Meeting]) -> Bool {
   match verdict {
     :works(journey, itinerary) => is_met_throughout(day, at, journey, itinerary, meetings)
+      and has_no_other_meetings(day, at, journey, itinerary, meetings)
     :broken(_) => every meeting in meetings { meeting.booking != at }
   }
 }
 
 fn meeting_sheet(day: Day, verdicts: [Verdict]) -> List<Meeting> {
   claim every at, verdict in verdicts { is_on_sheet_if_it_works(day, at, verdict, result) }
+  claim every meeting in result { meeting.booking < verdicts.size }
 
   var meetings = List<Meeting>()
   for at, verdict in verdicts {
@@ -64,12 +69,14 @@ fn meeting_sheet(day: Day, verdicts: [Verdict]) -> List<Meeting> {
 spec fn is_called_if_broken(at: Int, verdict: Verdict, calls: [PhoneCall]) -> Bool {
   match verdict {
     :works(_, _) => every call in calls { call.booking != at }
-    :broken(problems) => any call in calls { call.booking == at and call.problems == problems }
+    :broken(problems) => calls.count(call => call.booking == at) == 1
+      and any call in calls { call.booking == at and call.problems == problems }
   }
 }
 
 fn call_list(day: Day, all: [Booking], verdicts: [Verdict]) -> List<PhoneCall> {
   claim every at, verdict in verdicts { is_called_if_broken(at, verdict, result) }
+  claim every call in result { call.booking < verdicts.size }
 
   var calls = List<PhoneCall>()
   for at, verdict in verdicts {
@@ -89,43 +96,43 @@ fn urgency(day: Day, booking: Booking) -> (Int, Int, Int) {
   }
 }
 
-spec fn is_met(
-  meetings: [Meeting],
-  booking: Int,
-  station: Name,
-  platform: Name?,
-  time: Int,
-  task: Task,
-) -> Bool {
-  any meeting in meetings {
-    meeting.booking == booking
-      and meeting.station == station
-      and meeting.platform == platform
-      and meeting.time == time
-      and meeting.task == task
-  }
+spec fn is_at(meeting: Meeting, station: Name, platform: Name?, time: Int, task: Task) -> Bool {
+  meeting.station == station
+    and meeting.platform == platform
+    and meeting.time == time
+    and meeting.task == task
 }
 
-spec fn is_met_on_and_off(
+spec fn is_welcome(journey: Journey, itinerary: Itinerary, meeting: Meeting) -> Bool {
+  first = itinerary.stages.first() else return false
+  is_at(meeting, journey.legs[0].from, none, journey.meet, :welcome(first))
+}
+
+spec fn helps_on(
   day: Day,
-  booking: Int,
   journey: Journey,
   itinerary: Itinerary,
   at: Int,
-  meetings: [Meeting],
+  meeting: Meeting,
 ) -> Bool {
   leg = journey.legs.get(at) else return false
   stage = itinerary.stages.get(at) else return false
-  ride = stage.train.ride
-  ready = ride.board.time - day.allowances.boarding - journey.needs.extra_minutes
+  stop = stage.train.ride.board
+  ready = stop.time - day.allowances.boarding - journey.needs.extra_minutes
+  is_at(meeting, leg.from, stop.platform, ready, :board(leg, stage.train))
+}
+
+spec fn helps_off(journey: Journey, itinerary: Itinerary, at: Int, meeting: Meeting) -> Bool {
+  leg = journey.legs.get(at) else return false
+  stage = itinerary.stages.get(at) else return false
+  stop = stage.train.ride.alight
   onward = if at + 1 < itinerary.stages.size {
     Task.change(stage.train, itinerary.stages[at + 1])
   } else {
     Task.leave(stage.train, itinerary.way_out)
   }
 
-  is_met(meetings, booking, leg.from, ride.board.platform, ready, :board(leg, stage.train))
-    and is_met(meetings, booking, leg.to, ride.alight.platform, ride.alight.time, onward)
+  is_at(meeting, leg.to, stop.platform, stop.time, onward)
 }
 
 // Rule 5 of NOTES.md. The tasks are the checked itinerary's own trains and routes.
@@ -137,22 +144,43 @@ spec fn is_met_throughout(
   meetings: [Meeting],
 ) -> Bool {
   itinerary.stages.size == journey.legs.size
-    and is_met(
-      meetings,
-      booking,
-      journey.legs[0].from,
-      none,
-      journey.meet,
-      :welcome(itinerary.stages[0]),
-    )
+    and any meeting in meetings {
+      meeting.booking == booking and is_welcome(journey, itinerary, meeting)
+    }
     and every at in 0..journey.legs.size {
-      is_met_on_and_off(day, booking, journey, itinerary, at, meetings)
+      any meeting in meetings {
+        meeting.booking == booking and helps_on(day, journey, itinerary, at, meeting)
+      }
+        and any meeting in meetings {
+          meeting.booking == booking and helps_off(journey, itinerary, at, meeting)
+        }
+    }
+}
+
+spec fn is_due(day: Day, journey: Journey, itinerary: Itinerary, meeting: Meeting) -> Bool {
+  is_welcome(journey, itinerary, meeting) or any at in 0..journey.legs.size {
+    helps_on(day, journey, itinerary, at, meeting) or helps_off(journey, itinerary, at, meeting)
+  }
+}
+
+// Nobody is sent to meet the passenger anywhere else, and no meeting is listed twice.
+spec fn has_no_other_meetings(
+  day: Day,
+  booking: Int,
+  journey: Journey,
+  itinerary: Itinerary,
+  meetings: [Meeting],
+) -> Bool {
+  meetings.count(meeting => meeting.booking == booking) == 1 + 2 * journey.legs.size
+    and every meeting in meetings {
+      meeting.booking != booking or is_due(day, journey, itinerary, meeting)
     }
 }
 
 fn meetings_for(day: Day, booking: Size, journey: Journey, itinerary: Itinerary) -> List<Meeting> {
   require itinerary.stages.size == journey.legs.size
   claim is_met_throughout(day, booking, journey, itinerary, result)
+  claim has_no_other_meetings(day, booking, journey, itinerary, result)
   claim every meeting in result { meeting.booking == booking }
 
   stages = itinerary.stages
