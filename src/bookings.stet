@@ -25,32 +25,92 @@ const columns = [
   "from", "departs", "to", "arrives", "train",
 ]
 
+data KeyedRow { reference: Name, row: Row }
+
 // A row with no reference fails the whole file, since it might be part of any booking.
 pub fn parse(text: Str) -> List<Booking> {
-  var rows_by_reference = Map<Text, List<Row>>()
-  rows.each_row(text, columns, row => {
-    rows_by_reference.get_or_insert(row.name("booking").key, []).push(row)
-  })
+  var all = List<KeyedRow>()
+  rows.each_row(text, columns, row => all.push(KeyedRow { reference: row.name("booking"), row }))
+  group(all)
+}
+
+spec fn rows_with(all: [KeyedRow], key: Str) -> [KeyedRow] {
+  all.filter(keyed => keyed.reference.key == key)
+}
+
+fn group(take all: List<KeyedRow>) -> List<Booking> {
+  // Rule 4 of NOTES.md starts here: each reference in the file makes exactly one booking.
+  claim every keyed in old all {
+    any booking in result { booking.reference.key == keyed.reference.key }
+  }
+
+  claim every at, booking in result {
+    every other in 0..at { result[other].reference.key != booking.reference.key }
+  }
+
+  claim every booking in result {
+    is_read_from(booking, rows_with(old all, booking.reference.key))
+  }
+
+  var rows_by_reference = Map<Text, List<KeyedRow>>()
+  for at, keyed in take all {
+    invariant every done in (old all)[..at] { rows_by_reference.has(done.reference.key) }
+    invariant every key, its_rows in rows_by_reference {
+      its_rows.size > 0
+        and its_rows[0].reference.key == key
+        and identical(its_rows[..], rows_with((old all)[..at], key))
+    }
+
+    rows_by_reference.get_or_insert(keyed.reference.key, []).push(keyed)
+  }
 
   rows_by_reference.map((_, its_rows) => parse_booking(its_rows))
 }
 
-fn parse_booking(its_rows: [Row]) -> Booking {
+// A journey has the date, meeting time and needs of its first row, and a train for each of its
+// rows, in order. Each train leaves from the station where the one before it arrives.
+spec fn is_read_from(booking: Booking, its_rows: [KeyedRow]) -> Bool {
+  its_rows.size > 0 and if booking.details is :journey(journey) { is_journey_of(journey, its_rows) }
+}
+
+spec fn is_journey_of(journey: Journey, its_rows: [KeyedRow]) -> Bool {
+  opaque
+  first = its_rows.first()?.row else return false
+  journey.legs.size == its_rows.size
+    and every at in 1..journey.legs.size {
+      journey.legs[at].from.key == journey.legs[at - 1].to.key
+    }
+    and first.yes_or_no("step_free") returns is_step_free
+    and first.minutes("extra_minutes") returns extra_minutes
+    and journey.needs == Needs { is_step_free, extra_minutes }
+    and first.time("meet") returns meet
+    and journey.meet == meet
+    and time.Date.read(first.cell("date")) == journey.date
+    and every at, leg in journey.legs {
+      parse_leg(its_rows[at].row) returns read_leg and read_leg == leg
+    }
+}
+
+fn parse_booking(its_rows: [KeyedRow]) -> Booking {
+  claim result.reference == its_rows[0].reference and is_read_from(result, its_rows)
+
   Booking {
-    reference: Name(its_rows[0].cell("booking")),
+    reference: its_rows[0].reference,
     passenger: first_given(its_rows, "passenger"),
     phone: first_given(its_rows, "phone"),
     details: Details.journey(parse_journey(its_rows)) catch e { :unreadable(e) },
   }
 }
 
-fn first_given(its_rows: [Row], column: Str) -> Text {
-  row = its_rows.first_where(each_row => not each_row.cell(column).is_empty()) else return ""
-  row.cell(column)
+fn first_given(its_rows: [KeyedRow], column: Str) -> Text {
+  given = its_rows.first_where(keyed => not keyed.row.cell(column).is_empty()) else return ""
+  given.row.cell(column)
 }
 
-fn parse_journey(its_rows: [Row]) -> Journey {
-  first = its_rows[0]
+fn parse_journey(its_rows: [KeyedRow]) -> Journey {
+  claim if succeeds { is_journey_of(result, its_rows) }
+
+  first = its_rows[0].row
   date =
     time.Date.read(first.cell("date")) else fail first.misfit("date", "a date such as 2027-01-07")
   needs = Needs {
@@ -60,7 +120,12 @@ fn parse_journey(its_rows: [Row]) -> Journey {
 
   meet = first.time("meet")
   var legs: List<Leg> = [parse_leg(first)]
-  for row in its_rows[1..] {
+  for at in 1..its_rows.size {
+    invariant legs.size == at and every done, leg in legs {
+      parse_leg(its_rows[done].row) returns read_leg and read_leg == leg
+    }
+
+    row = its_rows[at].row
     check_same_journey(first, row)
     leg = parse_leg(row)
     check_follows(legs[legs.size - 1], leg, row)
