@@ -21,14 +21,53 @@ pub fn Route.minutes(self) -> Int { @walks.sum(walk => walk.minutes) }
 // Where a passenger is met, and where their journey ends.
 pub const entrance = Name("entrance")
 
-// The key is a station's and a place's.
-pub type Stations { walks_by_place: Map<(Text, Text), List<Walk>> = Map() }
+// What one row of the file says, in one of its two directions.
+data Listing { station: Name, from: Name, walk: Walk }
+
+pub type Stations {
+  walks_by_place: Map<(Text, Text), List<Walk>> = Map(),  // The key is a station's and a place's.
+  listed: ProofOnly<List<Listing>> = proof_only([]),
+}
+  // Every walk comes from a row, and is closed just if a row closes that way. No row is left out.
+  claim every place, walks in @walks_by_place {
+    every walk in walks {
+      any listing in @listed { gives(listing, place, walk) }
+        and walk.is_closed == any listing in @listed { closes(listing, place, walk) }
+    }
+  }
+  claim every listing in @listed {
+    @walks_by_place.get(start_of(listing)) is some(walks)
+      and any walk in walks { gives(listing, start_of(listing), walk) }
+  }
+
+spec fn start_of(listing: Listing) -> (Text, Text) { (listing.station.key, listing.from.key) }
+
+spec fn is_about(listing: Listing, place: (Text, Text), walk: Walk) -> Bool {
+  start_of(listing) == place and listing.walk.to.key == walk.to.key and listing.walk.way == walk.way
+}
+
+spec fn gives(listing: Listing, place: (Text, Text), walk: Walk) -> Bool {
+  is_about(listing, place, walk) and listing.walk.minutes == walk.minutes
+}
+
+spec fn closes(listing: Listing, place: (Text, Text), walk: Walk) -> Bool {
+  is_about(listing, place, walk) and listing.walk.is_closed
+}
 
 pub fn Stations.walks_from(self, station: Name, place: Name) -> [Walk] {
+  claim every walk in result {
+    any listing in @listed { gives(listing, (station.key, place.key), walk) }
+      and walk.is_closed
+        == any listing in @listed { closes(listing, (station.key, place.key), walk) }
+  }
+
   @walks_by_place.get((station.key, place.key)) else return []
 }
 
 pub fn Stations.has_place(self, station: Name, place: Name) -> Bool {
+  // A closed walk counts, or closing the only way in would leave the entrance unchecked.
+  claim result == any listing in @listed { start_of(listing) == (station.key, place.key) }
+
   not @walks_from(station, place).is_empty()
 }
 
@@ -42,22 +81,53 @@ pub fn parse(text: Str) -> Stations {
 }
 
 fn Stations.add_row(edit self, row: Row) {
+  claim if succeeds {
+    @listed == old @listed + [parse_listing(row), parse_listing(row).reversed()]
+  }
+
+  listing = parse_listing(row)
+  @add_listing(listing)
+  @add_listing(listing.reversed())
+}
+
+fn parse_listing(row: Row) -> Listing {
   station = row.name("station")
   from = row.name("from")
   to = row.name("to")
   minutes = row.minutes("minutes")
   way = Way.from_name(row.cell("way").lower_ascii())
     else fail row.misfit("way", "level, ramp, lift, stairs or escalator")
-  walk = Walk { to, minutes, way, is_closed: row.flag("status", "closed") }
+  Listing {
+    station,
+    from,
+    walk: Walk { to, minutes, way, is_closed: row.flag("status", "closed") },
+  }
+}
 
-  @add_walk(station, from, walk)
-  @add_walk(station, to, Walk { ..walk, to: from })
+fn Listing.reversed(self) -> Listing {
+  Listing { station: @station, from: @walk.to, walk: Walk { ..@walk, to: @from } }
+}
+
+fn Stations.add_listing(edit self, listing: Listing) {
+  claim @listed == old @listed + [listing]
+
+  @listed = proof_only(@listed + [listing])
+  add_walk(
+    edit @walks_by_place.get_or_insert((listing.station.key, listing.from.key), []),
+    listing.walk,
+  )
 }
 
 // If a walk is listed twice, closing either row closes both, since someone may note a broken lift
 // by adding a row and leaving the old one.
-fn Stations.add_walk(edit self, station: Name, from: Name, walk: Walk) {
-  edit walks = @walks_by_place.get_or_insert((station.key, from.key), [])
+fn add_walk(edit walks: List<Walk>, walk: Walk) {
+  spec added = old walks + [walk]
+  spec is_closing = any other in added { other.is_closed and other.is_same_way(walk) }
+  claim walks.size == added.size and every at, before in added {
+    walks[at]
+      == Walk { ..before, is_closed: before.is_closed or (is_closing and before.is_same_way(walk)) }
+  }
+
   walks.push(walk)
   if walks.any(other => other.is_closed and other.is_same_way(walk)) {
     for edit other in walks {
