@@ -9,21 +9,49 @@ import ./stations { Transfer }
 import ./wording
 
 pub fn render(day: Day, all: [Booking], calls: [PhoneCall]) -> Text {
+  claim every call in calls {
+    result.contains(entry(day, all[call.booking], call.problems))
+  }
+
   var text = "CALL LIST for {day.date}\n"
   if calls.is_empty() { text.add("\nNobody to call.\n") }
-  for call in calls { text.add("\n{entry(day, all[call.booking], call.problems)}") }
+  for at, call in calls {
+    invariant every done in calls[..at] {
+      text.contains(entry(day, all[done.booking], done.problems))
+    }
+
+    text.add("\n{entry(day, all[call.booking], call.problems)}")
+  }
+
   text
 }
 
-fn entry(day: Day, booking: Booking, problems: [Problem]) -> Text {
-  phone = if booking.phone.is_empty() { "NO PHONE NUMBER" } else { booking.phone }
-  title = "{wording.passenger(booking)}: {phone}"
-  reasons = problems.map(problem => describe(day, problem))
-  :journey(journey) = booking.details else return wording.entry("--:--", title, reasons)
+pub fn entry(day: Day, booking: Booking, problems: [Problem]) -> Text {
+  claim result.starts_with(wording.first_line(label(day, booking), title(booking)))
 
-  booked = journey.legs.map(leg => "Booked {leg.from} to {leg.to}: {wording.booked_train(leg)}.")
-  label = if journey.date == day.date { clock.format(journey.meet) } else { "--:--" }
-  wording.entry(label, title, booked + reasons)
+  booked: List<Text> = match booking.details {
+    :journey(journey) =>
+      journey.legs.map(leg => "Booked {leg.from} to {leg.to}: {wording.booked_train(leg)}.")
+    :unreadable(_) => []
+  }
+
+  reasons = problems.map(problem => describe(day, problem))
+  wording.entry(label(day, booking), title(booking), booked + reasons)
+}
+
+fn label(day: Day, booking: Booking) -> Text {
+  if booking.details is :journey(journey) and journey.date == day.date {
+    clock.format(journey.meet)
+  } else {
+    "--:--"
+  }
+}
+
+fn title(booking: Booking) -> Text {
+  claim result.starts_with(booking.reference.text) and result.ends_with(booking.phone)
+
+  phone = if booking.phone.is_empty() { "NO PHONE NUMBER" } else { booking.phone }
+  "{wording.passenger(booking)}: {phone}"
 }
 
 fn describe(day: Day, problem: Problem) -> Text {

@@ -4,11 +4,9 @@ import io
 import system
 import time
 import ./bookings
-import ./call_list
 import ./clock { Minutes }
 import ./journeys { Allowances, Day }
-import ./meeting_sheet
-import ./plan
+import ./report
 import ./rows { BadRow }
 import ./stations
 import ./timetable
@@ -42,8 +40,14 @@ fn load<T: Owned>(path: Path, parse: fn(Str) -> T fails BadRow) -> T {
   parse(text) catch e { fail Failure.bad_input("{path}: {e}") }
 }
 
-// Returns the number of calls to make.
-fn run(options: Options) -> Int {
+// Returns whether there's anyone to call.
+fn run(options: Options) -> Bool {
+  claim if succeeds {
+    any report.make(_, _) returned made {
+      io.printed() == made.text.bytes and result == made.has_calls
+    }
+  }
+
   all = load(options.bookings.path(), bookings.parse)
   day = Day {
     date: options.date,
@@ -56,17 +60,12 @@ fn run(options: Options) -> Int {
     },
   }
 
-  work = plan.make(day, all)
-  sheet = meeting_sheet.render(day, all, work.meetings)
-  calls = call_list.render(day, all, work.calls)
-  to_meet = work.meetings.count(meeting => meeting.task is :welcome(_))
-  outcome = "{to_meet.with_commas()} to meet, {work.calls.size.with_commas()} to call"
-  totals = "{all.size.with_noun("booking", "bookings")}: {outcome}."
-  io.with_stdout(print => print("{sheet}\n{calls}\n{totals}\n")) catch e {
+  made = report.make(day, all)
+  io.with_stdout(print => print(made.text)) catch e {
     fail Failure.lost_output("the output is incomplete: {e}")
   }
 
-  work.calls.size
+  made.has_calls
 }
 
 fn report_error(exit_code: u8, message: Str) -> u8 {
@@ -75,12 +74,12 @@ fn report_error(exit_code: u8, message: Str) -> u8 {
 
 fn main() -> u8 {
   options = cli.read<Options>("assist") catch e { return cli.report(e) }
-  call_count = run(options) catch failure {
+  has_calls = run(options) catch failure {
     return match failure {
       :bad_input(message) => report_error(2, message)
       :lost_output(message) => report_error(3, message)
     }
   }
 
-  if call_count == 0 { 0 } else { 1 }
+  if has_calls { 1 } else { 0 }
 }

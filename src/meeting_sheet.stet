@@ -9,22 +9,30 @@ import ./stations { Route }
 import ./wording
 
 pub fn render(day: Day, all: [Booking], meetings: [Meeting]) -> Text {
+  claim every meeting in meetings { result.contains(entry(day, all[meeting.booking], meeting)) }
+
   var text = "MEETING SHEET for {day.date}\n"
   if meetings.is_empty() { text.add("\nNobody to meet.\n") }
   for at, meeting in meetings {
+    invariant every done in meetings[..at] { text.contains(entry(day, all[done.booking], done)) }
+
     if at == 0 or meetings[at - 1].station.key != meeting.station.key {
       text.add(wording.heading(meeting.station.text))
     }
 
-    text.add(entry(day, all[meeting.booking], meeting))
+    next = entry(day, all[meeting.booking], meeting)
+    spec start = text.size
+    text.add(next)
+    prove appears_at(text.bytes, next.bytes, start)
   }
 
   text
 }
 
-fn entry(day: Day, booking: Booking, meeting: Meeting) -> Text {
+pub fn entry(day: Day, booking: Booking, meeting: Meeting) -> Text {
+  claim result.starts_with(wording.first_line(clock.format(meeting.time), title(booking, meeting)))
+
   :journey(journey) = booking.details else panic("an unreadable booking has no meetings")
-  place = if meeting.platform is some(platform) { "Platform {platform}" } else { "Entrance" }
   instructions: List<Text> = match meeting.task {
     :welcome(first) => [go_to(day, journey.needs, first)]
     :board(leg, train) if has_changed(leg, train) => {
@@ -35,7 +43,14 @@ fn entry(day: Day, booking: Booking, meeting: Meeting) -> Text {
     :leave(off, way_out) => [help_off(off), "Go to the entrance{directions(way_out)}"]
   }
 
-  wording.entry(clock.format(meeting.time), "{place}: {wording.passenger(booking)}", instructions)
+  wording.entry(clock.format(meeting.time), title(booking, meeting), instructions)
+}
+
+fn title(booking: Booking, meeting: Meeting) -> Text {
+  claim result.contains(booking.reference.text)
+
+  place = if meeting.platform is some(platform) { "Platform {platform}" } else { "Entrance" }
+  "{place}: {wording.passenger(booking)}"
 }
 
 fn board(leg: Leg, train: Match) -> Text {

@@ -12,7 +12,9 @@ const indent = 9
 // The lines of one entry. All of the files' text is printed through here or `heading`, so that a
 // line break or an escape in a cell can't forge or hide an entry.
 pub fn entry(label: Str, title: Str, paragraphs: [Text]) -> Text {
-  var text = "{"  {label}".pad_end(indent)}{printf.replace_control_chars(title)}\n"
+  claim result.starts_with(first_line(label, title))
+
+  var text = first_line(label, title)
   for paragraph in paragraphs {
     safe = printf.replace_control_chars(paragraph)
     for line in wrapping.at_spaces(safe, F64(page_width - indent), word => F64(word.char_count())) {
@@ -23,10 +25,18 @@ pub fn entry(label: Str, title: Str, paragraphs: [Text]) -> Text {
   text
 }
 
+pub fn first_line(label: Str, title: Str) -> Text {
+  claim result.contains(printf.replace_control_chars(title))
+
+  "{"  {label}".pad_end(indent)}{printf.replace_control_chars(title)}\n"
+}
+
 pub fn heading(title: Str) -> Text { "\n{printf.replace_control_chars(title)}\n" }
 
 // As in "B101 Ann Lee (step-free, 5 min extra)".
 pub fn passenger(booking: Booking) -> Text {
+  claim result.starts_with(booking.reference.text)
+
   var needs = List<Text>()
   if booking.details is :journey(journey) {
     if journey.needs.is_step_free { needs.push("step-free") }
