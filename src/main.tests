@@ -1,4 +1,7 @@
 // These tests run the real main on a simulated machine, with the files in example/.
+import csv
+import printf
+import unicode
 import server/scenarios { CommandResult, run_command, start_command, write_file }
 
 const example_bookings: [u8] = embed "../example/bookings.csv"
@@ -54,9 +57,42 @@ test "a file that can't be used stops the run, with no sheet" with scenarios {
   })
 }
 
+// The references in a bookings file's first column, with the number of rows that each has.
+fn references_in(file: [u8]) -> List<(Text, Int)> {
+  var reader = csv.named_reader(file.utf8_lossy(), csv.guess_separator(file.utf8_lossy()))
+  reader.read_all()
+    .filter(row => not row.all(cell => cell.is_blank()))
+    .group_by(row => unicode.name_key(row[0]))
+    .map((_, rows) => (printf.replace_control_chars(unicode.trim(rows[0][0])), rows.size))
+}
+
+// The first line of each entry, after its time.
+fn titles(part: Str) -> List<Text> {
+  part.lines()
+    .filter(line => line.starts_with("  ") and not line.starts_with("   "))
+    .map(line => copy line[9..])
+}
+
+// Each booking has a meeting at the entrance and two for each train, or else one call. There are no
+// other entries.
+fn expect_each_printed(references: [(Text, Int)], output: Str) {
+  (sheet, some(call_list)) = output.cut_text("\nCALL LIST for ") else panic("there's no call list")
+  var printed = 0
+  for (reference, row_count) in references {
+    meetings = titles(sheet).count(title => title.contains(": {reference} "))
+    calls = titles(call_list).count(title => title.starts_with("{reference} "))
+    expect (meetings, calls) == (1 + 2 * row_count, 0) or (meetings, calls) == (0, 1)
+    printed += meetings + calls
+  }
+
+  expect printed == titles(output).size
+}
+
 // Changes one byte of one file, or cuts the file short there.
-test "damaged input is refused, or else every booking is counted" (position: u16, new_byte: u8?)
-    with scenarios {
+test "damaged input is refused, or else every booking is printed and counted" (
+  position: u16,
+  new_byte: u8?,
+) with scenarios {
   (name, original) =
     each(("bookings", example_bookings), ("timetable", example_timetable), ("walks", example_walks))
   var damaged = copy original
@@ -72,6 +108,10 @@ test "damaged input is refused, or else every booking is counted" (position: u16
       expect result.exit_code <= 1 and result.stderr == ""
       counts = result.stdout.lines().last_items(1)[0].words().filter_map(word => word.to_int())
       expect counts[0] == counts[1] + counts[2]
+
+      references = references_in(if name == "bookings" { damaged } else { example_bookings })
+      expect counts[0] == references.size
+      expect_each_printed(references, result.stdout)
     }
   })
 }
