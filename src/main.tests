@@ -3,6 +3,7 @@ import csv
 import printf
 import unicode
 import server/scenarios { CommandResult, run_command, start_command, write_file }
+import ./model_day { ModelDay }
 
 const example_bookings: [u8] = embed "../example/bookings.csv"
 const example_timetable: [u8] = embed "../example/timetable.csv"
@@ -113,6 +114,47 @@ test "damaged input is refused, or else every booking is printed and counted" (
       expect counts[0] == references.size
       expect_each_printed(references, result.stdout)
     }
+  })
+}
+
+// Each entry of a meeting sheet on one line, after its station.
+fn entries(sheet: Str) -> List<Text> {
+  var found = List<Text>(), station = ""
+  for line in sheet.lines()[1..] {
+    words = line.words().list().join(" ")
+    if line.starts_with("   ") {
+      found[found.size - 1].add(" {words}")
+    } else if line.starts_with("  ") {
+      found.push("{station} {words}")
+    } else {
+      station = words
+    }
+  }
+
+  found
+}
+
+test "prints just the meetings and calls that a plain model does" (day: ModelDay) with scenarios {
+  scenarios.run(main, autostart: false, () => {
+    write_file("bookings", day.bookings())
+    write_file("walks", day.walks())
+    results = day.timetables().map(trains => {
+      write_file("timetable", trains)
+      run_command("{arguments} {day.options()}")
+    })
+
+    expect results[0] == results[1]
+
+    (sheet, some(call_list)) =
+      results[0].stdout.cut_text("\nCALL LIST for ") else panic("there's no call list")
+    printed = entries(sheet)
+    expect printed.sorted() == day.expected_entries()
+    expect printed.map(entry => entry.first_bytes("A 09:00".size)).is_sorted()
+
+    calls = day.expected_calls()
+    expect titles(call_list).sorted() == calls
+    expect call_list.ends_with("3 bookings: {3 - calls.size} to meet, {calls.size} to call.\n")
+    expect results[0].exit_code == if calls.is_empty() { 0 } else { 1 }
   })
 }
 
