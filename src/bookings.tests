@@ -38,13 +38,26 @@ test "rows that don't make one journey are unreadable" {
   later_row = each(
     first_row,
     "B1,Bo,,,,,,B,09:45,C,10:10,",
+    "B1,,0456,,,,,B,09:45,C,10:10,",
+    "B1,,,2027-01-08,,,,B,09:45,C,10:10,",
     "B1,,,,no,,,B,09:45,C,10:10,",
+    "B1,,,,,9,,B,09:45,C,10:10,",
     "B1,,,,,,16:40,B,17:00,A,17:30,",
     "B1,,,,,,,X,09:45,C,10:10,",
     "B1,,,,,,,B,09:29,C,10:10,",
   )
   found = with_rows("{first_row}\n{later_row}")
   expect found.size == 1 and found[0].details is :unreadable(BadRow { line: 3, .. })
+}
+
+test "an unreadable booking has a name and a phone number from any of its rows" {
+  found = with_rows("B1,,,,,,,B,09:45,C,10:10,\n{first_row}")
+  expect found.size == 1 and found[0].details is :unreadable(_)
+  expect (found[0].passenger, found[0].phone) == ("Ann", "0123")
+}
+
+test "a trip or a change that's booked to take no time isn't a mistake" {
+  expect with_rows("{first_row}\nB1,,,,,,,B,09:30,C,09:30,")[0].details is :journey(_)
 }
 
 test "a row with no reference fails the file" {

@@ -86,6 +86,9 @@ test "names the nearest train that runs, and doesn't call a slower train shorten
     == "The nearest direct train is 7 (09:00 to 10:40), whose access hasn't been checked."
 }
 
+expect breakdown(TimeNeeded { alighting: 0, walking: 0, boarding: 0, extra: 0 })
+  == "The train will have left."
+
 expect list_for("") == "CALL LIST for 2027-01-07\n\nNobody to call.\n"
 
 test "the reasons don't depend on the order of the trains" {

@@ -29,6 +29,7 @@ test "each option changes what works" with scenarios {
     expect totals("") == "3 bookings: 1 to meet, 2 to call."
     expect totals("--tolerance 3") == "3 bookings: 0 to meet, 3 to call."
     expect totals("--boarding 0 --alighting 0") == "3 bookings: 2 to meet, 1 to call."
+    expect totals("--boarding 0") == "3 bookings: 1 to meet, 2 to call."
     expect totals("--boarding 20") == "3 bookings: 0 to meet, 3 to call."
     expect totals("--alighting 20") == "3 bookings: 1 to meet, 2 to call."
   })

@@ -34,6 +34,7 @@ test "only the portion that serves both stops is accepted" {
 test "portions that run together are one train" {
   front = "7,front,A,,09:00,1,\n7,front,C,10:00,,2,\n"
   expect accepted(front + "7,rear,A,,09:00,1,\n7,rear,C,10:00,,2,") == "7 front, 7 rear"
+  expect accepted("7,Rear,A,,09:00,1,\n7,Rear,C,10:00,,2,\n" + front) == "7 front, 7 Rear"
   expect accepted(front + direct("8", "09:00", "10:00")) == "7 front, 8 -"
   expect accepted(front + "7,rear,A,,09:00,1,\n7,rear,C,10:00,,3,") == "7 front"
   expect accepted(front + "8,,A,,09:00,4,\n8,,C,10:00,,3,") fails :ambiguous(_, _)

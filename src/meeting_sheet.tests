@@ -1,4 +1,4 @@
-import ./examples { bookings_of, change_at_b, day_of, three_stations, two_trains }
+import ./examples { bookings_of, change_at_b, day_of, direct, three_stations, two_trains }
 
 fn sheet_for(lines: Str, trains: Str, walks: Str) -> Text {
   day = day_of(trains, walks)
@@ -58,6 +58,18 @@ test "a new number alone is a change, and the same number isn't" {
   booking = "B1,Ann,,2027-01-07,no,0,08:40,A,09:00,B,09:30"
   expect sheet_for("{booking},1A10", two_trains, "").contains("Changed: booked as 1A10")
   expect not sheet_for("{booking},7", two_trains, "").contains("Changed")
+}
+
+test "the number of any coupled portion is no change" {
+  trains = direct("6", "09:00", "10:00") + direct("7", "09:00", "10:00")
+  sheet = sheet_for("B1,Ann,,2027-01-07,no,0,08:40,A,09:00,C,10:00,{each("6", "7")}", trains, "")
+  expect sheet.contains("Board 6 or 7 to C.") and not sheet.contains("Changed")
+}
+
+test "a station has one heading, however the bookings spell it" {
+  lines = change_at_b("no", 0) + change_at_b("no", 0, reference: "B2").replace(",B,", ",b,")
+  headings = sheet_for(lines, two_trains, three_stations).lines().filter(line => line.size == 1)
+  expect headings.join("") == "ABC"
 }
 
 test "a change on one platform has no walk" {

@@ -2,7 +2,7 @@
 // uses none of the program's code.
 //
 // Train 7 leaves A at about 09:00 and divides. One portion reaches B at about 09:30, and the other
-// goes to X. Train 8 leaves B at about 09:45 for C, at about 10:00. At each station, platforms 1
+// goes to X. Train 8 leaves B at about 09:37 for C, at about 10:00. At each station, platforms 1
 // and 2 have a walk to the entrance.
 
 type Shift = Int where -3 <= it <= 3
@@ -42,7 +42,7 @@ pub data ModelDay {
 
 const station_of = [0, 1, 1, 2]
 const station_names = ["A", "B", "C"]
-const booked_times = [540, 570, 585, 600]
+const booked_times = [540, 570, 577, 600]
 
 fn hh_mm(minutes: Int) -> Text { "{(minutes / 60).zero_pad(2)}:{(minutes % 60).zero_pad(2)}" }
 

@@ -38,4 +38,12 @@ test "calls start with unreadable bookings, go on by meeting time, and end with 
   expect plan.calls.map(call => call.booking) == [3, 2, 1, 0]
 }
 
+test "other days' calls are in order of date" {
+  plan = plan_for(
+    change_at_b("no", 0, "08:00", "B0").replace("01-07", "01-09")
+      + change_at_b("no", 0, "08:30", "B1").replace("01-07", "01-08")
+  )
+  expect plan.calls.map(call => call.booking) == [1, 0]
+}
+
 expect plan_for("") == Plan { meetings: [], calls: [] }

@@ -124,6 +124,11 @@ test "refuses a stop that's listed twice, even if the train takes no time to get
   }
 }
 
+test "a stop may be cancelled twice" {
+  row = "1,,B,09:30,09:31,1,cancelled"
+  expect runs("1,,A,,09:00,1,\n{row}\n1,,C,10:00,,1,\n{row}") == ["1:ABCB"]
+}
+
 test "either lap of a circular line can be cancelled" {
   first = each("", "cancelled")
   second = each("", "cancelled")
