@@ -312,7 +312,7 @@ fn rides_from(portion: Portion, start: Size, leg: Leg) -> List<Ride> {
   first = portion.calls[start]
   departs = first.departs else return []
   var rides = List<Ride>()
-  for later in start + 1..portion.end_of_run(start) {
+  for later in start + 1..portion.calls.size {
     invariant every ride: Ride {
       rides.has(ride)
         == any end in start + 1..later { is_ride_between(portion, start, end, leg, ride) }
@@ -321,6 +321,9 @@ fn rides_from(portion: Portion, start: Size, leg: Leg) -> List<Ride> {
     second = portion.calls[later]
     if second.station.key != leg.to.key { continue }
     arrives = second.arrives else continue
+
+    // Few trains get this far, so looking for a cut any sooner would slow a large day down.
+    if later >= portion.end_of_run(start) { continue }
     rides.push(Ride {
       train: portion.train,
       portion: portion.name,
