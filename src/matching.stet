@@ -146,13 +146,8 @@ pub proof fn order_of_trains_is_ignored(
   require is_permutation(one.portions, other.portions)
   claim is_booked_train(one, leg, tolerance, ride) == is_booked_train(other, leg, tolerance, ride)
 
-  prove every portion: Portion { one.portions.has(portion) == other.portions.has(portion) }
   prove every each_ride: Ride {
     fits(one, leg, tolerance, each_ride) == fits(other, leg, tolerance, each_ride)
-  }
-
-  prove every number: Name {
-    has_nearer_call(one, number, leg, ride) == has_nearer_call(other, number, leg, ride)
   }
 }
 
@@ -271,7 +266,6 @@ pub fn direct_rides(today: Timetable, leg: Leg) -> List<Ride> {
   positions = today.calls_at(leg.from)
   var rides = List<Ride>()
   for at, position in positions {
-    invariant every ride in rides { is_in_timetable(today, leg, ride) }
     invariant every done in 0..at {
       has_rides_from(rides, today.portions[positions[done].portion], positions[done].call, leg)
     }
@@ -313,11 +307,6 @@ fn rides_from(portion: Portion, start: Size, leg: Leg) -> List<Ride> {
   departs = first.departs else return []
   var rides = List<Ride>()
   for later in start + 1..portion.calls.size {
-    invariant every ride: Ride {
-      rides.has(ride)
-        == any end in start + 1..later { is_ride_between(portion, start, end, leg, ride) }
-    }
-
     second = portion.calls[later]
     if second.station.key != leg.to.key { continue }
     arrives = second.arrives else continue

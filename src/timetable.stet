@@ -45,7 +45,6 @@ pub fn Portion.end_of_run(self, first: Size) -> Size {
 
   var has_ended = false
   for at in first..@calls.size {
-    invariant runs_through(@calls, first, at - 1)
     invariant has_ended == any end in first..at { ends_before(@calls, end, at) }
 
     call = @calls[at]
