@@ -64,7 +64,16 @@ fn group(take all: List<KeyedRow>) -> List<Booking> {
     rows_by_reference.get_or_insert(keyed.reference.key, []).push(keyed)
   }
 
-  rows_by_reference.map((_, its_rows) => parse_booking(its_rows))
+  made = rows_by_reference.map((_, its_rows) => parse_booking(its_rows))
+
+  // This step keeps the proof of the last claim quick.
+  prove every at, entry in rows_by_reference.entry_list() {
+    made[at].reference.key == entry.key
+      and is_read_from(made[at], entry.value)
+      and identical(entry.value[..], rows_with(old all, entry.key))
+  }
+
+  made
 }
 
 // A journey has the date, meeting time and needs of its first row, and a train for each of its
