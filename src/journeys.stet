@@ -98,6 +98,7 @@ spec fn stage_works(day: Day, journey: Journey, stages: [Stage], at: Int) -> Boo
   stage = stages[at]
   leaving = stage.train.ride.board
   matching.serves(day.timetable, leg, day.allowances.tolerance, stage.train.ride)
+    and matching.is_booked_train(day.timetable, leg, day.allowances.tolerance, stage.train.ride)
     and every other in stage.train.coupled {
       matching.serves(day.timetable, leg, day.allowances.tolerance, other)
         and matching.are_coupled(stage.train.ride, other)

@@ -121,7 +121,7 @@ spec fn is_unrivaled(today: Timetable, leg: Leg, tolerance: Int, ride: Ride) -> 
 }
 
 // "Which train is the booked one" in README.md. Nothing here reads the order of the trains.
-spec fn is_booked_train(today: Timetable, leg: Leg, tolerance: Int, ride: Ride) -> Bool {
+pub spec fn is_booked_train(today: Timetable, leg: Leg, tolerance: Int, ride: Ride) -> Bool {
   is_nearest(today, leg, tolerance, ride) and is_unrivaled(today, leg, tolerance, ride)
 }
 
