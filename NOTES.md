@@ -13,6 +13,12 @@ which were also chosen here.
 - **What if the team has no walking times for a station?** A change of platform there goes on the
   call list. A journey that only starts or ends there stays on the meeting sheet, with a warning
   that the way between the entrance and the platform wasn't checked.
+- **Does a second row for a stop correct the first?** No. There's no telling which is right, so the
+  timetable is refused, even if one of the two is marked cancelled. A cancelled row that's later than
+  all of the portion's running stops above it can't be told from another lap of a circular line, and
+  is read as one. So is a running row that's later than a cancelled one.
+- **Is a train still cut if the stop before the cut is cancelled?** Yes, since cancelling a stop
+  shouldn't carry anyone across a closed line.
 
 ## Rules that must always hold
 1. I'm only put on a train if the same portion of it picks me up at my first stop and later sets me
@@ -58,6 +64,7 @@ Walks
 - A change on the same platform takes no walking time, and needs no listed walks.
 - If two rows give the same way between the same places, closing either closes both. To list two
   lifts that close separately, route one through a place of its own.
+- If both are open, the quicker is used.
 
 Output
 - Every station's meetings are printed, in order of the station's name and then of time.
