@@ -64,7 +64,7 @@ Walks
 - A change on the same platform takes no walking time, and needs no listed walks.
 - If two rows give the same way between the same places, closing either closes both. To list two
   lifts that close separately, route one through a place of its own.
-- If both are open, the quicker is used.
+- If two open rows give the same way with different times, the quicker is used.
 
 Output
 - Every station's meetings are printed, in order of the station's name and then of time.
