@@ -116,6 +116,15 @@ test "refuses a stop that's listed as cancelled and again as running" {
   expect with_rows("T2,,B,09:30,09:31,1,cancelled\n{a_to_c}") fails BadRow { line: 4, .. }
 }
 
+test "a cancelled stop isn't undone by a row a little later, if the train went nowhere between" {
+  cancelled = "T2,,B,09:28,09:29,1,cancelled"
+  expect with_rows("{cancelled}\n{a_to_c}") fails BadRow { line: 4, .. }
+  expect with_rows("T2,,A,,09:00,1,\n{cancelled}\nT2,,B,09:30,09:31,1,") fails BadRow {
+    line: 4,
+    ..,
+  }
+}
+
 test "refuses a stop that's listed twice, even if the train takes no time to get anywhere" {
   status = each("", "cancelled")
   expect with_rows("1,,A,,09:00,1,\n1,,B,09:00,,1,\n1,,A,,09:00,4,{status}") fails BadRow {
