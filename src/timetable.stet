@@ -119,11 +119,20 @@ spec fn can_follow(above: [Call], next: Call) -> Bool {
     not call.is_cancelled and call.station.key == next.station.key
   }
 
-  every call in above {
+  every at, call in above {
     (call.is_cancelled or (next.is_cancelled and not is_revisit) or gap(call, next) >= 0)
       and (call.station.key != next.station.key
         or (call.is_cancelled and next.is_cancelled)
-        or gap(call, next) > 0)
+        or is_later_visit(above, at, next))
+  }
+}
+
+// The train leaves the call `first`, is listed somewhere else, and only then comes back for `next`.
+spec fn is_later_visit(above: [Call], first: Int, next: Call) -> Bool {
+  0 <= first < above.size and gap(above[first], next) > 0 and any between in first + 1..above.size {
+    above[between].station.key != next.station.key
+      and gap(above[first], above[between]) >= 0
+      and gap(above[between], next) >= 0
   }
 }
 
