@@ -55,7 +55,8 @@ Trains
   portion.
 - It's also refused if a portion has two rows for one station, and the lower isn't a later visit,
   unless both are cancelled. A later visit starts after the upper row ends and, if that row is
-  running, not before any running stop above it. So a stop is cancelled by changing its row.
+  running, not before any running stop above it. Another station has to lie between the two, in the
+  file and in time. So a stop is cancelled by changing its row.
 - A passenger is called if one of their stops has no platform.
 - The order of the trains and portions in the timetable makes no difference to what's printed.
 - Two booked trains are always treated as a change, even if one train now makes both trips.

@@ -260,16 +260,27 @@ fn Portion.has_gone_past(self, next: Call) -> Bool {
   @last_running_call() is some(last) and next.start() < last.end()
 }
 
-// A train can come back to a station, as on a circular line, but only later. Any other second row
-// is about the same stop, and there's no telling which of the two is right.
+// A train can come back to a station, as on a circular line. Any other second row is about the same
+// stop, and there's no telling which of the two is right.
 fn Portion.repeats_stop(self, next: Call) -> Bool {
-  @calls.any(call => {
-    call.station.key == next.station.key
-      and if call.is_cancelled {
-        not next.is_cancelled and next.start() <= call.end()
-      } else {
-        next.start() <= call.end() or @has_gone_past(next)
-      }
+  for at, call in @calls {
+    if call.station.key != next.station.key or (call.is_cancelled and next.is_cancelled) {
+      continue
+    }
+
+    if not call.is_cancelled and @has_gone_past(next) { return true }
+    if not @comes_back(at, next) { return true }
+  }
+
+  false
+}
+
+fn Portion.comes_back(self, first: Size, next: Call) -> Bool {
+  require first < @calls.size
+
+  left = @calls[first].end()
+  left < next.start() and @calls[first + 1..].any(call => {
+    call.station.key != next.station.key and left <= call.start() and call.end() <= next.start()
   })
 }
 
