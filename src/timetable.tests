@@ -149,3 +149,14 @@ test "either lap of a circular line can be cancelled" {
     """
   expect runs(lines) == ["1:ABAC"]
 }
+
+test "the end of a branch can be cancelled, though the junction is listed on both sides of it" {
+  lines = """
+    1,,A,,09:00,1,
+    1,,J,09:10,09:11,1,
+    1,,S,09:20,09:21,1,cancelled
+    1,,J,09:30,09:31,2,
+    1,,C,10:00,,1,
+    """
+  expect runs(lines) == ["1:AJSJC"]
+}
