@@ -206,6 +206,7 @@ fn Timetable.find_portion(self, listing: Listing, row: Row) -> Size? {
 
 fn Portion.check_next(self, listing: Listing, row: Row) {
   claim if succeeds and is_consistent(@calls) { is_consistent(@calls + [listing.call]) }
+  claim if fails { not can_follow(@calls, listing.call) }
 
   Listing { train, call, .. } = listing
   if @repeats_station(call) {

@@ -160,3 +160,22 @@ test "the end of a branch can be cancelled, though the junction is listed on bot
     """
   expect runs(lines) == ["1:AJSJC"]
 }
+
+// One stop of a train that wanders among four stations, and never stays at one.
+type Step = Int where 1 <= it <= 3
+type Wait = Int where 0 <= it <= 2
+data Hop { stations_on: Step, running: Step, standing: Wait, is_cancelled: Bool }
+
+test "any of a train's stops can be cancelled by marking their rows" (hops: [Hop; 8]) {
+  var lines = "", station = 0, time = 540
+  for hop in hops {
+    station = (station + hop.stations_on) % 4
+    arrives = time + hop.running
+    time = arrives + hop.standing
+    status = if hop.is_cancelled { "cancelled" } else { "" }
+    lines.add("1,,S{station},{clock.format(arrives)},{clock.format(time)},1,{status}\n")
+  }
+
+  expect with_rows(lines).portions[0].calls.map(call => call.is_cancelled)
+    == hops.map(hop => hop.is_cancelled)[..]
+}
