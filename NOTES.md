@@ -51,12 +51,12 @@ Trains
   them, even if either is cancelled or only cancelled stops lie between. Otherwise a cancelled stop
   only means that it passes through.
 - A timetable is refused if a portion's times go backwards (cancelled stops aside), even across such
-  a cut, if it stops at one station twice running, or if a train has rows both with and without a
+  a cut, or if a train has rows both with and without a
   portion.
 - It's also refused if a portion has two rows for one station, and the lower isn't a later visit,
   unless both are cancelled. A later visit starts after the upper row ends and, if that row is
   running, not before any running stop above it. Another station has to lie between the two, in the
-  file and in time. So a stop is cancelled by changing its row.
+  file and in time, though it may be cancelled. So a stop is cancelled by changing its row.
 - A passenger is called if one of their stops has no platform.
 - The order of the trains and portions in the timetable makes no difference to what's printed.
 - Two booked trains are always treated as a change, even if one train now makes both trips.

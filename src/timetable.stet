@@ -209,10 +209,6 @@ fn Portion.check_next(self, listing: Listing, row: Row) {
   claim if fails { not can_follow(@calls, listing.call) }
 
   Listing { train, call, .. } = listing
-  if @repeats_station(call) {
-    fail row.error("train {train} stops at {call.station} twice running, but a stop is one row")
-  }
-
   if @goes_back_in_time(call) { fail row.error(backwards) }
   if @repeats_stop(call) {
     fail row.error(
@@ -246,18 +242,16 @@ fn Portion.last_running_call(self) -> read Call? {
   @calls.last_where(call => not call.is_cancelled)
 }
 
-// A second row for a stop may be meant to correct the first, whose old platform would still be
-// used.
-fn Portion.repeats_station(self, next: Call) -> Bool {
-  @last_running_call() is some(last) and last.station.key == next.station.key
-}
-
 // Cancelled calls are left out, since they often keep their old times when the others change.
 fn Portion.goes_back_in_time(self, next: Call) -> Bool {
   not next.is_cancelled and @has_gone_past(next)
 }
 
 fn Portion.has_gone_past(self, next: Call) -> Bool {
+  claim if is_consistent(@calls) {
+    result == any call in @calls { not call.is_cancelled and gap(call, next) < 0 }
+  }
+
   @last_running_call() is some(last) and next.start() < last.end()
 }
 
@@ -278,6 +272,7 @@ fn Portion.repeats_stop(self, next: Call) -> Bool {
 
 fn Portion.comes_back(self, first: Size, next: Call) -> Bool {
   require first < @calls.size
+  claim result == is_later_visit(@calls, first, next)
 
   left = @calls[first].end()
   left < next.start() and @calls[first + 1..].any(call => {

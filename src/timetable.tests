@@ -94,7 +94,7 @@ test "times can't go backwards across a cut, as when a train is listed twice" {
 
 test "a cut that ends at a cancelled stop doesn't hide the rows above it" {
   start = "T2,,A,,09:00,1,\nT2,,C,10:00,,1,\nT2,,D,,10:10,1,cancelled"
-  expect with_rows("{start}\n{each("T2,,E,09:30,,1,", "T2,,C,10:20,,1,")}") fails BadRow {
+  expect with_rows("{start}\n{each("T2,,E,09:30,,1,", "T2,,C,10:05,,1,")}") fails BadRow {
     line: 5,
     ..,
   }
