@@ -30,6 +30,11 @@ test "a lift that's listed again as closed is closed" {
   expect route_at_b(lines, "1", "2", true) is none
 }
 
+test "a ramp that's listed as slower uphill isn't given its downhill time" {
+  lines = each("B,2,1,4,ramp,\nB,1,2,12,ramp,", "B,1,2,12,ramp,\nB,2,1,4,ramp,")
+  expect route_at_b(lines, "1", "2", true)?.minutes() == 12
+}
+
 test "staying on a platform takes no walk, even at a station that isn't listed" {
   expect route_at_b("", "1", "1", true) == Route { walks: [] }
   expect route_at_b("", "1", "2", false) is none
