@@ -37,7 +37,12 @@ pub type Stations {
   }
   claim every listing in @listed {
     @walks_by_place.get(start_of(listing)) is some(walks)
-      and any walk in walks { gives(listing, start_of(listing), walk) }
+      and any walk in walks { is_about(listing, start_of(listing), walk) }
+  }
+
+  // Rule 3 of NOTES.md starts here: nobody is given less time for a walk than a row says it takes.
+  claim every place, walks in @walks_by_place {
+    every walk in walks { has_enough_time(@listed, place, walk) }
   }
 
 spec fn start_of(listing: Listing) -> (Text, Text) { (listing.station.key, listing.from.key) }
@@ -54,11 +59,18 @@ spec fn closes(listing: Listing, place: (Text, Text), walk: Walk) -> Bool {
   is_about(listing, place, walk) and listing.walk.is_closed
 }
 
+spec fn has_enough_time(listed: [Listing], place: (Text, Text), walk: Walk) -> Bool {
+  every listing in listed {
+    if is_about(listing, place, walk) { listing.walk.minutes <= walk.minutes }
+  }
+}
+
 pub fn Stations.walks_from(self, station: Name, place: Name) -> [Walk] {
   claim every walk in result {
     any listing in @listed { gives(listing, (station.key, place.key), walk) }
       and walk.is_closed
         == any listing in @listed { closes(listing, (station.key, place.key), walk) }
+      and has_enough_time(@listed, (station.key, place.key), walk)
   }
 
   @walks_by_place.get((station.key, place.key)) else return []
