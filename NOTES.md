@@ -63,9 +63,8 @@ Trains
 
 Walks
 - A change on the same platform takes no walking time, and needs no listed walks.
-- If two rows give the same way between the same places, closing either closes both. To list two
-  lifts that close separately, route one through a place of its own.
-- If two open rows give the same way with different times, the quicker is used.
+- If two rows give the same way between the same places, in either direction, closing either closes
+  both, and the slower time is used. To list two separate lifts, route one through a place of its own.
 
 Output
 - Every station's meetings are printed, in order of the station's name and then of time.

@@ -130,20 +130,18 @@ fn Stations.add_listing(edit self, listing: Listing) {
   )
 }
 
-// If a walk is listed twice, closing either row closes both, since someone may note a broken lift
-// by adding a row and leaving the old one.
+// If a way is listed twice, the worse news wins, since someone may note a broken lift or a longer
+// wait by adding a row and leaving the old one.
 fn add_walk(edit walks: List<Walk>, walk: Walk) {
-  spec added = old walks + [walk]
-  spec is_closing = any other in added { other.is_closed and other.is_same_way(walk) }
-  claim walks.size == added.size and every at, before in added {
-    walks[at]
-      == Walk { ..before, is_closed: before.is_closed or (is_closing and before.is_same_way(walk)) }
+  if not walks.any(other => other.is_same_way(walk)) {
+    walks.push(walk)
+    return
   }
 
-  walks.push(walk)
-  if walks.any(other => other.is_closed and other.is_same_way(walk)) {
-    for edit other in walks {
-      if other.is_same_way(walk) { other.is_closed = true }
+  for edit other in walks {
+    if other.is_same_way(walk) {
+      other.minutes = max(other.minutes, walk.minutes)
+      other.is_closed = other.is_closed or walk.is_closed
     }
   }
 }

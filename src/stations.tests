@@ -59,7 +59,8 @@ fn least_minutes(links: [Link], from: Int, to: Int, is_step_free: Bool, left: In
   if left == 0 { return none }
   var totals = List<Int>()
   for link in links {
-    if links.any(other => other.is_closed and is_same_link(link, other)) { continue }
+    same = links.filter(other => is_same_link(link, other))
+    if same.any(other => other.is_closed or other.minutes > link.minutes) { continue }
     if is_step_free and link.way is :stairs | :escalator { continue }
     if link.from != from and link.to != from { continue }
     next = link.from + link.to - from
