@@ -73,6 +73,12 @@ pub fn Stations.walks_from(self, station: Name, place: Name) -> [Walk] {
       and has_enough_time(@listed, (station.key, place.key), walk)
   }
 
+  claim every listing in @listed {
+    if start_of(listing) == (station.key, place.key) {
+      any walk in result { is_about(listing, start_of(listing), walk) }
+    }
+  }
+
   @walks_by_place.get((station.key, place.key)) else return []
 }
 
@@ -117,6 +123,12 @@ fn parse_listing(row: Row) -> Listing {
 }
 
 fn Listing.reversed(self) -> Listing {
+  // The claim on `add_row` calls this, so it couldn't notice a closure that only held one way.
+  claim result.station == @station and result.from == @walk.to and result.walk.to == @from
+  claim result.walk.minutes == @walk.minutes
+    and result.walk.way == @walk.way
+    and result.walk.is_closed == @walk.is_closed
+
   Listing { station: @station, from: @walk.to, walk: Walk { ..@walk, to: @from } }
 }
 
