@@ -30,6 +30,12 @@ test "a lift that's listed again as closed is closed" {
   expect route_at_b(lines, "1", "2", true) is none
 }
 
+test "a lift is closed by a row that only differs in the spaces inside a name" {
+  bridge = each("foot  bridge", "foot\u{a0}bridge")
+  lines = "B,1,foot bridge,1,lift,\nB,foot bridge,2,1,lift,\nB,1,{bridge},1,lift,closed"
+  expect route_at_b(lines, "1", "2", true) is none
+}
+
 test "a ramp that's listed as slower uphill isn't given its downhill time" {
   lines = each("B,2,1,4,ramp,\nB,1,2,12,ramp,", "B,1,2,12,ramp,\nB,2,1,4,ramp,")
   expect route_at_b(lines, "1", "2", true)?.minutes() == 12
