@@ -1,11 +1,13 @@
 // Names of stations, places, trains and bookings, which different files may spell in different
-// case.
+// case or with different spaces.
 import unicode
 
 // `text` is for showing, and `key` is for comparing.
 pub type Name { pub readonly text: Text, pub readonly key: Text }
 
-pub fn Name.new(text: Str) -> Name { Name { text, key: unicode.name_key(text) } }
+pub fn Name.new(text: Str) -> Name {
+  Name { text, key: unicode.name_key(unicode.words(text).join(" ")) }
+}
 
 pub Name is Shown {
   fn text(self) -> Text { @text }
