@@ -66,6 +66,14 @@ test "every problem is found, and not only the first" {
     is [:no_match(_, :no_train), :needs_steps(_)]
 }
 
+test "a missing platform or route doesn't hide that the next train will have left" {
+  missed = two_trains.replace("09:30", "09:40").replace("09:45", "09:36")
+  expect problems_of(change_at_b("yes", 0), missed.replace("09:36,2", "09:36,"))
+    is [:no_platform(_, _), :tight_change(_, _, _, _)]
+  expect problems_of(change_at_b("yes", 0), missed, "B,1,2,2,stairs,")
+    is [:needs_steps(_), :tight_change(_, _, _, _)]
+}
+
 test "a booking that's unreadable or for another day isn't checked" {
   expect problems_of(change_at_b("maybe", 0)) is [:unreadable(_)]
   expect problems_of(change_at_b("no", 0).replace("01-07", "01-08")) is [:other_day(_)]
