@@ -101,3 +101,55 @@ test "a journey works exactly when there's a way and enough time" {
     and 15 + leaves_b - reaches_b >= 2 + walk_at_b + 3 + extra
   expect problems_of(booking, trains, walks).is_empty() == should_work
 }
+
+// What's gone wrong with one of `two_trains`.
+data Faults { is_missing: Bool, lacks_first_platform: Bool, lacks_second_platform: Bool }
+
+fn Faults.rows(self, first: Str, second: Str) -> Text {
+  if @is_missing { return "" }
+  upper = if @lacks_first_platform { first.cut_last(',').0 + "," } else { first }
+  lower = if @lacks_second_platform { second.cut_last(',').0 + "," } else { second }
+  "{upper},\n{lower},\n"
+}
+
+fn summary(problem: Problem) -> Text {
+  match problem {
+    :no_match(leg, _) => "no train from {leg.from}"
+    :no_platform(station, stop) => "no platform at {station} {clock.format(stop.time)}"
+    :needs_steps(transfer) => "steps at {transfer.station}"
+    :late_meeting(station, _, _, _) | :tight_change(station, _, _, _) => "no time at {station}"
+    else => "something else"
+  }
+}
+
+test "each fault that can be seen is reported once, whatever else is wrong" (
+  first: Faults,
+  second: Faults,
+) {
+  has_steps = each(false, true)
+  is_short_of_time = each(false, true)
+  trains =
+    first.rows("7,,A,,09:00,1", "7,,B,09:30,,1") + second.rows("8,,B,,09:45,2", "8,,C,10:00,,3")
+  way = if has_steps { "stairs" } else { "lift" }
+  walks = ["A,entrance,1", "B,1,2", "C,3,entrance"].map(ends => "{ends},1,{way},").join("\n")
+  booking = change_at_b("yes", if is_short_of_time { 30 } else { 0 })
+
+  (has_first, has_second) = (not first.is_missing, not second.is_missing)
+  can_change = has_first and has_second
+  has_both_at_b = not first.lacks_second_platform and not second.lacks_first_platform
+  faults = [
+    (not has_first, "no train from A"),
+    (has_first and first.lacks_first_platform, "no platform at A 09:00"),
+    (has_first and not first.lacks_first_platform and has_steps, "steps at A"),
+    (has_first and is_short_of_time, "no time at A"),
+    (has_first and first.lacks_second_platform, "no platform at B 09:30"),
+    (not has_second, "no train from B"),
+    (has_second and second.lacks_first_platform, "no platform at B 09:45"),
+    (can_change and has_both_at_b and has_steps, "steps at B"),
+    (can_change and is_short_of_time, "no time at B"),
+    (has_second and second.lacks_second_platform, "no platform at C 10:00"),
+    (has_second and not second.lacks_second_platform and has_steps, "steps at C"),
+  ]
+  expect problems_of(booking, trains, walks).map(summary)
+    == faults.filter(((is_seen, _)) => is_seen).map(((_, words)) => copy words)
+}
