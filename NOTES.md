@@ -69,5 +69,6 @@ Walks
 Output
 - Every station's meetings are printed, in order of the station's name and then of time.
 - The call list has unreadable bookings first, then today's by meeting time, then other days'. Each
-  has all of the problems that could be found, and none of its meetings is on the sheet.
+  has all of the problems that could be found, and none of its meetings is on the sheet. With no
+  platform or no route, a shortage of time is reported if it would be one even with no walk.
 - The nearest direct train that the call list names is a lead for staff, and hasn't been checked.

@@ -127,12 +127,13 @@ fn between(transfer: Transfer) -> Text {
 fn breakdown(needed: TimeNeeded) -> Text {
   parts = [
     (Int(needed.alighting), "to get off"),
-    (needed.walking, "to walk"),
+    (needed.walking else 0, "to walk"),
     (Int(needed.boarding), "to board"),
     (Int(needed.extra), "extra"),
   ]
     .filter(((minutes, _)) => minutes > 0)
     .map(((minutes, purpose)) => "{minutes} {purpose}")
   if parts.is_empty() { return "The train will have left." }
-  "That needs {needed.total()} min: {parts.join(", ")}."
+  caveat = if needed.walking is none { ", besides any walk" } else { "" }
+  "That needs {needed.total()} min{caveat}: {parts.join(", ")}."
 }

@@ -89,6 +89,9 @@ test "names the nearest train that runs, and doesn't call a slower train shorten
 expect breakdown(TimeNeeded { alighting: 0, walking: 0, boarding: 0, extra: 0 })
   == "The train will have left."
 
+expect breakdown(TimeNeeded { alighting: 2, walking: none, boarding: 3, extra: 0 })
+  == "That needs 5 min, besides any walk: 2 to get off, 3 to board."
+
 expect list_for("") == "CALL LIST for 2027-01-07\n\nNobody to call.\n"
 
 test "the reasons don't depend on the order of the trains" {

@@ -19,10 +19,11 @@ pub data Stage { approach: Route?, train: Match }
 
 pub data Itinerary { stages: List<Stage>, way_out: Route? }
 
-// The minutes that a passenger needs before a train leaves.
-pub data TimeNeeded { alighting: Minutes, walking: Int, boarding: Minutes, extra: Minutes }
+// The minutes that a passenger needs before a train leaves. With no route, the walk is unknown, and
+// the total is the least that they could need.
+pub data TimeNeeded { alighting: Minutes, walking: Int?, boarding: Minutes, extra: Minutes }
 
-pub fn TimeNeeded.total(self) -> Int { @alighting + @walking + @boarding + @extra }
+pub fn TimeNeeded.total(self) -> Int { @alighting + (@walking else 0) + @boarding + @extra }
 
 pub type Problem =
   | unreadable(BadRow)
@@ -161,6 +162,7 @@ fn check_journey(day: Day, journey: Journey) -> Verdict {
     invariant if problems.is_empty() {
       stages.size == at
         and (at == 0 or arrival == stages[at - 1].train.ride.alight)
+        and (at == 0 or arrival?.platform is not none)
         and every done in 0..at { stage_works(day, journey, stages, done) }
     }
 
@@ -170,92 +172,118 @@ fn check_journey(day: Day, journey: Journey) -> Verdict {
       continue
     }
 
-    arrival = train.ride.alight
-    {
-      if at == 0 {
-        stages.push(Stage { approach: way_in(day, journey, train.ride.board), train })
-      } else if arriving is some(stop) {
-        stages.push(Stage {
-          approach: change(day, journey.needs, leg.from, stop, train.ride.board),
-          train,
-        })
-      }
-    } catch problem {
-      problems.push(problem)
+    leaving = train.ride.board
+    check_platform(leg.from, leaving, edit problems)
+    if at == 0 {
+      stages.push(Stage { approach: way_in(day, journey, leaving, edit problems), train })
+    } else if arriving is some(stop) {
+      approach = change(day, journey.needs, leg.from, stop, leaving, edit problems)
+      stages.push(Stage { approach, train })
     }
+
+    check_platform(leg.to, train.ride.alight, edit problems)
+    arrival = train.ride.alight
   }
 
   last_stop = arrival else return :broken(problems)
   destination = journey.legs[journey.legs.size - 1].to
-  route = way_out(day, journey.needs, destination, last_stop) catch problem {
-    return :broken(problems + [problem])
-  }
-
+  way_out = entrance_route(
+    day,
+    journey.needs,
+    destination,
+    last_stop.platform,
+    stations.entrance,
+    edit problems,
+  )
   if problems.is_empty() {
-    :works(journey, Itinerary { stages, way_out: route })
+    :works(journey, Itinerary { stages, way_out })
   } else {
     :broken(problems)
   }
 }
 
+fn check_platform(station: Name, stop: Stop, edit problems: List<Problem>) {
+  if stop.platform is none { problems.push(:no_platform(station, stop)) }
+}
+
 // The passenger comes at the time that they were told, since nobody calls them if the journey
 // works.
-fn way_in(day: Day, journey: Journey, leaving: Stop) -> Route? {
-  claim if succeeds { starts_well(day, journey, result, leaving) }
+fn way_in(day: Day, journey: Journey, leaving: Stop, edit problems: List<Problem>) -> Route? {
+  claim problems.size >= old problems.size
+  claim if problems.is_empty() and leaving.platform is not none {
+    starts_well(day, journey, result, leaving)
+  }
 
   station = journey.legs[0].from
   route =
-    entrance_route(day, journey.needs, station, stations.entrance, platform_of(station, leaving))
+    entrance_route(day, journey.needs, station, stations.entrance, leaving.platform, edit problems)
   needed = TimeNeeded {
     alighting: 0,
-    walking: if route is some(known) { known.minutes() } else { 0 },
+    walking: route?.minutes(),
     boarding: day.allowances.boarding,
     extra: journey.needs.extra_minutes,
   }
 
   if leaving.time - journey.meet < needed.total() {
-    fail Problem.late_meeting(station, journey.meet, leaving, needed)
+    problems.push(:late_meeting(station, journey.meet, leaving, needed))
   }
 
   route
 }
 
-fn change(day: Day, needs: Needs, station: Name, arriving: Stop, leaving: Stop) -> Route {
-  claim if succeeds { connects(day, needs, station, arriving, result, leaving) }
+fn change(
+  day: Day,
+  needs: Needs,
+  station: Name,
+  arriving: Stop,
+  leaving: Stop,
+  edit problems: List<Problem>,
+) -> Route? {
+  claim problems.size >= old problems.size
+  claim if problems.is_empty() and arriving.platform is not none and leaving.platform is not none {
+    connects(day, needs, station, arriving, result, leaving)
+  }
 
-  route =
-    find_route(day, needs, station, platform_of(station, arriving), platform_of(station, leaving))
+  route = find_route(day, needs, station, arriving.platform, leaving.platform, edit problems)
   needed = TimeNeeded {
     alighting: day.allowances.alighting,
-    walking: route.minutes(),
+    walking: route?.minutes(),
     boarding: day.allowances.boarding,
     extra: needs.extra_minutes,
   }
 
   if leaving.time - arriving.time < needed.total() {
-    fail Problem.tight_change(station, arriving, leaving, needed)
+    problems.push(:tight_change(station, arriving, leaving, needed))
   }
 
   route
 }
 
-fn way_out(day: Day, needs: Needs, station: Name, arriving: Stop) -> Route? {
-  entrance_route(day, needs, station, platform_of(station, arriving), stations.entrance)
-}
-
-fn entrance_route(day: Day, needs: Needs, station: Name, from: Name, to: Name) -> Route? {
+fn entrance_route(
+  day: Day,
+  needs: Needs,
+  station: Name,
+  from: Name?,
+  to: Name?,
+  edit problems: List<Problem>,
+) -> Route? {
   if not day.stations.has_place(station, stations.entrance) { return none }
-  find_route(day, needs, station, from, to)
+  find_route(day, needs, station, from, to, edit problems)
 }
 
-fn find_route(day: Day, needs: Needs, station: Name, from: Name, to: Name) -> Route {
-  transfer = Transfer { station, from, to, is_step_free: needs.is_step_free }
+// A missing platform adds no problem here, since `check_platform` reports it.
+fn find_route(
+  day: Day,
+  needs: Needs,
+  station: Name,
+  from: Name?,
+  to: Name?,
+  edit problems: List<Problem>,
+) -> Route? {
+  transfer = Transfer { station, from: try from, to: try to, is_step_free: needs.is_step_free }
   if day.stations.quickest_route(transfer) is some(route) { return route }
 
   with_steps = day.stations.quickest_route(Transfer { ..transfer, is_step_free: false })
-  fail if with_steps is none { Problem.no_route(transfer) } else { Problem.needs_steps(transfer) }
-}
-
-fn platform_of(station: Name, stop: Stop) -> Name {
-  stop.platform else fail Problem.no_platform(station, stop)
+  problems.push(if with_steps is none { :no_route(transfer) } else { :needs_steps(transfer) })
+  none
 }
