@@ -34,6 +34,11 @@ test "a booking with a bad cell is kept, with who to call" {
   expect found[0].details is :unreadable(BadRow { line: 2, .. })
 }
 
+test "a meeting after midnight isn't put at the start of the day" {
+  expect with_rows("B1,Ann,0123,2027-01-07,yes,5,00:05,A,24:30,B,25:00,")[0].details
+    is :unreadable(BadRow { line: 2, .. })
+}
+
 test "rows that don't make one journey are unreadable" {
   later_row = each(
     first_row,
