@@ -77,7 +77,8 @@ fn group(take all: List<KeyedRow>) -> List<Booking> {
 }
 
 // A journey has the date, meeting time and needs of its first row, and a train for each of its
-// rows, in order. Each train leaves from the station where the one before it arrives.
+// rows, in order. Each train leaves from the station where the one before it arrives. Nobody is met
+// half a day before their train.
 spec fn is_read_from(booking: Booking, its_rows: [KeyedRow]) -> Bool {
   its_rows.size > 0 and if booking.details is :journey(journey) { is_journey_of(journey, its_rows) }
 }
@@ -94,6 +95,7 @@ spec fn is_journey_of(journey: Journey, its_rows: [KeyedRow]) -> Bool {
     and journey.needs == Needs { is_step_free, extra_minutes }
     and first.time("meet") returns meet
     and journey.meet == meet
+    and journey.legs[0].departs - meet < 12 * 60
     and time.Date.read(first.cell("date")) == journey.date
     and every at, leg in journey.legs {
       parse_leg(its_rows[at].row) returns read_leg and read_leg == leg
