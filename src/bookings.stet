@@ -131,6 +131,7 @@ fn parse_journey(its_rows: [KeyedRow]) -> Journey {
 
   meet = first.time("meet")
   var legs: List<Leg> = [parse_leg(first)]
+  check_meeting(meet, legs[0], first)
   for at in 1..its_rows.size {
     invariant legs.size == at and every done, leg in legs {
       parse_leg(its_rows[done].row) returns read_leg and read_leg == leg
@@ -164,6 +165,15 @@ fn parse_leg(row: Row) -> Leg {
 }
 
 const midnight_hint = "(after midnight, write 24:10 for 00:10)"
+
+// A time from a 12-hour clock, or from the wrong side of midnight, is at least this far out.
+const half_a_day = 12 * 60
+
+fn check_meeting(meet: Time, first: Leg, row: Row) {
+  if first.departs - meet >= half_a_day {
+    fail row.error("meet is 12 hours or more before the train {midnight_hint}")
+  }
+}
 
 fn check_same_journey(first: Row, row: Row) {
   for column in shared_columns {

@@ -39,6 +39,12 @@ test "a meeting after midnight isn't put at the start of the day" {
     is :unreadable(BadRow { line: 2, .. })
 }
 
+test "a meeting can be up to half a day early, and no more" {
+  expect with_rows("B1,Ann,0123,2027-01-07,yes,5,9:01,A,21:00,B,22:00,")[0].details is :journey(_)
+  expect with_rows("B1,Ann,0123,2027-01-07,yes,5,9:00,A,21:00,B,22:00,")[0].details
+    is :unreadable(_)
+}
+
 test "rows that don't make one journey are unreadable" {
   later_row = each(
     first_row,
