@@ -67,6 +67,13 @@ test "an unreadable booking has a name and a phone number from any of its rows" 
   expect (found[0].passenger, found[0].phone) == ("Ann", "0123")
 }
 
+test "two passengers who were given one reference are both named" {
+  found =
+    with_rows("{first_row.replace("0123", "")}\nB1,Bo,0456,2027-01-07,no,0,10:40,X,11:00,Y,12:00,")
+  expect found.size == 1 and found[0].details is :unreadable(_)
+  expect (found[0].passenger, found[0].phone) == ("Ann / Bo", "0456")
+}
+
 test "a trip or a change that's booked to take no time isn't a mistake" {
   expect with_rows("{first_row}\nB1,,,,,,,B,09:30,C,09:30,")[0].details is :journey(_)
 }
