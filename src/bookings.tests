@@ -84,3 +84,27 @@ test "a row with no reference fails the file" {
     message: "booking is blank",
   }
 }
+
+type Person = Int where 0 <= it < 3
+data Contact { reference: Person, name: Person?, phone: Person? }
+
+fn cell_for(prefix: Str, person: Person?) -> Text {
+  if person is some(number) { "{prefix}{number}" } else { "" }
+}
+
+test "a booking has each name and phone number in its rows once, and no others" (
+  contacts: [Contact; 5],
+) {
+  lines = contacts.map(contact => {
+    who = "{cell_for("name", contact.name)},{cell_for("phone", contact.phone)}"
+    "B{contact.reference},{who},2027-01-07,no,0,08:40,A,09:00,B,09:30,"
+  })
+
+  for booking in with_rows(lines.join("\n")) {
+    own = contacts.filter(contact => booking.reference.text == "B{contact.reference}")
+    for person in 0..3 {
+      expect booking.passenger.count("name{person}") == min(own.count(one => one.name == person), 1)
+      expect booking.phone.count("phone{person}") == min(own.count(one => one.phone == person), 1)
+    }
+  }
+}
