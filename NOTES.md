@@ -35,7 +35,8 @@ which were also chosen here.
 Bookings
 - A booking for another day, or with a mistake in a cell, goes on the call list as not checked. So
   does one whose rows disagree, or whose next train doesn't leave from where the last one arrived,
-  or whose meeting is 12 hours or more before its train.
+  or whose meeting is 12 hours or more before its train. The call has every name and phone number
+  in its rows.
 - The run stops, with no sheet, at a bookings row with no reference, at a row of any file that isn't
   valid CSV, and at any mistake in the timetable or the walks. The message names the file and line.
 - The meeting at the entrance never moves, since the passenger hasn't been told of a change. If it's

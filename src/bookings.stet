@@ -107,15 +107,22 @@ fn parse_booking(its_rows: [KeyedRow]) -> Booking {
 
   Booking {
     reference: its_rows[0].reference,
-    passenger: first_given(its_rows, "passenger"),
-    phone: first_given(its_rows, "phone"),
+    passenger: all_given(its_rows, "passenger"),
+    phone: all_given(its_rows, "phone"),
     details: Details.journey(parse_journey(its_rows)) catch e { :unreadable(e) },
   }
 }
 
-fn first_given(its_rows: [KeyedRow], column: Str) -> Text {
-  given = its_rows.first_where(keyed => not keyed.row.cell(column).is_empty()) else return ""
-  given.row.cell(column)
+// Rows that disagree may be two people who were given one reference, and both have to be called.
+fn all_given(its_rows: [KeyedRow], column: Str) -> Text {
+  var given = List<Text>(), seen = Set<Text>()
+  for keyed in its_rows {
+    if keyed.row.optional_name(column) is some(name) and seen.add(name.key) {
+      given.push(name.text)
+    }
+  }
+
+  given.join(" / ")
 }
 
 fn parse_journey(its_rows: [KeyedRow]) -> Journey {
