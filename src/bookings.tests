@@ -20,6 +20,10 @@ test "a booking's rows are its trains, wherever they are in the file" {
   expect journey.legs[0].train == Name("1A10") and journey.legs[1].train is none
 }
 
+test "rows that write one meeting time in two ways agree" {
+  expect with_rows("{first_row}\nB1,,,,,,8:40,B,09:45,C,10:10,")[0].details is :journey(_)
+}
+
 test "a booking with a bad cell is kept, with who to call" {
   row = each(
     "B1,Ann,0123,7/1/27,yes,5,08:40,A,09:00,B,09:30,",
