@@ -24,6 +24,15 @@ test "rows that write one meeting time in two ways agree" {
   expect with_rows("{first_row}\nB1,,,,,,8:40,B,09:45,C,10:10,")[0].details is :journey(_)
 }
 
+// Ways to write a cell on a later row, each with whether it means what `first_row` does.
+test "a later row agrees just when its needs and meeting mean the same" {
+  (step_free, same_access) = each(("", true), ("YES", true), ("no", false), ("y", false))
+  (extra, same_extra) = each(("", true), ("05", true), ("+5", true), ("50", false), ("x", false))
+  (meet, same_meet) = each(("", true), ("8:40", true), ("08:04", false), ("840", false))
+  found = with_rows("{first_row}\nB1,,,,{step_free},{extra},{meet},B,09:45,C,10:10,")
+  expect (found[0].details is :journey(_)) == (same_access and same_extra and same_meet)
+}
+
 test "a booking with a bad cell is kept, with who to call" {
   row = each(
     "B1,Ann,0123,7/1/27,yes,5,08:40,A,09:00,B,09:30,",
