@@ -185,9 +185,17 @@ fn check_meeting(meet: Time, first: Leg, row: Row) {
 fn check_same_journey(first: Row, row: Row) {
   for column in shared_columns {
     cell = row.cell(column)
-    if not cell.is_empty() and Name(cell).key != Name(first.cell(column)).key {
+    if not cell.is_empty() and not means_the_same(column, cell, first.cell(column)) {
       fail row.error("{column} differs from line {first.line}, which has the same reference")
     }
+  }
+}
+
+fn means_the_same(column: Str, cell: Str, valid: Str) -> Bool {
+  match column {
+    "meet" => clock.parse(cell) == clock.parse(valid)
+    "extra_minutes" => cell.to_int() == valid.to_int()
+    else => Name(cell).key == Name(valid).key
   }
 }
 
