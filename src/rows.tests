@@ -21,6 +21,11 @@ test "refuses a file without a column, or with a broken row" {
   }
 }
 
+test "other columns are ignored, even if two have one name" {
+  expect all_rows("notes,a,b,Notes\nx,1,2,y\n").map(row => "{row.cell("a")}{row.cell("b")}")
+    == ["12"]
+}
+
 test "reads each kind of cell" {
   expect row_with("09:05").time("a") == 545
   expect row_with("").optional_time("a") is none
