@@ -26,6 +26,21 @@ test "other columns are ignored, even if two have one name" {
     == ["12"]
 }
 
+type Heading = a | b | notes | other
+
+test "a header is accepted just when it has each wanted column once" (more: [Heading?; 3]) {
+  var headings = more.filter_map(heading => heading)
+  headings.insert(each(0..=headings.size), :a)
+  headings.insert(each(0, headings.size), :b)
+  header = headings.map(heading => copy heading.name).join(",")
+  text = "{header}\n{header.upper_ascii()}\n"
+  if more.any(heading => heading is some(:a | :b)) {
+    expect all_rows(text) fails BadRow { line: 1, .. }
+  } else {
+    expect all_rows(text).map(row => "{row.cell("a")}{row.cell("b")}") == ["AB"]
+  }
+}
+
 test "reads each kind of cell" {
   expect row_with("09:05").time("a") == 545
   expect row_with("").optional_time("a") is none
