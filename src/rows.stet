@@ -16,28 +16,30 @@ pub type Row { pub readonly line: Int, cells: Map<Text, Text> }
 // whose cells may be blank, so that a misspelled heading can't hide a closure or a passenger's
 // need.
 pub fn each_row<E>(text: Str, columns: [Str], handle: fn(Row) fails E) {
-  var reader = open(text) catch e { fail malformed(e) }
-  for column in columns {
-    if not reader.names.any(name => name == column) {
-      fail BadRow { line: 1, message: "there's no column called {column}" }
-    }
-  }
+  var reader = csv.reader(text, csv.guess_separator(text))
+  _ = reader.next() catch e { fail malformed(e) }
+  header = reader.row.map(name => name.trim().lower_ascii())
+  positions = columns.map(column => find_column(header, column, reader.line))
 
   while (reader.next() catch e { fail malformed(e) }) {
-    if reader.row.all(cell => cell.is_blank()) { continue }
-    var cells = Map<Text, Text>()
-    for column in columns {
-      cells[column] = unicode.trim(reader.get(column) else panic("the header has every column"))
+    if reader.row.size != header.size {
+      fail malformed(csv.ParseError { line: reader.line, kind: :wrong_cell_count })
     }
 
+    if reader.row.all(cell => cell.is_blank()) { continue }
+    var cells = Map<Text, Text>()
+    for at, column in columns { cells[column] = unicode.trim(reader.row[positions[at]]) }
     handle(Row { line: reader.line, cells })
   }
 }
 
-fn open(text: Str) -> csv.Reader {
-  var reader = csv.named_reader(text, csv.guess_separator(text))
-  reader.rename_columns(name => name.trim().lower_ascii())
-  reader
+fn find_column(header: [Text], column: Str, line: Int) -> Size {
+  if header.count(name => name == column) > 1 {
+    fail BadRow { line, message: "two columns are called {column}" }
+  }
+
+  header.find_where(name => name == column)
+    else fail BadRow { line, message: "there's no column called {column}" }
 }
 
 fn malformed(error: csv.ParseError) -> BadRow {
