@@ -91,6 +91,12 @@ test "a trip or a change that's booked to take no time isn't a mistake" {
   expect with_rows("{first_row}\nB1,,,,,,,B,09:30,C,09:30,")[0].details is :journey(_)
 }
 
+test "ditto marks don't swallow a booking" {
+  lines =
+    ["B2", "B3"].map(reference => "{reference},\",0123,2027-01-07,no,0,08:40,A,09:00,B,09:30,")
+  expect with_rows("{first_row}\n{lines.join("\n")}") fails BadRow { line: 3, .. }
+}
+
 test "a row with no reference fails the file" {
   expect with_rows("{first_row}\n,,,,,,,B,09:45,C,10:10,") fails BadRow {
     line: 3,
