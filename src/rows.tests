@@ -68,3 +68,25 @@ test "refuses a cell that doesn't fit, and doesn't guess" {
   expect row_with("shut").flag("a", "closed") fails BadRow { line: 2, .. }
   expect row_with(" ").name("a") fails BadRow { line: 2, message: "a is blank" }
 }
+
+type GridIndex = Int where 0 <= it < 4
+data StrayQuote { row: GridIndex, column: GridIndex, is_before_text: Bool }
+
+test "stray quotes never hide a row" (quotes: [StrayQuote; 2]) {
+  separator = each(",", ";")
+  line_end = each("\n", "\r\n")
+  var grid = List.filled(4, List.filled(4, copy "x"))
+  for quote in quotes {
+    edit cell = grid[quote.row][quote.column]
+    cell = if quote.is_before_text { "\"{cell}" } else { "{cell}\"" }
+  }
+
+  text = "notes,a,b,more{line_end}{grid.map(cells => cells.join(",")).join(line_end)}"
+  found = all_rows(text.replace(",", separator)) catch _ { return }
+  expect found.size == 4
+}
+
+test "a quoted cell may have several lines, with commas in them" {
+  found = all_rows("a,b,notes\n\"1,\n2\",x,\"wide chair, dog, bags\nramp, please\"\n3,y,\n")
+  expect found.map(row => "{row.line} {row.cell("a")}") == ["2 1,\n2", "5 3"]
+}
