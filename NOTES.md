@@ -38,7 +38,10 @@ Bookings
   or whose meeting is 12 hours or more before its train. The call has every name and phone number
   in its rows.
 - The run stops, with no sheet, at a bookings row with no reference, at a row of any file that isn't
-  valid CSV, and at any mistake in the timetable or the walks. The message names the file and line.
+  valid CSV, and at any mistake in the timetable or the walks. The message names the file and line,
+  or just the file if it isn't UTF-8.
+- It also stops at a quoted cell of several lines that has the separators to be the rest of its row
+  and the start of another, since two stray quotes can hide a row that way.
 - The meeting at the entrance never moves, since the passenger hasn't been told of a change. If it's
   now too late for the train, they're called.
 

@@ -16,7 +16,8 @@ pub type Row { pub readonly line: Int, cells: Map<Text, Text> }
 // whose cells may be blank, so that a misspelled heading can't hide a closure or a passenger's
 // need.
 pub fn each_row<E>(text: Str, columns: [Str], handle: fn(Row) fails E) {
-  var reader = csv.reader(text, csv.guess_separator(text))
+  separator = csv.guess_separator(text)
+  var reader = csv.reader(text, separator)
   _ = reader.next() catch e { fail malformed(e) }
   header = reader.row.map(name => name.trim().lower_ascii())
   positions = columns.map(column => find_column(header, column, reader.line))
@@ -24,6 +25,10 @@ pub fn each_row<E>(text: Str, columns: [Str], handle: fn(Row) fails E) {
   while (reader.next() catch e { fail malformed(e) }) {
     if reader.row.size != header.size {
       fail malformed(csv.ParseError { line: reader.line, kind: :wrong_cell_count })
+    }
+
+    if hides_a_row(reader.row, separator) {
+      fail BadRow { line: reader.line, message: "a quote that opens here takes in the next row" }
     }
 
     if reader.row.all(cell => cell.is_blank()) { continue }
@@ -40,6 +45,21 @@ fn find_column(header: [Text], column: Str, line: Int) -> Size {
 
   header.find_where(name => name == column)
     else fail BadRow { line, message: "there's no column called {column}" }
+}
+
+// Two stray quotes in one column, such as ditto marks, make one valid cell of all that's between
+// them. Its first line is then the rest of one row, and its last line is the start of another.
+fn hides_a_row(cells: [Text], separator: csv.Separator) -> Bool {
+  for at, cell in cells {
+    (first_line, some(rest)) = cell.cut('\n') else continue
+    last_line = rest.cut_last('\n').1 else rest
+    if first_line.bytes.count(byte => byte == separator) >= cells.size - 1 - at
+        and last_line.bytes.count(byte => byte == separator) >= at {
+      return true
+    }
+  }
+
+  false
 }
 
 fn malformed(error: csv.ParseError) -> BadRow {
