@@ -78,6 +78,14 @@ test "says what has happened to a train that can't be found" {
     == "The timetable has no station called C. There's no direct train."
 }
 
+test "doesn't blame a division that isn't what happened to the booked train" {
+  rear = "5,rear,B,,09:45,1,\n5,rear,C,10:09,,1,\n"
+  expect explanation(rear + "5,front,A,,09:00,1,\n5,front,C,10:20,,1,")
+    == "The nearest direct train is 5 (front portion) (09:00 to 10:20), whose access hasn't been checked."
+  expect explanation(rear + "5,front,A,,09:09,1,\n1A10,,A,,09:00,1,\n1A10,,B,09:30,,1,")
+    == "1A10 leaves at 09:00, but doesn't go on to C. There's no direct train."
+}
+
 test "names the nearest train that runs, and doesn't call a slower train shortened" {
   trains = direct("6", "07:00", "08:00")
     + direct("7", "09:00", "10:40")
