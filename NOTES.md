@@ -76,4 +76,6 @@ Output
 - The call list has unreadable bookings first, then today's by meeting time, then other days'. Each
   has all of the problems that could be found, and none of its meetings is on the sheet. With no
   platform or no route, a shortage of time is reported if it would be one even with no walk.
+- When a train can't be found, the call list says what happened to the booked number if that's still
+  at either stop at about the booked time. It never blames a train that makes the trip at another.
 - The nearest direct train that the call list names is a lead for staff, and hasn't been checked.

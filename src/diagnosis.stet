@@ -15,11 +15,28 @@ pub type Clue =
 // A portion that serves one end of a leg, at about the booked time.
 data Sighting { portion: read Portion, time: Time }
 
+fn Sighting.is_booked(self, leg: Leg) -> Bool { @portion.train.key == leg.train?.key }
+
+fn Sighting.is_among(self, rides: [Ride]) -> Bool {
+  rides.any(ride => ride.train.key == @portion.train.key)
+}
+
 pub fn find_clue(today: Timetable, leg: Leg, tolerance: Minutes) -> Clue? {
   if today.calls_at(leg.from).is_empty() { return :unknown_station(leg.from) }
 
-  leaving = sightings(today, leg.from, :departure, leg.departs, tolerance)
-  arriving = sightings(today, leg.to, :arrival, leg.arrives, tolerance)
+  // A train that makes the trip at other times has been retimed, and not divided or shortened.
+  direct = matching.direct_rides(today, leg).filter(ride => not ride.is_cancelled)
+  var leaving = sightings(today, leg.from, :departure, leg.departs, tolerance)
+  var arriving = sightings(today, leg.to, :arrival, leg.arrives, tolerance)
+  leaving.retain(seen => not seen.is_among(direct))
+  arriving.retain(seen => not seen.is_among(direct))
+
+  // What happened to the booked number matters more than what happened to its neighbors.
+  if leaving.any(seen => seen.is_booked(leg)) or arriving.any(seen => seen.is_booked(leg)) {
+    leaving.retain(seen => seen.is_booked(leg))
+    arriving.retain(seen => seen.is_booked(leg))
+  }
+
   for first in leaving {
     for second in arriving {
       if first.portion.train.key == second.portion.train.key
@@ -31,13 +48,11 @@ pub fn find_clue(today: Timetable, leg: Leg, tolerance: Minutes) -> Clue? {
     }
   }
 
-  // A train that makes the trip at other times has been retimed, and not shortened.
-  direct = matching.direct_rides(today, leg).filter(ride => not ride.is_cancelled)
-  if likeliest(leaving, direct, leg, leg.departs) is some(seen) {
+  if leaving.first_where(seen => seen.is_booked(leg) or seen.time == leg.departs) is some(seen) {
     return :misses_destination(seen.portion.train, seen.time)
   }
 
-  if likeliest(arriving, direct, leg, leg.arrives) is some(seen) {
+  if arriving.first_where(seen => seen.is_booked(leg) or seen.time == leg.arrives) is some(seen) {
     return :misses_origin(seen.portion.train, seen.time)
   }
 
@@ -78,11 +93,4 @@ fn sightings(
   // The first that fits is named, which mustn't depend on the order of the trains.
   found.sort_by(seen => (seen.portion.train.key[..], seen.portion.name?.key else ""))
   found
-}
-
-// Of the trains that don't make the trip, the one with the booked number, or else the booked time.
-fn likeliest(seen: [Sighting], direct: [Ride], leg: Leg, booked: Time) -> Sighting? {
-  partial = seen.filter(one => not direct.any(ride => ride.train.key == one.portion.train.key))
-  partial.first_where(one => one.portion.train.key == leg.train?.key)
-    else partial.first_where(one => one.time == booked)
 }
