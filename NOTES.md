@@ -4,21 +4,37 @@
 SPEC.md is a short brief, so these were decided without the owner. README.md gives the file formats,
 which were also chosen here.
 
+- **Does the train have to stand at the platform for the whole boarding time?** No. Boarding and
+  extra time are counted back from the departure, so a passenger can be due to start boarding before
+  a train that only stops for a minute has come in. Checking that would put nearly everyone who
+  boards at a short stop on the call list.
 - **How far can a train move and still be the booked one?** 10 minutes at each of the passenger's
   stops, which an option changes. If the booked train is simply missing from the timetable, and
-  another runs within that time, the two can't be told apart and the other is accepted.
+  another runs within that time, the two can't be told apart and the other is accepted. That also
+  happens if the booked train has been shortened, and was renumbered or booked with no number. The
+  other train is checked in full, and the sheet marks the change, but the passenger isn't called.
+  The alternative is to call whenever any train keeps either booked time better.
 - **How long do boarding and getting off take?** 3 and 2 minutes, which options change.
 - **Does the extra time also apply to getting off?** No. The brief calls it boarding time, so it's
   added once for each train boarded.
 - **What if the team has no walking times for a station?** A change of platform there goes on the
   call list. A journey that only starts or ends there stays on the meeting sheet, with a warning
-  that the way between the entrance and the platform wasn't checked.
+  that the way between the entrance and the platform wasn't checked. The same goes for a station
+  that has walks but no place called `entrance`, even if it has a `main entrance` with only stairs.
+  The alternative is to call every step-free passenger whose way in or out can't be checked.
+- **What if a row that closes a way matches no other row?** It's taken for a way of its own, so a
+  misspelled place leaves the real way open. Marking the way's own row is safe.
+- **Is it still a change if one train now makes two booked trips?** Yes. The passenger is helped off
+  and on again, or called if it doesn't stand long enough, though they could stay in their seat.
 - **Does a second row for a stop correct the first?** No. There's no telling which is right, so the
-  timetable is refused, even if one of the two is marked cancelled. A cancelled row that's later than
-  all of the portion's running stops above it can't be told from another lap of a circular line, and
-  is read as one. So is a running row that's later than a cancelled one.
+  timetable is refused, even if one of the two is marked cancelled. But if the train is listed at
+  another station between the two rows' times, the second can't be told from another lap of a
+  circular line, and is read as one. Then a cancelled row doesn't cancel the other. If the only
+  stops between two real visits are cancelled, and keep old times that no longer lie between them,
+  the timetable is refused until those are updated.
 - **Is a train still cut if the stop before the cut is cancelled?** Yes, since cancelling a stop
-  shouldn't carry anyone across a closed line.
+  shouldn't carry anyone across a closed line. A stop that only sets down, followed by one that only
+  picks up, looks the same as a cut, so whoever rides through it is called.
 
 ## Rules that must always hold
 1. I'm only put on a train if the same portion of it picks me up at my first stop and later sets me
@@ -49,30 +65,30 @@ Trains
 - Portions with the same times and platforms at both stops count as one train, even with different
   numbers, and the sheet names them all. That train has all of their numbers. Portions with the same
   number never make a tie: of those that nothing counts against, the first by number and then by
-  name is taken.
+  name is taken, even if another has a better platform. Of two equally near laps, the earlier is.
 - A running train that's just as near as a cancelled one is taken to be its replacement. A cancelled
   portion doesn't count against a train that has its number.
 - A stop with no departure, followed by one with no arrival, means that the train doesn't run between
   them, even if either is cancelled or only cancelled stops lie between. Otherwise a cancelled stop
   only means that it passes through.
 - A timetable is refused if a portion's times go backwards (cancelled stops aside), even across such
-  a cut, or if a train has rows both with and without a
-  portion.
+  a cut, or if a train has rows both with and without a portion.
 - It's also refused if a portion has two rows for one station, and the lower isn't a later visit,
   unless both are cancelled. A later visit starts after the upper row ends and, if that row is
   running, not before any running stop above it. Another station has to lie between the two, in the
   file and in time, though it may be cancelled. So a stop is cancelled by changing its row.
 - A passenger is called if one of their stops has no platform.
 - The order of the trains and portions in the timetable makes no difference to what's printed.
-- Two booked trains are always treated as a change, even if one train now makes both trips.
 
 Walks
 - A change on the same platform takes no walking time, and needs no listed walks.
 - If two rows give the same way between the same places, in either direction, closing either closes
-  both, and the slower time is used. To list two separate lifts, route one through a place of its own.
+  both, and the slower time is used. To list two separate lifts, route one through a place of its
+  own.
 
 Output
 - Every station's meetings are printed, in order of the station's name and then of time.
+- In directions, a place is called a platform if its name is one letter or starts with a digit.
 - The call list has unreadable bookings first, then today's by meeting time, then other days'. Each
   has all of the problems that could be found, and none of its meetings is on the sheet. With no
   platform or no route, a shortage of time is reported if it would be one even with no walk.
