@@ -166,3 +166,64 @@ test "a reader that goes away ends the tool with 141" with scenarios {
     expect process.wait_for_exit(1m) == 141
   })
 }
+
+// Runs the command on these rows, each file's under the example's header.
+fn run_on(booking_rows: Str, train_rows: Str, walk_rows: Str) -> CommandResult {
+  write_file("bookings", concat([example_bookings.cut('\n').0, "\n{booking_rows}"]))
+  write_file("timetable", concat([example_timetable.cut('\n').0, "\n{train_rows}"]))
+  write_file("walks", concat([example_walks.cut('\n').0, "\n{walk_rows}"]))
+  run_command(arguments)
+}
+
+const ann = "B1,Ann Lee,07700 900101,2027-01-07,yes,0,08:45,Avonford,09:10,Carrick,10:05,1A10\n"
+const to_carrick = "1A10,,Avonford,,09:10,3,\n1A10,,Carrick,10:05,,2,\n"
+
+test "a closure with a misspelled place or station stops the run" with scenarios {
+  walks = """
+    Avonford,entrance,footbridge,2,lift,
+    Avonford,footbridge,3,2,lift,
+    Carrick,entrance,2,2,ramp,
+    """
+  (closure, unknown) = each(
+    ("Avonford,foot bridge,3,2,lift,closed", `"foot bridge" at Avonford`),
+    ("Avonford,footbridge,platform 3,2,lift,closed", `"platform 3" at Avonford`),
+    ("Carick,entrance,2,2,ramp,closed", `"2" at Carick`),
+  )
+  with_example(() => {
+    expect run_on(ann, to_carrick, "{walks}\n{closure}") == CommandResult {
+      exit_code: 2,
+      stderr: "assist: walks: line 5: this closure names {unknown}, "
+        + "which is in no other row and isn't a platform in the timetable\n",
+    }
+  })
+}
+
+test "a closure can name a cancelled stop's platform, or another closure's place" with scenarios {
+  trains = to_carrick + "1A12,,Avonford,,09:40,5,cancelled\n1A12,,Carrick,10:35,,2,cancelled"
+  walks = """
+    Avonford,entrance,3,2,lift,
+    Avonford,entrance,5,2,lift,closed
+    Avonford,entrance,Subway,1,ramp,closed
+    Avonford,subway,3,1,ramp,closed
+    Avonford,3,waiting room,1,level,
+    Carrick,entrance,2,2,ramp,closed
+    """
+  stdout = """
+    MEETING SHEET for 2027-01-07
+
+    Nobody to meet.
+
+    CALL LIST for 2027-01-07
+
+      08:45  B1 Ann Lee (step-free): 07700 900101
+             Booked Avonford to Carrick: 1A10, 09:10 to 10:05.
+             NO ROUTE: no open route is listed at Carrick from platform 2 to
+             entrance.
+
+    1 booking: 0 to meet, 1 to call.
+
+    """
+  with_example(() => {
+    expect run_on(ann, trains, walks) == CommandResult { exit_code: 1, stdout }
+  })
+}
