@@ -1,4 +1,4 @@
-import ./examples { stations_of }
+import ./examples { day_of, stations_of }
 import ./rows { BadRow }
 
 fn route_at_b(lines: Str, from: Str, to: Str, is_step_free: Bool) -> Route? {
@@ -86,5 +86,60 @@ test "finds the quickest route whenever there is one" (links: [Link; 9], is_step
   for to in 0..5 {
     expect route_at_b(lines.join("\n"), "0", "{to}", is_step_free)?.minutes()
       == least_minutes(links, 0, to, is_step_free, 4)
+  }
+}
+
+type Town = avonford | carrick
+type Spot = entrance | bay | bridge | subway
+data WalkRow { town: Town, from: Spot, to: Spot, is_closed: Bool, is_in_capitals: Bool }
+data StopRow { town: Town, platform: Spot?, is_cancelled: Bool }
+
+fn WalkRow.spell(self, name: Str) -> Text {
+  if @is_in_capitals { name.upper_ascii() } else { name }
+}
+
+// The line of the first closure with a place that nothing else knows, and that place.
+fn first_unknown(walks: [WalkRow], stops: [StopRow]) -> (Int, Text)? {
+  for at, walk in walks {
+    others = walks[..at] + walks[at + 1..]
+    for spot in [walk.from, walk.to] {
+      is_known = spot == :entrance
+        or others.any(other => other.town == walk.town and (other.from == spot or other.to == spot))
+        or stops.any(stop => stop.town == walk.town and stop.platform == spot)
+      if walk.is_closed and not is_known {
+        return (at + 2, "\"{walk.spell(spot.name)}\" at {walk.spell(walk.town.name)}")
+      }
+    }
+  }
+
+  none
+}
+
+test "walks are refused just if a closure has a place that nothing else knows" (
+  drawn: [WalkRow?; 6],
+  stops: [StopRow; 2],
+) {
+  walks = drawn.filter_map(walk => walk)
+  walk_lines = walks
+    .map(walk => {
+      places = walk.spell("{walk.town.name},{walk.from.name},{walk.to.name}")
+      "{places},1,lift,{if walk.is_closed { "closed" } else { "" }}"
+    })
+    .join(each("\n", "\r\n", "\r"))
+
+  var trains = ""
+  for number, stop in stops {
+    status = if stop.is_cancelled { "cancelled" } else { "" }
+    trains.add("{number},,{stop.town.name},,09:00,{stop.platform?.name else ""},{status}\n")
+  }
+
+  if first_unknown(walks, stops) is some((line, place)) {
+    _ = day_of(trains, walk_lines) catch mistake {
+      expect mistake.line == line and mistake.message.contains(place)
+    }
+
+    expect day_of(trains, walk_lines) fails BadRow { .. }
+  } else {
+    expect day_of(trains, walk_lines) succeeds
   }
 }
