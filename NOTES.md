@@ -22,8 +22,6 @@ which were also chosen here.
   that the way between the entrance and the platform wasn't checked. The same goes for a station
   that has walks but no place called `entrance`, even if it has a `main entrance` with only stairs.
   The alternative is to call every step-free passenger whose way in or out can't be checked.
-- **What if a row that closes a way matches no other row?** It's taken for a way of its own, so a
-  misspelled place leaves the real way open. Marking the way's own row is safe.
 - **Is it still a change if one train now makes two booked trips?** Yes. The passenger is helped off
   and on again, or called if it doesn't stand long enough, though they could stay in their seat.
 - **Does a second row for a stop correct the first?** No. There's no telling which is right, so the
@@ -46,6 +44,8 @@ which were also chosen here.
 4. My booking is on the meeting sheet or on the call list: never neither, and never both.
 5. If I'm on the meeting sheet, someone meets me for every train, on and off, at today's platform
    and time.
+6. If a row closes a way to a place that nothing else in the walks or the timetable knows, other
+   than the entrance, no sheet is printed until that row is put right.
 
 ## Other rules
 Bookings

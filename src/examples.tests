@@ -13,8 +13,8 @@ pub fn timetable_of(lines: Str) -> Timetable {
   timetable.parse("train,portion,station,arrives,departs,platform,status\n{lines}")
 }
 
-pub fn stations_of(lines: Str) -> Stations {
-  stations.parse("station,from,to,minutes,way,status\n{lines}")
+pub fn stations_of(lines: Str, timetable_lines: Str = "") -> Stations {
+  stations.parse("station,from,to,minutes,way,status\n{lines}", timetable_of(timetable_lines))
 }
 
 pub fn bookings_of(lines: Str) -> List<Booking> {
@@ -26,7 +26,7 @@ pub fn day_of(timetable_lines: Str, walk_lines: Str) -> Day {
   Day {
     date: time.Date { year: 2027, month: 1, day: 7 },
     timetable: timetable_of(timetable_lines),
-    stations: stations_of(walk_lines),
+    stations: stations_of(walk_lines, timetable_lines),
     allowances: Allowances { tolerance: 10, boarding: 3, alighting: 2 },
   }
 }

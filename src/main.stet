@@ -49,10 +49,12 @@ fn run(options: Options) -> Bool {
   }
 
   all = load(options.bookings.path(), bookings.parse)
+  today = load(options.timetable.path(), timetable.parse)
+  walks = load(options.walks.path(), text => stations.parse(text, today))
   day = Day {
     date: options.date,
-    timetable: load(options.timetable.path(), timetable.parse),
-    stations: load(options.walks.path(), stations.parse),
+    timetable: today,
+    stations: walks,
     allowances: Allowances {
       tolerance: options.tolerance,
       boarding: options.boarding,

@@ -15,6 +15,7 @@ test "refuses a file without a column, or with a broken row" {
   expect all_rows("a,c\n1,2\n") fails BadRow { line: 1, message: "there's no column called b" }
   expect all_rows("") fails BadRow { line: 1, .. }
   expect all_rows("a,b,A\n") fails BadRow { line: 1, .. }
+  expect all_rows("a,b\n1,2\r3,4\n") fails BadRow { line: 2, .. }
   expect all_rows(each("a,b\n1,2\n3\n", "a,b\n1,2\n3,4,5\n", "a,b\n1,2\n\"3,4\n")) fails BadRow {
     line: 3,
     ..,

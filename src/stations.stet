@@ -1,7 +1,8 @@
 // The ways to walk around each station, and the quickest one that a passenger can use.
 import ./clock { Minutes }
 import ./names { Name }
-import ./rows { Row }
+import ./rows { BadRow, Row }
+import ./timetable { Timetable }
 
 pub table Way | has_steps: Bool | phrase: Str {
   level       | false           | "on the level"
@@ -22,10 +23,12 @@ pub fn Route.minutes(self) -> Int { @walks.sum(walk => walk.minutes) }
 pub const entrance = Name("entrance")
 
 // What one row of the file says, in one of its two directions.
-data Listing { station: Name, from: Name, walk: Walk }
+data Listing { line: Int, station: Name, from: Name, walk: Walk }
 
 pub type Stations {
   walks_by_place: Map<(Text, Text), List<Walk>> = Map(),  // The key is a station's and a place's.
+  lines_by_place: Map<(Text, Text), List<Int>> = Map(),   // Where the file names each place.
+  closures: List<Listing> = [],
   listed: ProofOnly<List<Listing>> = proof_only([]),
 }
   // Every walk comes from a row, and is closed just if a row closes that way. No row is left out.
@@ -89,13 +92,37 @@ pub fn Stations.has_place(self, station: Name, place: Name) -> Bool {
   not @walks_from(station, place).is_empty()
 }
 
-pub fn parse(text: Str) -> Stations {
+pub fn parse(text: Str, today: Timetable) -> Stations {
   var stations = Stations {}
   rows.each_row(text, ["station", "from", "to", "minutes", "way", "status"], row => {
     stations.add_row(row)
   })
 
+  stations.check_closures(today)
   stations
+}
+
+// A closure with a misspelled place would be taken for a way of its own, and leave the real one
+// open.
+fn Stations.check_closures(self, today: Timetable) {
+  for closure in @closures {
+    if not @has_known_start(closure, today) {
+      unknown = "\"{closure.from}\" at {closure.station}"
+      fail BadRow {
+        line: closure.line,
+        message: "this closure names {unknown}, which is in no other row and isn't a platform in the timetable",
+      }
+    }
+  }
+}
+
+fn Stations.has_known_start(self, listing: Listing, today: Timetable) -> Bool {
+  if listing.from.key == entrance.key or today.has_platform(listing.station, listing.from) {
+    return true
+  }
+
+  @lines_by_place.get((listing.station.key, listing.from.key)) is some(lines)
+    and lines.any(line => line != listing.line)
 }
 
 fn Stations.add_row(edit self, row: Row) {
@@ -116,6 +143,7 @@ fn parse_listing(row: Row) -> Listing {
   way = Way.from_name(row.cell("way").lower_ascii())
     else fail row.misfit("way", "level, ramp, lift, stairs or escalator")
   Listing {
+    line: row.line,
     station,
     from,
     walk: Walk { to, minutes, way, is_closed: row.flag("status", "closed") },
@@ -129,17 +157,17 @@ fn Listing.reversed(self) -> Listing {
     and result.walk.way == @walk.way
     and result.walk.is_closed == @walk.is_closed
 
-  Listing { station: @station, from: @walk.to, walk: Walk { ..@walk, to: @from } }
+  Listing { ..self, from: @walk.to, walk: Walk { ..@walk, to: @from } }
 }
 
 fn Stations.add_listing(edit self, listing: Listing) {
   claim @listed == old @listed + [listing]
 
   @listed = proof_only(@listed + [listing])
-  add_walk(
-    edit @walks_by_place.get_or_insert((listing.station.key, listing.from.key), []),
-    listing.walk,
-  )
+  place = (listing.station.key, listing.from.key)
+  add_walk(edit @walks_by_place.get_or_insert(place, []), listing.walk)
+  @lines_by_place.get_or_insert(place, []).push(listing.line)
+  if listing.walk.is_closed { @closures.push(listing) }
 }
 
 // If a way is listed twice, the worse news wins, since someone may note a broken lift or a longer

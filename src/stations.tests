@@ -1,9 +1,11 @@
 import ./examples { day_of, stations_of }
 import ./rows { BadRow }
 
+// Today's timetable has platforms 0 to 4 at B.
 fn route_at_b(lines: Str, from: Str, to: Str, is_step_free: Bool) -> Route? {
   transfer = Transfer { station: Name("B"), from: Name(from), to: Name(to), is_step_free }
-  stations_of(lines).quickest_route(transfer)
+  trains = [0, 1, 2, 3, 4].map(platform => "T{platform},,B,,09:00,{platform},").join("\n")
+  stations_of(lines, trains).quickest_route(transfer)
 }
 
 const footbridge = """
@@ -125,7 +127,7 @@ test "walks are refused just if a closure has a place that nothing else knows" (
       places = walk.spell("{walk.town.name},{walk.from.name},{walk.to.name}")
       "{places},1,lift,{if walk.is_closed { "closed" } else { "" }}"
     })
-    .join(each("\n", "\r\n", "\r"))
+    .join(each("\n", "\r\n"))
 
   var trains = ""
   for number, stop in stops {

@@ -61,6 +61,7 @@ pub type Timetable {
   pub readonly portions: List<Portion> = [],
   portions_by_train: Map<Text, List<Size>> = Map(),
   calls_by_station: Map<Text, List<Position>> = Map(),
+  platforms: Set<(Text, Text)> = Set(),               // The key is a station's and a platform's.
   listed: ProofOnly<List<Listing>> = proof_only([]),  // Every row so far, in the file's order.
 }
   // A portion has all of its own rows, in order, and no others. No row is left out.
@@ -157,6 +158,11 @@ pub fn Timetable.call(self, position: Position) -> read Call {
   @portions[position.portion].calls[position.call]
 }
 
+// A platform counts even if every stop there is cancelled.
+pub fn Timetable.has_platform(self, station: Name, place: Name) -> Bool {
+  @platforms.has((station.key, place.key))
+}
+
 const columns = ["train", "portion", "station", "arrives", "departs", "platform", "status"]
 
 pub fn parse(text: Str) -> Timetable {
@@ -177,6 +183,10 @@ fn Timetable.add_row(edit self, row: Row) {
   if known is none {
     @portions_by_train.get_or_insert(listing.train.key, []).push(at)
     @portions.push(Portion { train: listing.train, name: listing.portion, calls: [] })
+  }
+
+  if listing.call.platform is some(platform) {
+    @platforms.add((listing.call.station.key, platform.key))
   }
 
   position = Position { portion: at, call: @portions[at].calls.size }
