@@ -48,6 +48,10 @@ fn run(options: Options) -> Bool {
     }
   }
 
+  claim before report.make(checked, _) {
+    stations.closes_only_known_places(checked.stations, checked.timetable)
+  }
+
   all = load(options.bookings.path(), bookings.parse)
   today = load(options.timetable.path(), timetable.parse)
   walks = load(options.walks.path(), text => stations.parse(text, today))

@@ -48,6 +48,17 @@ pub type Stations {
     every walk in walks { has_enough_time(@listed, place, walk) }
   }
 
+  // The indexes have all that they should, and nothing else.
+  claim @closures == @listed.filter(listing => listing.walk.is_closed)
+  claim every place, lines in @lines_by_place {
+    every line in lines {
+      any listing in @listed { start_of(listing) == place and listing.line == line }
+    }
+  }
+  claim every listing in @listed {
+    @lines_by_place.get(start_of(listing)) is some(lines) and lines.has(listing.line)
+  }
+
 spec fn start_of(listing: Listing) -> (Text, Text) { (listing.station.key, listing.from.key) }
 
 spec fn is_about(listing: Listing, place: (Text, Text), walk: Walk) -> Bool {
@@ -92,7 +103,21 @@ pub fn Stations.has_place(self, station: Name, place: Name) -> Bool {
   not @walks_from(station, place).is_empty()
 }
 
+// Rule 6 of NOTES.md. A row is listed in both directions, so this covers both of its places.
+pub spec fn closes_only_known_places(stations: Stations, today: Timetable) -> Bool {
+  every listing in stations.listed {
+    not listing.walk.is_closed
+      or listing.from.key == entrance.key
+      or today.has_platform(listing.station, listing.from)
+      or any other in stations.listed {
+        other.line != listing.line and start_of(other) == start_of(listing)
+      }
+  }
+}
+
 pub fn parse(text: Str, today: Timetable) -> Stations {
+  claim if succeeds { closes_only_known_places(result, today) }
+
   var stations = Stations {}
   rows.each_row(text, ["station", "from", "to", "minutes", "way", "status"], row => {
     stations.add_row(row)
@@ -105,6 +130,8 @@ pub fn parse(text: Str, today: Timetable) -> Stations {
 // A closure with a misspelled place would be taken for a way of its own, and leave the real one
 // open.
 fn Stations.check_closures(self, today: Timetable) {
+  claim succeeds == closes_only_known_places(self, today)
+
   for closure in @closures {
     if not @has_known_start(closure, today) {
       unknown = "\"{closure.from}\" at {closure.station}"
@@ -152,6 +179,7 @@ fn parse_listing(row: Row) -> Listing {
 
 fn Listing.reversed(self) -> Listing {
   // The claim on `add_row` calls this, so it couldn't notice a closure that only held one way.
+  claim result.line == @line
   claim result.station == @station and result.from == @walk.to and result.walk.to == @from
   claim result.walk.minutes == @walk.minutes
     and result.walk.way == @walk.way

@@ -96,6 +96,9 @@ pub type Timetable {
         and positions.has(Position { portion: at, call: number })
     }
   }
+  claim every place: (Text, Text) {
+    @platforms.has(place) == any listing in @listed { is_on_platform(listing.call, place) }
+  }
 
 spec fn is_row_of(listing: Listing, train: Name, portion: Name?) -> Bool {
   listing.train.key == train.key and listing.portion?.key == portion?.key
@@ -158,8 +161,14 @@ pub fn Timetable.call(self, position: Position) -> read Call {
   @portions[position.portion].calls[position.call]
 }
 
+spec fn is_on_platform(call: Call, place: (Text, Text)) -> Bool {
+  call.platform is some(platform) and (call.station.key, platform.key) == place
+}
+
 // A platform counts even if every stop there is cancelled.
 pub fn Timetable.has_platform(self, station: Name, place: Name) -> Bool {
+  claim result == any listing in @listed { is_on_platform(listing.call, (station.key, place.key)) }
+
   @platforms.has((station.key, place.key))
 }
 
