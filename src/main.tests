@@ -227,3 +227,113 @@ test "a closure can name a cancelled stop's platform, or another closure's place
     expect run_on(ann, trains, walks) == CommandResult { exit_code: 1, stdout }
   })
 }
+
+const bo = "B2,Bo Sandhu,07700 900102,2027-01-07,no,0,08:50,Avonford,09:10,Carrick,10:05,1A10\n"
+
+test "only a step-free passenger is called if their station's walks have no entrance"
+    with scenarios {
+  walks = "Avonford,entrance,3,2,lift,\nCarrick,main entrance,2,2,stairs,"
+  stdout = """
+    MEETING SHEET for 2027-01-07
+
+    Avonford
+      08:50  Entrance: B2 Bo Sandhu
+             Go to platform 3 for 09:07 (2 min): by lift to platform 3.
+      09:07  Platform 3: B2 Bo Sandhu
+             Board 1A10 to Carrick. Leaves 09:10, arrives 10:05.
+
+    Carrick
+      10:05  Platform 2: B2 Bo Sandhu
+             Help off 1A10.
+             Go to the entrance. ROUTE NOT CHECKED: no walks are listed from this
+             station's entrance.
+
+    CALL LIST for 2027-01-07
+
+      08:45  B1 Ann Lee (step-free): 07700 900101
+             Booked Avonford to Carrick: 1A10, 09:10 to 10:05.
+             NO ENTRANCE: the walks at Carrick have no place called entrance, so
+             step-free access can't be checked.
+
+    2 bookings: 1 to meet, 1 to call.
+
+    """
+  with_example(() => {
+    expect run_on(ann + bo, to_carrick, walks) == CommandResult { exit_code: 1, stdout }
+  })
+}
+
+test "a missing entrance is reported at each end, among the other reasons" with scenarios {
+  booking = ann.replace("yes,0,08:45", "yes,4,09:05")
+  trains = to_carrick.replace("10:05,,2", "10:05,,")
+  walks = "Avonford,ticket hall,3,2,lift,\n{each("Carrick", "CARRICK")},1,2,2,ramp,"
+  stdout = """
+    MEETING SHEET for 2027-01-07
+
+    Nobody to meet.
+
+    CALL LIST for 2027-01-07
+
+      09:05  B1 Ann Lee (step-free, 4 min extra): 07700 900101
+             Booked Avonford to Carrick: 1A10, 09:10 to 10:05.
+             NO ENTRANCE: the walks at Avonford have no place called entrance, so
+             step-free access can't be checked.
+             MEETING TOO LATE: at Avonford, the meeting is at 09:05 and the train
+             leaves at 09:10. That needs 7 min, besides any walk: 3 to board, 4
+             extra.
+             NO PLATFORM: the timetable gives none at Carrick for the train at
+             10:05.
+             NO ENTRANCE: the walks at Carrick have no place called entrance, so
+             step-free access can't be checked.
+
+    1 booking: 0 to meet, 1 to call.
+
+    """
+  with_example(() => {
+    expect run_on(booking, trains, walks) == CommandResult { exit_code: 1, stdout }
+  })
+}
+
+test "no entrance is needed to change trains, or at a station with no walks" with scenarios {
+  booking =
+    ann.replace("Carrick,10:05", "Brayton,09:40") + "B1,,,,,,,Brayton,09:55,Elmsea,10:30,2E14"
+  trains = """
+    1A10,,Avonford,,09:10,3,
+    1A10,,Brayton,09:40,,1,
+    2E14,,Brayton,,09:55,4,
+    2E14,,Elmsea,10:30,,1,
+    """
+  stdout = """
+    MEETING SHEET for 2027-01-07
+
+    Avonford
+      08:45  Entrance: B1 Ann Lee (step-free)
+             Go to platform 3 for 09:07. ROUTE NOT CHECKED: no walks are listed from
+             this station's entrance.
+      09:07  Platform 3: B1 Ann Lee (step-free)
+             Board 1A10 to Brayton. Leaves 09:10, arrives 09:40.
+
+    Brayton
+      09:40  Platform 1: B1 Ann Lee (step-free)
+             Help off 1A10.
+             Go to platform 4 for 09:52 (8 min): by ramp to platform 4.
+      09:52  Platform 4: B1 Ann Lee (step-free)
+             Board 2E14 to Elmsea. Leaves 09:55, arrives 10:30.
+
+    Elmsea
+      10:30  Platform 1: B1 Ann Lee (step-free)
+             Help off 2E14.
+             Go to the entrance. ROUTE NOT CHECKED: no walks are listed from this
+             station's entrance.
+
+    CALL LIST for 2027-01-07
+
+    Nobody to call.
+
+    1 booking: 1 to meet, 0 to call.
+
+    """
+  with_example(() => {
+    expect run_on(booking, trains, "Brayton,1,4,8,ramp,") == CommandResult { exit_code: 0, stdout }
+  })
+}
