@@ -46,6 +46,8 @@ which were also chosen here.
    and time.
 6. If a row closes a way to a place that nothing else in the walks or the timetable knows, other
    than the entrance, no sheet is printed until that row is put right.
+7. If I need step-free access, and a station where I start or end has any walks listed, I'm on the
+   meeting sheet only with an open, step-free route between its entrance and my platform.
 
 ## Other rules
 Bookings

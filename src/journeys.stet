@@ -47,7 +47,8 @@ spec fn leads(day: Day, needs: Needs, station: Name, from: Name?, to: Name?, rou
     )
 }
 
-// The same for a route to or from the entrance, which is left out only if that isn't listed.
+// The same for a route to or from the entrance, which is left out only if that isn't listed. By
+// rule 7 of NOTES.md, a step-free passenger's is left out only if the station has no walks at all.
 spec fn leads_if_listed(
   day: Day,
   needs: Needs,
@@ -58,8 +59,10 @@ spec fn leads_if_listed(
 ) -> Bool {
   match route {
     some(known) => leads(day, needs, station, from, to, known)
-    none =>
-      from is not none and to is not none and not day.stations.has_place(station, stations.entrance)
+    none => from is not none
+      and to is not none
+      and not day.stations.has_place(station, stations.entrance)
+      and not (needs.is_step_free and stations.has_rows_for(day.stations, station))
   }
 }
 

@@ -103,6 +103,10 @@ pub fn Stations.has_place(self, station: Name, place: Name) -> Bool {
   not @walks_from(station, place).is_empty()
 }
 
+pub spec fn has_rows_for(stations: Stations, station: Name) -> Bool {
+  any listing in stations.listed { listing.station.key == station.key }
+}
+
 // Rule 6 of NOTES.md. A row is listed in both directions, so this covers both of its places.
 pub spec fn closes_only_known_places(stations: Stations, today: Timetable) -> Bool {
   every listing in stations.listed {
