@@ -19,9 +19,7 @@ which were also chosen here.
   added once for each train boarded.
 - **What if the team has no walking times for a station?** A change of platform there goes on the
   call list. A journey that only starts or ends there stays on the meeting sheet, with a warning
-  that the way between the entrance and the platform wasn't checked. The same goes for a station
-  that has walks but no place called `entrance`, even if it has a `main entrance` with only stairs.
-  The alternative is to call every step-free passenger whose way in or out can't be checked.
+  that the way between the entrance and the platform wasn't checked.
 - **Is it still a change if one train now makes two booked trips?** Yes. The passenger is helped off
   and on again, or called if it doesn't stand long enough, though they could stay in their seat.
 - **Does a second row for a stop correct the first?** No. There's no telling which is right, so the
@@ -94,6 +92,9 @@ Output
 - The call list has unreadable bookings first, then today's by meeting time, then other days'. Each
   has all of the problems that could be found, and none of its meetings is on the sheet. With no
   platform or no route, a shortage of time is reported if it would be one even with no walk.
+- NO ENTRANCE is given for each end of the journey that it affects, where NO ROUTE would be, whether
+  or not the stop has a platform. It spells the station as the booking does. A meeting that would be
+  too late even with no walk is reported after it.
 - When a train can't be found, the call list says what happened to the booked number if that's still
   at either stop at about the booked time. It never blames a train that makes the trip at another.
 - The nearest direct train that the call list names is a lead for staff, and hasn't been checked.

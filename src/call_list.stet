@@ -66,6 +66,9 @@ fn describe(day: Day, problem: Problem) -> Text {
       "NOT STEP-FREE: every open route {between(transfer)} uses stairs or an escalator."
     }
     :no_route(transfer) => "NO ROUTE: no open route is listed {between(transfer)}."
+    :no_entrance(station) => {
+      "NO ENTRANCE: the walks at {station} have no place called entrance, so step-free access can't be checked."
+    }
     :late_meeting(station, meet, leaving, needed) => {
       times = "the meeting is at {clock.format(meet)} and the train leaves at {clock.format(leaving.time)}"
       "MEETING TOO LATE: at {station}, {times}. {breakdown(needed)}"

@@ -32,6 +32,7 @@ pub type Problem =
   | no_platform(station: Name, Stop)
   | needs_steps(Transfer)
   | no_route(Transfer)
+  | no_entrance(station: Name)
   | late_meeting(station: Name, meet: Time, leaving: Stop, TimeNeeded)
   | tight_change(station: Name, arriving: Stop, leaving: Stop, TimeNeeded)
 
@@ -270,8 +271,12 @@ fn entrance_route(
   to: Name?,
   edit problems: List<Problem>,
 ) -> Route? {
-  if not day.stations.has_place(station, stations.entrance) { return none }
-  find_route(day, needs, station, from, to, edit problems)
+  if day.stations.has_place(station, stations.entrance) {
+    return find_route(day, needs, station, from, to, edit problems)
+  }
+
+  if needs.is_step_free and day.stations.has_walks(station) { problems.push(:no_entrance(station)) }
+  none
 }
 
 // A missing platform adds no problem here, since `check_platform` reports it.

@@ -117,6 +117,7 @@ fn summary(problem: Problem) -> Text {
     :no_match(leg, _) => "no train from {leg.from}"
     :no_platform(station, stop) => "no platform at {station} {clock.format(stop.time)}"
     :needs_steps(transfer) => "steps at {transfer.station}"
+    :no_entrance(station) => "no entrance at {station}"
     :late_meeting(station, _, _, _) | :tight_change(station, _, _, _) => "no time at {station}"
     else => "something else"
   }
@@ -152,4 +153,46 @@ test "each fault that can be seen is reported once, whatever else is wrong" (
   ]
   expect problems_of(booking, trains, walks).map(summary)
     == faults.filter(((is_seen, _)) => is_seen).map(((_, words)) => copy words)
+}
+
+// What the walks have for a station at one end of a journey.
+table Layout  | lacks_entrance: Bool {
+  no_walks    | false
+  entrance    | false
+  hall        | true
+  closed_hall | true
+}
+
+fn Layout.rows(self, station: Str, platform: Int) -> Text {
+  match self {
+    :no_walks => ""
+    :entrance => "{station},{platform},Entrance,1,lift,\n"
+    :hall => "{station},{platform},hall,1,lift,\n"
+    :closed_hall => "{station},{platform},hall,1,lift,closed\n".repeat(2)
+  }
+}
+
+test "a missing entrance is reported just to a step-free passenger, at each end" (
+  first: Faults,
+  second: Faults,
+) {
+  (at_a, at_c) = (each(Layout.all), each(Layout.all))
+  is_step_free = each(false, true)
+  trains =
+    first.rows("7,,A,,09:00,1", "7,,B,09:30,,1") + second.rows("8,,B,,09:45,2", "8,,C,10:00,,3")
+  walks = at_a.rows("a", 1) + "B,1,2,1,lift,\n" + at_c.rows("c", 3)
+  booking = change_at_b(if is_step_free { "yes" } else { "no" }, 0)
+
+  var expected = List<Text>()
+  if is_step_free and at_a.lacks_entrance and not first.is_missing {
+    expected.push("no entrance at A")
+  }
+
+  if is_step_free and at_c.lacks_entrance and not second.is_missing {
+    expected.push("no entrance at C")
+  }
+
+  problems = problems_of(booking, trains, walks)
+  expect problems.filter(problem => problem is :no_entrance(_)).map(summary) == expected
+  expect problems.filter(problem => problem is not :no_entrance(_)) == problems_of(booking, trains)
 }

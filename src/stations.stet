@@ -29,6 +29,7 @@ pub type Stations {
   walks_by_place: Map<(Text, Text), List<Walk>> = Map(),  // The key is a station's and a place's.
   lines_by_place: Map<(Text, Text), List<Int>> = Map(),   // Where the file names each place.
   closures: List<Listing> = [],
+  station_keys: Set<Text> = Set(),
   listed: ProofOnly<List<Listing>> = proof_only([]),
 }
   // Every walk comes from a row, and is closed just if a row closes that way. No row is left out.
@@ -57,6 +58,9 @@ pub type Stations {
   }
   claim every listing in @listed {
     @lines_by_place.get(start_of(listing)) is some(lines) and lines.has(listing.line)
+  }
+  claim every key: Text {
+    @station_keys.has(key) == any listing in @listed { listing.station.key == key }
   }
 
 spec fn start_of(listing: Listing) -> (Text, Text) { (listing.station.key, listing.from.key) }
@@ -105,6 +109,12 @@ pub fn Stations.has_place(self, station: Name, place: Name) -> Bool {
 
 pub spec fn has_rows_for(stations: Stations, station: Name) -> Bool {
   any listing in stations.listed { listing.station.key == station.key }
+}
+
+pub fn Stations.has_walks(self, station: Name) -> Bool {
+  claim result == has_rows_for(self, station)
+
+  @station_keys.has(station.key)
 }
 
 // Rule 6 of NOTES.md. A row is listed in both directions, so this covers both of its places.
@@ -200,6 +210,7 @@ fn Stations.add_listing(edit self, listing: Listing) {
   add_walk(edit @walks_by_place.get_or_insert(place, []), listing.walk)
   @lines_by_place.get_or_insert(place, []).push(listing.line)
   if listing.walk.is_closed { @closures.push(listing) }
+  @station_keys.add(listing.station.key)
 }
 
 // If a way is listed twice, the worse news wins, since someone may note a broken lift or a longer
