@@ -337,3 +337,43 @@ test "no entrance is needed to change trains, or at a station with no walks" wit
     expect run_on(booking, trains, "Brayton,1,4,8,ramp,") == CommandResult { exit_code: 0, stdout }
   })
 }
+
+test "a bay is called a platform where trains use it, and a floor isn't" with scenarios {
+  walks = """
+    Avonford,entrance,1st floor,2,lift,
+    Avonford,1st floor,12a,2,lift,
+    Avonford,12a,Bay,1,stairs,
+    Carrick,2,Bay,1,level,
+    Carrick,Bay,entrance,1,level,
+    """
+  stdout = """
+    MEETING SHEET for 2027-01-07
+
+    Avonford
+      08:50  Entrance: B2 Bo Sandhu
+             Go to platform Bay for 09:07 (5 min): by lift to 1st floor, then by
+             lift to platform 12a, then by stairs to platform Bay.
+      09:07  Platform Bay: B2 Bo Sandhu
+             Board 1A10 to Carrick. Leaves 09:10, arrives 10:05.
+
+    Carrick
+      10:05  Platform 2: B2 Bo Sandhu
+             Help off 1A10.
+             Go to the entrance (2 min): on the level to Bay, then on the level to
+             entrance.
+
+    CALL LIST for 2027-01-07
+
+      08:45  B1 Ann Lee (step-free): 07700 900101
+             Booked Avonford to Carrick: 1A10, 09:10 to 10:05.
+             NOT STEP-FREE: every open route at Avonford from entrance to platform
+             Bay uses stairs or an escalator.
+
+    2 bookings: 1 to meet, 1 to call.
+
+    """
+  with_example(() => {
+    expect run_on(ann + bo, to_carrick.replace("09:10,3", "09:10,Bay"), walks)
+      == CommandResult { exit_code: 1, stdout }
+  })
+}
