@@ -377,3 +377,25 @@ test "a bay is called a platform where trains use it, and a floor isn't" with sc
       == CommandResult { exit_code: 1, stdout }
   })
 }
+
+test "a place is called a platform just if it is one there, or is named like one" with scenarios {
+  platform_like = ["3", "12", "12a", "B", "É", "E\u{301}", "4é"]
+  others = ["Bay", "1st floor", "12ab", "1a2", "A1", "3 a", "-", "4+", "-1"]
+  (name, looks_like_one) = if each(true, false) {
+    (each(platform_like), true)
+  } else {
+    (each(others), false)
+  }
+
+  (stop, is_platform) = each(
+    ("", false),
+    ("9,,CARRICK,,12:00,{name.upper_ascii()},", true),
+    ("9,,Carrick,,12:00,{name},cancelled", true),
+    ("9,,Avonford,,12:00,{name},", false),
+  )
+  walks = "Carrick,2,{name},1,lift,\nCarrick,{name},entrance,1,lift,"
+  called = if is_platform or looks_like_one { "platform {name}" } else { name }
+  with_example(() => {
+    expect run_on(bo, to_carrick + stop, walks).stdout.contains("(2 min): by lift to {called},")
+  })
+}
