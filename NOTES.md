@@ -88,7 +88,9 @@ Walks
 
 Output
 - Every station's meetings are printed, in order of the station's name and then of time.
-- In directions, a place is called a platform if its name is one letter or starts with a digit.
+- In directions and reasons, a place is called a platform just if today's timetable gives it as one
+  at that station, even for a cancelled stop, or its name is one letter, or digits followed by at
+  most one letter. The letters and digits can be of any script.
 - The call list has unreadable bookings first, then today's by meeting time, then other days'. Each
   has all of the problems that could be found, and none of its meetings is on the sheet. With no
   platform or no route, a shortage of time is reported if it would be one even with no walk.

@@ -63,9 +63,9 @@ fn describe(day: Day, problem: Problem) -> Text {
       "NO PLATFORM: the timetable gives none at {station} for the train at {clock.format(stop.time)}."
     }
     :needs_steps(transfer) => {
-      "NOT STEP-FREE: every open route {between(transfer)} uses stairs or an escalator."
+      "NOT STEP-FREE: every open route {between(day, transfer)} uses stairs or an escalator."
     }
-    :no_route(transfer) => "NO ROUTE: no open route is listed {between(transfer)}."
+    :no_route(transfer) => "NO ROUTE: no open route is listed {between(day, transfer)}."
     :no_entrance(station) => {
       "NO ENTRANCE: the walks at {station} have no place called entrance, so step-free access can't be checked."
     }
@@ -123,8 +123,10 @@ fn with_times(ride: Ride) -> Text {
   "{wording.train(ride)} ({clock.format(ride.board.time)} to {clock.format(ride.alight.time)})"
 }
 
-fn between(transfer: Transfer) -> Text {
-  "at {transfer.station} from {wording.place(transfer.from)} to {wording.place(transfer.to)}"
+fn between(day: Day, transfer: Transfer) -> Text {
+  from = wording.place(day.timetable, transfer.station, transfer.from)
+  to = wording.place(day.timetable, transfer.station, transfer.to)
+  "at {transfer.station} from {from} to {to}"
 }
 
 fn breakdown(needed: TimeNeeded) -> Text {

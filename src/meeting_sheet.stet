@@ -34,13 +34,15 @@ pub fn entry(day: Day, booking: Booking, meeting: Meeting) -> Text {
 
   :journey(journey) = booking.details else panic("an unreadable booking has no meetings")
   instructions: List<Text> = match meeting.task {
-    :welcome(first) => [go_to(day, journey.needs, first)]
+    :welcome(first) => [go_to(day, journey.needs, meeting.station, first)]
     :board(leg, train) if has_changed(leg, train) => {
       [board(leg, train), "Changed: booked as {wording.booked_train(leg)}."]
     }
     :board(leg, train) => [board(leg, train)]
-    :change(off, next) => [help_off(off), go_to(day, journey.needs, next)]
-    :leave(off, way_out) => [help_off(off), "Go to the entrance{directions(way_out)}"]
+    :change(off, next) => [help_off(off), go_to(day, journey.needs, meeting.station, next)]
+    :leave(off, way_out) => {
+      [help_off(off), "Go to the entrance{directions(day, meeting.station, way_out)}"]
+    }
   }
 
   wording.entry(clock.format(meeting.time), title(booking, meeting), instructions)
@@ -71,14 +73,14 @@ fn portions(train: Match) -> Text {
   ([train.ride] + train.coupled).map(wording.train).join(" or ")
 }
 
-fn go_to(day: Day, needs: Needs, stage: Stage) -> Text {
+fn go_to(day: Day, needs: Needs, station: Name, stage: Stage) -> Text {
   platform = platform_of(stage.train.ride.board)
   time = clock.format(plan.boarding_time(day, needs, stage.train))
   if stage.approach is some(route) and route.walks.is_empty() {
     return "Stay on platform {platform}, to start boarding at {time}."
   }
 
-  "Go to platform {platform} for {time}{directions(stage.approach)}"
+  "Go to platform {platform} for {time}{directions(day, station, stage.approach)}"
 }
 
 fn platform_of(stop: Stop) -> Name {
@@ -86,8 +88,9 @@ fn platform_of(stop: Stop) -> Name {
 }
 
 // The end of a sentence that says where to go.
-fn directions(route: Route?) -> Text {
+fn directions(day: Day, station: Name, route: Route?) -> Text {
   known = route else return ". ROUTE NOT CHECKED: no walks are listed from this station's entrance."
-  walks = known.walks.map(walk => "{walk.way.phrase} to {wording.place(walk.to)}")
+  walks =
+    known.walks.map(walk => "{walk.way.phrase} to {wording.place(day.timetable, station, walk.to)}")
   " ({known.minutes()} min): {walks.join(", then ")}."
 }

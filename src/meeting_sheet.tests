@@ -77,4 +77,10 @@ test "a change on one platform has no walk" {
     .contains("Stay on platform 1, to start boarding at 09:42.")
 }
 
+test "a change names platforms as its own station does" {
+  trains = two_trains.replace("09:00,1", "09:00,Dock").replace("09:45,2", "09:45,Bay")
+  expect sheet_for(change_at_b("no", 0), trains, "B,1,Dock,1,lift,\nB,Dock,Bay,1,lift,")
+    .contains("by lift to Dock, then by lift to\n         platform Bay.")
+}
+
 expect sheet_for("", "", "") == "MEETING SHEET for 2027-01-07\n\nNobody to meet.\n"

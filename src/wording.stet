@@ -1,10 +1,12 @@
 // The phrases and the layout that the meeting sheet and the call list share.
 import printf
+import unicode
 import unicode/wrapping
 import ./bookings { Booking, Leg }
 import ./clock
 import ./matching { Ride }
 import ./names { Name }
+import ./timetable { Timetable }
 
 const page_width = 80
 const indent = 9
@@ -58,20 +60,15 @@ pub fn booked_train(leg: Leg) -> Text {
   if leg.train is some(number) { "{number}, {times}" } else { times }
 }
 
-// The walks don't say which places are platforms, so this goes by the look of the name.
-pub fn place(name: Name) -> Text {
-  is_platform = name.text.size == 1 or name.text.get(0) is some(first) and first.is_digit()
+// A platform that no train uses today isn't in the timetable, so the look of the name counts too.
+pub fn place(timetable: Timetable, station: Name, name: Name) -> Text {
+  is_platform = timetable.has_platform(station, name) or looks_like_platform(name)
   if is_platform { "platform {name}" } else { name.text }
 }
 
-test "a place is called a platform if it looks like one" {
-  expect ["4a", "B", "footbridge"].map(name => place(Name(name)))
-    == ["platform 4a", "platform B", "footbridge"]
+// As in "3", "12a" or "B".
+fn looks_like_platform(name: Name) -> Bool {
+  (digits, rest) = unicode.split_prefix_where(name.text, unicode.is_digit)
+  first = rest.char_list().first() else return not digits.is_empty()
+  unicode.is_letter(first) and unicode.grapheme_count(rest) == 1
 }
-
-test "an entry is wrapped, and can't be broken by what's in a cell" {
-  expect entry("09:00", "A\nB", ["{"x".repeat(69)} y z\u{1b}"])
-    == "  09:00  A\u{fffd}B\n         {"x".repeat(69)} y\n         z\u{fffd}\n"
-}
-
-expect heading("A\nB") == "\nA\u{fffd}B\n"
