@@ -1,36 +1,9 @@
 # Notes
 
 ## Open questions
-SPEC.md is a short brief, so these were decided without the owner. README.md gives the file formats,
-which were also chosen here.
-
-- **Does the train have to stand at the platform for the whole boarding time?** No. Boarding and
-  extra time are counted back from the departure, so a passenger can be due to start boarding before
-  a train that only stops for a minute has come in. Checking that would put nearly everyone who
-  boards at a short stop on the call list.
-- **How far can a train move and still be the booked one?** 10 minutes at each of the passenger's
-  stops, which an option changes. If the booked train is simply missing from the timetable, and
-  another runs within that time, the two can't be told apart and the other is accepted. That also
-  happens if the booked train has been shortened, and was renumbered or booked with no number. The
-  other train is checked in full, and the sheet marks the change, but the passenger isn't called.
-  The alternative is to call whenever any train keeps either booked time better.
-- **How long do boarding and getting off take?** 3 and 2 minutes, which options change.
-- **Does the extra time also apply to getting off?** No. The brief calls it boarding time, so it's
-  added once for each train boarded.
-- **What if the team has no walking times for a station?** A change of platform there goes on the
-  call list. A journey that only starts or ends there stays on the meeting sheet, with a warning
-  that the way between the entrance and the platform wasn't checked.
-- **Is it still a change if one train now makes two booked trips?** Yes. The passenger is helped off
-  and on again, or called if it doesn't stand long enough, though they could stay in their seat.
-- **Does a second row for a stop correct the first?** No. There's no telling which is right, so the
-  timetable is refused, even if one of the two is marked cancelled. But if the train is listed at
-  another station between the two rows' times, the second can't be told from another lap of a
-  circular line, and is read as one. Then a cancelled row doesn't cancel the other. If the only
-  stops between two real visits are cancelled, and keep old times that no longer lie between them,
-  the timetable is refused until those are updated.
-- **Is a train still cut if the stop before the cut is cancelled?** Yes, since cancelling a stop
-  shouldn't carry anyone across a closed line. A stop that only sets down, followed by one that only
-  picks up, looks the same as a cut, so whoever rides through it is called.
+- **Is NO ENTRANCE given at an end whose train can't be found?** No. It stands where NO ROUTE would,
+  and the way in or out is only looked at once there's a train. The passenger is called about the
+  train anyway, but staff only learn of the entrance when they check the rearranged booking.
 
 ## Rules that must always hold
 1. I'm only put on a train if the same portion of it picks me up at my first stop and later sets me
@@ -48,11 +21,36 @@ which were also chosen here.
    meeting sheet only with an open, step-free route between its entrance and my platform.
 
 ## Other rules
+Decided by the owner
+- Boarding and extra time are counted back from the departure, and the train needn't stand at the
+  platform for that long. So a passenger can be due to start boarding before it has come in.
+- Boarding takes 3 minutes and getting off takes 2, which options change. The extra time is added
+  once for each train boarded, and not for getting off.
+- A train can move by 10 minutes at each of the passenger's stops and still be the booked one, which
+  an option changes. If the booked train is missing from the timetable, and another runs within that
+  time, the other is accepted. That also happens if the booked train has been shortened, and was
+  renumbered or booked with no number. The other train is checked in full, and the sheet marks the
+  change, but the passenger isn't called.
+- If one train now makes two booked trips, that's still a change. The passenger is helped off and on
+  again, or called if it doesn't stand long enough.
+- A booking whose meeting is 12 hours or more before its train goes on the call list as not checked.
+- A second row for a stop doesn't correct the first. The timetable is refused, even if one of the two
+  is marked cancelled. But if the train is listed at another station between the two rows' times,
+  the second is read as another lap of a circular line, and a cancelled row doesn't cancel the other.
+  If the only stops between two real visits are cancelled, and keep old times that no longer lie
+  between them, the timetable is refused until those are updated.
+- A stop with no departure, followed by one with no arrival, is a cut, even if either is cancelled or
+  only cancelled stops lie between. Otherwise a cancelled stop only means that the train passes
+  through. A stop that only sets down, followed by one that only picks up, is a cut too, so whoever
+  rides through it is called.
+- At a station with no walks, a change of platform goes on the call list. A journey that only starts
+  or ends there stays on the meeting sheet, with a warning that the way wasn't checked.
+- If two rows give the same way between the same places, in either direction, the slower time is used.
+
 Bookings
 - A booking for another day, or with a mistake in a cell, goes on the call list as not checked. So
-  does one whose rows disagree, or whose next train doesn't leave from where the last one arrived,
-  or whose meeting is 12 hours or more before its train. The call has every name and phone number
-  in its rows.
+  does one whose rows disagree, or whose next train doesn't leave from where the last one arrived.
+  The call has every name and phone number in its rows.
 - The run stops, with no sheet, at a bookings row with no reference, at a row of any file that isn't
   valid CSV, and at any mistake in the timetable or the walks. The message names the file and line,
   or just the file if it isn't UTF-8.
@@ -68,11 +66,8 @@ Trains
   name is taken, even if another has a better platform. Of two equally near laps, the earlier is.
 - A running train that's just as near as a cancelled one is taken to be its replacement. A cancelled
   portion doesn't count against a train that has its number.
-- A stop with no departure, followed by one with no arrival, means that the train doesn't run between
-  them, even if either is cancelled or only cancelled stops lie between. Otherwise a cancelled stop
-  only means that it passes through.
-- A timetable is refused if a portion's times go backwards (cancelled stops aside), even across such
-  a cut, or if a train has rows both with and without a portion.
+- A timetable is refused if a portion's times go backwards (cancelled stops aside), even across a
+  cut, or if a train has rows both with and without a portion.
 - It's also refused if a portion has two rows for one station, and the lower isn't a later visit,
   unless both are cancelled. A later visit starts after the upper row ends and, if that row is
   running, not before any running stop above it. Another station has to lie between the two, in the
@@ -83,8 +78,9 @@ Trains
 Walks
 - A change on the same platform takes no walking time, and needs no listed walks.
 - If two rows give the same way between the same places, in either direction, closing either closes
-  both, and the slower time is used. To list two separate lifts, route one through a place of its
-  own.
+  both. To list two separate lifts, route one through a place of its own.
+- Closures are checked once the whole file has been read, so any other mistake in it is reported
+  first.
 
 Output
 - Every station's meetings are printed, in order of the station's name and then of time.
