@@ -39,6 +39,11 @@ def has_lift(line):
     return platform(line, STOPS // 2) != 1
 
 
+# Of the halts, only each line's first has walks, and every third of those has no entrance.
+def has_entrance(line):
+    return line % 3 != 0
+
+
 with open("timetable.csv", "w") as out:
     print("train,portion,station,arrives,departs,platform,status", file=out)
     for line in range(LINES):
@@ -54,6 +59,8 @@ with open("walks.csv", "w") as out:
         hub, number = station(line, STOPS // 2), platform(line, STOPS // 2)
         print(f"{hub},{number},bridge,1,stairs,", file=out)
         print(f"{hub},{number},bridge,5,lift,{'' if has_lift(line) else 'closed'}", file=out)
+        door = "entrance" if has_entrance(line) else "ticket hall"
+        print(f"{station(line, 0)},{door},1,2,ramp,", file=out)
 
 to_meet, to_call = set(), set()
 with open("bookings.csv", "w") as out:
@@ -71,7 +78,8 @@ with open("bookings.csv", "w") as out:
             print(f"{details},{station(line, a)},{clock(booked_time(run, a))},"
                   f"{station(line, b)},{clock(booked_time(run, b))},O{line}-{run}", file=out)
 
-        has_route = not step_free or (has_lift(first) and has_lift(second))
+        has_way_in = start > 0 or has_entrance(first)
+        has_route = not step_free or (has_way_in and has_lift(first) and has_lift(second))
         has_time = 2 + (10 if step_free else 2) + 3 + extra <= 20
         works = has_route and has_time and not is_shortened(train + 1)
         (to_meet if works else to_call).add(f"B{number}")
