@@ -28,7 +28,7 @@ data Listing { line: Int, station: Name, from: Name, walk: Walk }
 pub type Stations {
   walks_by_place: Map<(Text, Text), List<Walk>> = Map(),  // The key is a station's and a place's.
   lines_by_place: Map<(Text, Text), List<Int>> = Map(),   // Where the file names each place.
-  closures: List<Listing> = [],
+  closures: List<Listing> = [],                           // In the file's order, each way round.
   station_keys: Set<Text> = Set(),
   listed: ProofOnly<List<Listing>> = proof_only([]),
 }
