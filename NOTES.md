@@ -1,9 +1,7 @@
 # Notes
 
 ## Open questions
-- **Is NO ENTRANCE given at an end whose train can't be found?** No. It stands where NO ROUTE would,
-  and the way in or out is only looked at once there's a train. The passenger is called about the
-  train anyway, but staff only learn of the entrance when they check the rearranged booking.
+None.
 
 ## Rules that must always hold
 1. I'm only put on a train if the same portion of it picks me up at my first stop and later sets me
@@ -19,6 +17,11 @@
    than the entrance, no sheet is printed until that row is put right.
 7. If I need step-free access, and a station where I start or end has any walks listed, I'm on the
    meeting sheet only with an open, step-free route between its entrance and my platform.
+8. If I accept an offer, and it's entered as my booking with the same timetable, walks and options,
+   I'm on the meeting sheet with those trains.
+9. I'm given the best offer that there is, and I'm told NO OFFER only if the rules for offers allow
+   none.
+10. Being made an offer never takes me off the call list, or sends anyone to meet me.
 
 ## Other rules
 Decided by the owner
@@ -46,6 +49,8 @@ Decided by the owner
 - At a station with no walks, a change of platform goes on the call list. A journey that only starts
   or ends there stays on the meeting sheet, with a warning that the way wasn't checked.
 - If two rows give the same way between the same places, in either direction, the slower time is used.
+- NO ENTRANCE isn't given at an end whose train can't be found, just as NO ROUTE isn't. The passenger
+  is called about the train anyway.
 
 Bookings
 - A booking for another day, or with a mistake in a cell, goes on the call list as not checked. So
@@ -96,3 +101,21 @@ Output
 - When a train can't be found, the call list says what happened to the booked number if that's still
   at either stop at about the booked time. It never blames a train that makes the trip at another.
 - The nearest direct train that the call list names is a lead for staff, and hasn't been checked.
+  With `--offers`, nothing is said about it, or about there being none.
+
+Offers
+- With `--offers`, each call ends with an OFFER, an EARLIER OFFER, both or NO OFFER. A NOT CHECKED
+  call gets none of them, and a booking that ends where it starts gets NO OFFER.
+- An offer goes from the booking's first station to its last, on at most three trains, or as many as
+  were booked. Its meeting is the latest that leaves time to board, and isn't before 00:00.
+- OFFER's meeting isn't before the agreed one. Best is the earliest arrival, counting each change as
+  15 minutes later, then the fewest trains, then the latest meeting.
+- An EARLIER OFFER is looked for if there's no OFFER, or that arrives more than the tolerance late.
+  Its meeting is 1 to 120 minutes before the agreed one, and it arrives at most the tolerance late.
+  Best is the latest meeting, counting each change as 15 minutes earlier, then the fewest trains,
+  then the earliest arrival.
+- The rules for bookings apply to offers too. So no train of an offer goes from a station round to
+  the same one, and its meeting is less than 12 hours before its first train. Where portions with
+  one number keep the same times on different platforms, only the one that the sheet would take can
+  be offered.
+- If the timetable spells a station in several ways, an offer spells it as that train's row does.
