@@ -281,6 +281,30 @@ pub fn Stations.quickest_route(self, transfer: Transfer) -> Route? {
   }
 }
 
+// The minutes of the quickest route to each place that can be reached, by the place's key. At a
+// station with many platforms, this is far quicker than finding each of the routes.
+pub fn Stations.minutes_from(
+  self,
+  station: Name,
+  start: Name,
+  is_step_free: Bool,
+) -> Map<Text, Int> {
+  var waiting: List<(Int, Name)> = [(0, start)], reached = Map<Text, Int>()
+  while waiting.find_min_by(((minutes, _)) => minutes) is some(nearest) {
+    (minutes, place) = waiting.swap_remove(nearest)
+    if reached.has(place.key) { continue }
+    reached[place.key] = minutes
+
+    for walk in @walks_from(station, place) {
+      if walk.is_usable(is_step_free) and not reached.has(walk.to.key) {
+        waiting.push((minutes + walk.minutes, walk.to))
+      }
+    }
+  }
+
+  reached
+}
+
 fn Walk.is_usable(self, is_step_free: Bool) -> Bool {
   not @is_closed and not (is_step_free and @way.has_steps)
 }

@@ -2,10 +2,16 @@ import ./examples { day_of, stations_of }
 import ./rows { BadRow }
 
 // Today's timetable has platforms 0 to 4 at B.
+fn walks_at_b(lines: Str) -> Stations {
+  stations_of(
+    lines,
+    [0, 1, 2, 3, 4].map(platform => "T{platform},,B,,09:00,{platform},").join("\n"),
+  )
+}
+
 fn route_at_b(lines: Str, from: Str, to: Str, is_step_free: Bool) -> Route? {
   transfer = Transfer { station: Name("B"), from: Name(from), to: Name(to), is_step_free }
-  trains = [0, 1, 2, 3, 4].map(platform => "T{platform},,B,,09:00,{platform},").join("\n")
-  stations_of(lines, trains).quickest_route(transfer)
+  walks_at_b(lines).quickest_route(transfer)
 }
 
 const footbridge = """
@@ -85,9 +91,11 @@ test "finds the quickest route whenever there is one" (links: [Link; 9], is_step
     "B,{link.from},{link.to},{link.minutes},{link.way.name},{if link.is_closed { "closed" } else { "" }}"
   })
 
+  all_at_once = walks_at_b(lines.join("\n")).minutes_from(Name("B"), Name("0"), is_step_free)
   for to in 0..5 {
-    expect route_at_b(lines.join("\n"), "0", "{to}", is_step_free)?.minutes()
-      == least_minutes(links, 0, to, is_step_free, 4)
+    least = least_minutes(links, 0, to, is_step_free, 4)
+    expect route_at_b(lines.join("\n"), "0", "{to}", is_step_free)?.minutes() == least
+    expect all_at_once.get("{to}") == least
   }
 }
 
