@@ -1,9 +1,10 @@
 // Today's running trains and the walks between their platforms, numbered for searching. Portions
 // are taken by number and then by name, so nothing here depends on the order of the trains.
+import ./bookings { Leg }
 import ./clock { Time }
 import ./names { Name }
 import ./stations { Stations }
-import ./timetable { Portion, Position, Timetable }
+import ./timetable { Call, Portion, Position, Timetable }
 
 // A call that isn't cancelled. Its run, station and platform are numbers in the network.
 pub data Halt {
@@ -40,6 +41,8 @@ pub type Network {
   pub readonly platforms: List<Platform> = [],
   stations: List<Station> = [],
   stations_by_key: Map<Text, Size> = Map(),
+  departing: Map<(Size, Time), List<Size>> = Map(),  // The halts at each station and minute.
+  arriving: Map<(Size, Time), List<Size>> = Map(),
 }
 
 pub fn Network.new(today: Timetable, walks: Stations) -> Network {
@@ -77,7 +80,7 @@ fn Network.add_portion(edit self, portion: Portion, number: Size) {
   }
 }
 
-fn Network.add_halt(edit self, call: timetable.Call, position: Position) {
+fn Network.add_halt(edit self, call: Call, position: Position) {
   station = copy @stations_by_key.get_or_insert(call.station.key, @stations.size)
   if station == @stations.size { @stations.push(Station { name: call.station }) }
 
@@ -90,6 +93,14 @@ fn Network.add_halt(edit self, call: timetable.Call, position: Position) {
     }
 
     platform = number
+  }
+
+  if call.departs is some(time) {
+    @departing.get_or_insert((station, time), []).push(@halts.size)
+  }
+
+  if call.arrives is some(time) {
+    @arriving.get_or_insert((station, time), []).push(@halts.size)
   }
 
   @halts.push(Halt {
@@ -110,4 +121,60 @@ fn Station.links_from(self, platform: Name, walks: Stations, is_step_free: Bool)
 pub fn Network.platforms_at(self, station: Name) -> List<Size> {
   number = @stations_by_key.get(station.key) else return []
   @stations[number].platforms.values()
+}
+
+// A ride from one halt to a later one of the same run.
+pub data Hop { board: Size, alight: Size }
+
+// Whether a booking with the hop's stations and exact times would put the passenger on this
+// portion, or on one that's coupled to it. That's what `matching.identify` decides, but a search
+// has to ask too often to call it. With exact times, the only rivals are running trains at those
+// same times.
+pub fn Network.can_be_booked(self, hop: Hop) -> Bool {
+  if @halts[hop.board].station == @halts[hop.alight].station { return false }
+
+  rivals = @hops_at_same_times(hop)
+  taken = rivals.first_where(candidate => {
+    rivals.all(other => {
+      rivals.any(coupled => @are_coupled(candidate, coupled) and @have_one_number(coupled, other))
+    })
+  })
+
+  taken is some(chosen) and @are_coupled(chosen, hop)
+}
+
+// The hop itself is among them. They're in order of number and then of portion.
+fn Network.hops_at_same_times(self, hop: Hop) -> List<Hop> {
+  first = @halts[hop.board]
+  second = @halts[hop.alight]
+  departs = first.departs else panic("a hop starts with a departure")
+  arrives = second.arrives else panic("a hop ends with an arrival")
+  boardings = @departing.get((first.station, departs)) else panic("each departure is indexed")
+  alightings = @arriving.get((second.station, arrives)) else panic("each arrival is indexed")
+  boardings.filter_map(board => {
+    alight = try alightings.get(alightings.partition_point(halt => halt <= board))
+    if @halts[alight].run == @halts[board].run { Hop { board, alight } } else { none }
+  })
+}
+
+fn Network.are_coupled(self, one: Hop, other: Hop) -> Bool {
+  @halts[one.board].platform == @halts[other.board].platform
+    and @halts[one.alight].platform == @halts[other.alight].platform
+}
+
+fn Network.have_one_number(self, one: Hop, other: Hop) -> Bool {
+  @runs[@halts[one.board].run].train.key == @runs[@halts[other.board].run].train.key
+}
+
+// The hop as it would be booked, with its stations spelled as in its own rows.
+pub fn Network.leg(self, today: Timetable, hop: Hop) -> Leg {
+  first = today.call(@halts[hop.board].position)
+  second = today.call(@halts[hop.alight].position)
+  Leg {
+    from: first.station,
+    departs: first.departs else panic("a hop starts with a departure"),
+    to: second.station,
+    arrives: second.arrives else panic("a hop ends with an arrival"),
+    train: @runs[@halts[hop.board].run].train,
+  }
 }
