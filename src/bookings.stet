@@ -174,7 +174,7 @@ fn parse_leg(row: Row) -> Leg {
 const midnight_hint = "(after midnight, write 24:10 for 00:10)"
 
 // A time from a 12-hour clock, or from the wrong side of midnight, is at least this far out.
-const half_a_day = 12 * 60
+pub const half_a_day = 12 * 60
 
 fn check_meeting(meet: Time, first: Leg, row: Row) {
   if first.departs - meet >= half_a_day {

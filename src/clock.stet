@@ -4,6 +4,8 @@
 // go on past 24, so that a later time is always a larger number. The end is what HH:MM can write.
 pub type Time = Int where 0 <= it < 100 * 60
 
+pub const last_minute: Time = 100 * 60 - 1
+
 // How long something takes. A day's timetable has no use for more than a day.
 pub type Minutes = Int where 0 <= it <= 24 * 60
 

@@ -153,7 +153,7 @@ pub fn check(day: Day, booking: Booking) -> Verdict {
 }
 
 // Carries on after a problem, so that one phone call can settle them all.
-fn check_journey(day: Day, journey: Journey) -> Verdict {
+pub fn check_journey(day: Day, journey: Journey) -> Verdict {
   require journey.date == day.date
   claim match result {
     :works(checked, itinerary) => checked == journey and works(day, journey, itinerary)
@@ -277,6 +277,14 @@ fn entrance_route(
 
   if needs.is_step_free and day.stations.has_walks(station) { problems.push(:no_entrance(station)) }
   none
+}
+
+// The minutes that `check` allows between a platform and the entrance, in either direction, or none
+// if it would call the passenger.
+pub fn entrance_minutes(day: Day, needs: Needs, station: Name, platform: Name) -> Int? {
+  var problems = List<Problem>()
+  route = entrance_route(day, needs, station, stations.entrance, platform, edit problems)
+  if problems.is_empty() { route?.minutes() else 0 } else { none }
 }
 
 // A missing platform adds no problem here, since `check_platform` reports it.
