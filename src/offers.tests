@@ -1,4 +1,5 @@
 import ./examples { bookings_of, day_of, direct }
+import ./model_offers { Outline, Railway }
 
 fn summary(offer: Offer?) -> Text {
   found = offer else return "none"
@@ -57,3 +58,16 @@ test "a meeting isn't before 00:00, or 12 hours before its train" {
 }
 
 expect offers_for("") == ("none", "none")
+
+fn outline(offer: Offer) -> Outline {
+  legs = offer.journey.legs
+  Outline { meet: offer.journey.meet, arrives: legs[legs.size - 1].arrives, trains: legs.size }
+}
+
+test "the offers are as good as the best that could be booked" (seed: u64) {
+  railway = Railway(seed)
+  day = railway.day()
+  :journey(booked) = bookings_of(railway.booking())[0].details else panic("the booking is readable")
+  offers = find(day, Network(day.timetable, day.stations), booked)
+  expect (offers.best.map(outline), offers.earlier.map(outline)) == railway.expected_offers()
+}
