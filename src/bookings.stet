@@ -12,6 +12,8 @@ pub data Needs { is_step_free: Bool, extra_minutes: Minutes }
 // `meet` is when the passenger was told to be at the first station's entrance.
 pub data Journey { date: time.Date, needs: Needs, meet: Time, legs: List<Leg> } where legs.size > 0
 
+pub fn Journey.last_leg(self) -> read Leg { @legs[@legs.size - 1] }
+
 // A booking with a mistake in it is kept, so that it can go on the call list.
 pub type Details = journey(Journey) | unreadable(BadRow)
 

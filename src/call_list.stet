@@ -1,32 +1,34 @@
 // The call list, as staff read it.
-import ./bookings { Booking, Leg }
+import ./bookings { Booking, Journey, Leg }
 import ./clock
 import ./diagnosis { Clue }
 import ./journeys { Day, Problem, TimeNeeded }
 import ./matching { Mismatch, Ride }
+import ./network { Network }
+import ./offers { Offer, Offers }
 import ./plan { PhoneCall }
 import ./stations { Transfer }
 import ./wording
 
-pub fn render(day: Day, all: [Booking], calls: [PhoneCall]) -> Text {
+pub fn render(day: Day, all: [Booking], calls: [PhoneCall], network: Network?) -> Text {
   claim every call in calls {
-    result.contains(entry(day, all[call.booking], call.problems))
+    result.contains(entry(day, all[call.booking], call.problems, network))
   }
 
   var text = "CALL LIST for {day.date}\n"
   if calls.is_empty() { text.add("\nNobody to call.\n") }
   for at, call in calls {
     invariant every done in calls[..at] {
-      text.contains(entry(day, all[done.booking], done.problems))
+      text.contains(entry(day, all[done.booking], done.problems, network))
     }
 
-    text.add("\n{entry(day, all[call.booking], call.problems)}")
+    text.add("\n{entry(day, all[call.booking], call.problems, network)}")
   }
 
   text
 }
 
-pub fn entry(day: Day, booking: Booking, problems: [Problem]) -> Text {
+pub fn entry(day: Day, booking: Booking, problems: [Problem], network: Network?) -> Text {
   claim result.starts_with(wording.first_line(label(day, booking), title(booking)))
 
   booked: List<Text> = match booking.details {
@@ -35,8 +37,16 @@ pub fn entry(day: Day, booking: Booking, problems: [Problem]) -> Text {
     :unreadable(_) => []
   }
 
-  reasons = problems.map(problem => describe(day, problem))
-  wording.entry(label(day, booking), title(booking), booked + reasons)
+  reasons = problems.map(problem => describe(day, problem, with_lead: network is none))
+  offered: List<Text> = if network is some(trains)
+      and booking.details is :journey(journey)
+      and journey.date == day.date {
+    describe_offers(journey, offers.find(day, trains, journey))
+  } else {
+    []
+  }
+
+  wording.entry(label(day, booking), title(booking), booked + reasons + offered)
 }
 
 fn label(day: Day, booking: Booking) -> Text {
@@ -54,11 +64,12 @@ fn title(booking: Booking) -> Text {
   "{wording.passenger(booking)}: {phone}"
 }
 
-fn describe(day: Day, problem: Problem) -> Text {
+// The lead is the nearest direct train, for a booked one that no longer runs.
+fn describe(day: Day, problem: Problem, with_lead: Bool) -> Text {
   match problem {
     :unreadable(mistake) => "NOT CHECKED: the bookings have a mistake on {mistake}."
     :other_day(date) => "NOT CHECKED: it's booked for {date}, and this timetable is for {day.date}."
-    :no_match(leg, mismatch) => describe_mismatch(day, leg, mismatch)
+    :no_match(leg, mismatch) => describe_mismatch(day, leg, mismatch, with_lead)
     :no_platform(station, stop) => {
       "NO PLATFORM: the timetable gives none at {station} for the train at {clock.format(stop.time)}."
     }
@@ -80,15 +91,21 @@ fn describe(day: Day, problem: Problem) -> Text {
   }
 }
 
-fn describe_mismatch(day: Day, leg: Leg, mismatch: Mismatch) -> Text {
+fn describe_mismatch(day: Day, leg: Leg, mismatch: Mismatch, with_lead: Bool) -> Text {
   trip = "from {leg.from} to {leg.to}"
+  lead = if with_lead and mismatch is :no_train | :cancelled(_) {
+    " {nearest(day, leg)}"
+  } else {
+    ""
+  }
+
   match mismatch {
     :no_train => {
       clue = diagnosis.find_clue(day.timetable, leg, day.allowances.tolerance)
       why = if clue is some(found) { " {describe_clue(leg, found)}" } else { "" }
-      "NO TRAIN: nothing runs {trip} at about the booked times.{why} {nearest(day, leg)}"
+      "NO TRAIN: nothing runs {trip} at about the booked times.{why}{lead}"
     }
-    :cancelled(ride) => "CANCELLED: {with_times(ride)} no longer runs {trip}. {nearest(day, leg)}"
+    :cancelled(ride) => "CANCELLED: {with_times(ride)} no longer runs {trip}.{lead}"
     :ambiguous(one, other) => {
       "WHICH TRAIN? {with_times(one)} and {with_times(other)} fit equally well {trip}."
     }
@@ -141,4 +158,38 @@ fn breakdown(needed: TimeNeeded) -> Text {
   if parts.is_empty() { return "The train will have left." }
   caveat = if needed.walking is none { ", besides any walk" } else { "" }
   "That needs {needed.total()} min{caveat}: {parts.join(", ")}."
+}
+
+fn describe_offers(booked: Journey, found: Offers) -> List<Text> {
+  var lines = List<Text>()
+  if found.best is some(offer) { lines.append(describe_offer("OFFER", booked, offer)) }
+  if found.earlier is some(offer) { lines.append(describe_offer("EARLIER OFFER", booked, offer)) }
+  if lines.is_empty() { lines.push("NO OFFER: no suitable journey was found.") }
+  lines
+}
+
+fn describe_offer(kind: Str, booked: Journey, offer: Offer) -> List<Text> {
+  Offer { journey, itinerary } = offer
+  last = journey.last_leg()
+  times = "meet by {clock.format(journey.meet)}, arrive {clock.format(last.arrives)}"
+  var lines: List<Text> = [
+    "{kind}: {times} ({lateness(last.arrives - booked.last_leg().arrives)}).",
+  ]
+  for at, leg in journey.legs {
+    start = "from {leg.from} at {clock.format(leg.departs)}"
+    end = "to {leg.to} at {clock.format(leg.arrives)}"
+    lines.push("Take {wording.portions(itinerary.stages[at].train)} {start} {end}.")
+  }
+
+  if itinerary.stages[0].approach is none {
+    lines.push("ROUTE NOT CHECKED at {journey.legs[0].from}.")
+  }
+
+  if itinerary.way_out is none { lines.push("ROUTE NOT CHECKED at {last.to}.") }
+  lines
+}
+
+fn lateness(minutes: Int) -> Text {
+  if minutes > 0 { return "{minutes} min late" }
+  if minutes < 0 { "{-minutes} min early" } else { "as booked" }
 }

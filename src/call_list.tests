@@ -3,7 +3,7 @@ import ./examples { bookings_of, change_at_b, day_of, direct, three_stations, tw
 fn list_for(lines: Str, trains: Str = two_trains, walks: Str = three_stations) -> Text {
   day = day_of(trains, walks)
   all = bookings_of(lines)
-  render(day, all, plan.make(day, all).calls)
+  render(day, all, plan.make(day, all).calls, none)
 }
 
 test "gives who to call, what they booked and each problem" {

@@ -6,6 +6,7 @@ import time
 import ./bookings
 import ./clock { Minutes }
 import ./journeys { Allowances, Day }
+import ./network { Network }
 import ./report
 import ./rows { BadRow }
 import ./stations
@@ -21,6 +22,7 @@ data Options {
   tolerance: Minutes = 10,  // how far a train can move and still be the booked one
   boarding: Minutes = 3,    // the time to board, before any extra time
   alighting: Minutes = 2,   // the time to get off
+  offers: Bool,             // end each call with checked journeys to offer
 }
 
 Options is cli.Cli {
@@ -43,12 +45,12 @@ fn load<T: Owned>(path: Path, parse: fn(Str) -> T fails BadRow) -> T {
 // Returns whether there's anyone to call.
 fn run(options: Options) -> Bool {
   claim if succeeds {
-    any report.make(_, _) returned made {
+    any report.make(_, _, _) returned made {
       io.printed() == made.text.bytes and result == made.has_calls
     }
   }
 
-  claim before report.make(checked, _) {
+  claim before report.make(checked, _, _) {
     stations.closes_only_known_places(checked.stations, checked.timetable)
   }
 
@@ -66,7 +68,8 @@ fn run(options: Options) -> Bool {
     },
   }
 
-  made = report.make(day, all)
+  network: Network? = if options.offers { Network(day.timetable, day.stations) } else { none }
+  made = report.make(day, all, network)
   io.with_stdout(print => print(made.text)) catch e {
     fail Failure.lost_output("the output is incomplete: {e}")
   }

@@ -168,11 +168,11 @@ test "a reader that goes away ends the tool with 141" with scenarios {
 }
 
 // Runs the command on these rows, each file's under the example's header.
-fn run_on(booking_rows: Str, train_rows: Str, walk_rows: Str) -> CommandResult {
+fn run_on(booking_rows: Str, train_rows: Str, walk_rows: Str, options: Str = "") -> CommandResult {
   write_file("bookings", concat([example_bookings.cut('\n').0, "\n{booking_rows}"]))
   write_file("timetable", concat([example_timetable.cut('\n').0, "\n{train_rows}"]))
   write_file("walks", concat([example_walks.cut('\n').0, "\n{walk_rows}"]))
-  run_command(arguments)
+  run_command("{arguments} {options}")
 }
 
 const ann = "B1,Ann Lee,07700 900101,2027-01-07,yes,0,08:45,Avonford,09:10,Carrick,10:05,1A10\n"
@@ -397,5 +397,175 @@ test "a place is called a platform just if it is one there, or is named like one
   called = if is_platform or looks_like_one { "platform {name}" } else { name }
   with_example(() => {
     expect run_on(bo, to_carrick + stop, walks).stdout.contains("(2 min): by lift to {called},")
+  })
+}
+
+test "a missed connection and a shortened train get offers, and the sheet is unchanged"
+    with scenarios {
+  booked = """
+    B101,Ann Lee,07700 900101,2027-01-07,yes,5,08:45,Avonford,09:10,Carrick,10:05,1A10
+    B102,Bo Sandhu,07700 900102,2027-01-07,yes,4,08:45,Avonford,09:10,Brayton,09:40,1A10
+    B102,,,,,,,Brayton,09:55,Elmsea,10:30,2E14
+    B103,Cy Okafor,07700 900103,2027-01-07,no,0,10:40,Avonford,11:00,Dunmere,12:10,1D22
+    """
+  trains = """
+    1K40,front,Avonford,,09:14,3,
+    1K40,front,Brayton,09:43,09:46,1,
+    1K40,front,Dunmere,10:20,,1,
+    1K40,rear,Avonford,,09:14,3,
+    1K40,rear,Brayton,09:43,09:49,1,
+    1K40,rear,Carrick,10:09,,2,
+    2E14,,Brayton,,09:55,4,
+    2E14,,Elmsea,10:30,,1,
+    1D22,,Avonford,,11:00,1,
+    1D22,,Brayton,11:30,,1,
+    1D24,,Avonford,,11:30,1,
+    1D24,,Brayton,12:00,12:02,1,
+    1D24,,Dunmere,12:40,,1,
+    2E16,,Brayton,,10:25,4,
+    2E16,,Elmsea,11:00,,1,
+    """
+  walks = """
+    Avonford,entrance,1,1,level,
+    Avonford,1,3,2,stairs,
+    Avonford,1,footbridge,2,lift,
+    Avonford,footbridge,3,2,lift,
+    Brayton,1,4,2,stairs,
+    Brayton,1,4,3,lift,closed
+    Brayton,1,4,8,ramp,
+    Carrick,entrance,2,2,ramp,
+    Elmsea,entrance,1,1,level,
+    """
+  stdout = """
+    MEETING SHEET for 2027-01-07
+
+    Avonford
+      08:45  Entrance: B101 Ann Lee (step-free, 5 min extra)
+             Go to platform 3 for 09:06 (5 min): on the level to platform 1, then by
+             lift to footbridge, then by lift to platform 3.
+      09:06  Platform 3: B101 Ann Lee (step-free, 5 min extra)
+             Board 1K40 (rear portion) to Carrick. Leaves 09:14, arrives 10:09.
+             Changed: booked as 1A10, 09:10 to 10:05.
+
+    Carrick
+      10:09  Platform 2: B101 Ann Lee (step-free, 5 min extra)
+             Help off 1K40 (rear portion).
+             Go to the entrance (2 min): by ramp to entrance.
+
+    CALL LIST for 2027-01-07
+
+      08:45  B102 Bo Sandhu (step-free, 4 min extra): 07700 900102
+             Booked Avonford to Brayton: 1A10, 09:10 to 09:40.
+             Booked Brayton to Elmsea: 2E14, 09:55 to 10:30.
+             CONNECTION TOO SHORT: at Brayton, one train arrives at 09:43 and the
+             next leaves at 09:55. That needs 17 min: 2 to get off, 8 to walk, 3 to
+             board, 4 extra.
+             OFFER: meet by 09:02, arrive 11:00 (30 min late).
+             Take 1K40 (front portion) or 1K40 (rear portion) from Avonford at 09:14
+             to Brayton at 09:43.
+             Take 2E16 from Brayton at 10:25 to Elmsea at 11:00.
+
+      10:40  B103 Cy Okafor: 07700 900103
+             Booked Avonford to Dunmere: 1D22, 11:00 to 12:10.
+             NO TRAIN: nothing runs from Avonford to Dunmere at about the booked
+             times. 1D22 leaves at 11:00, but doesn't go on to Dunmere.
+             OFFER: meet by 11:26, arrive 12:40 (30 min late).
+             Take 1D24 from Avonford at 11:30 to Dunmere at 12:40.
+             ROUTE NOT CHECKED at Dunmere.
+             EARLIER OFFER: meet by 09:08, arrive 10:20 (110 min early).
+             Take 1K40 (front portion) from Avonford at 09:14 to Dunmere at 10:20.
+             ROUTE NOT CHECKED at Dunmere.
+
+    3 bookings: 1 to meet, 2 to call.
+
+    """
+  with_example(() => {
+    expect run_on(booked, trains, walks, "--offers") == CommandResult { exit_code: 1, stdout }
+  })
+}
+
+test "a fourth train is only offered if four were booked, and some calls get no offer"
+    with scenarios {
+  booked = """
+    B1,Ann Lee,07700 900101,2027-01-07,no,0,08:50,Avonford,09:10,Elmsea,11:00,1E10
+    B2,Bo Sandhu,07700 900102,2027-01-07,no,0,08:51,Avonford,09:10,Brayton,09:30,2A01
+    B2,,,,,,,Brayton,09:40,Carrick,10:00,2B01
+    B2,,,,,,,Carrick,10:10,Dunmere,10:30,2C01
+    B2,,,,,,,Dunmere,10:40,Elmsea,11:00,2D01
+    B3,Cy Okafor,07700 900103,2027-01-07,no,0,08:52,Avonford,09:10,Dunmere,10:30,1D10
+    B4,Di Novak,07700 900104,2027-01-07,no,0,08:53,Avonford,09:10,Brayton,09:30,2A01
+    B4,,,,,,,Brayton,09:40,Avonford,10:00,2R01
+    B5,Ed Price,07700 900105,2027-01-08,no,0,08:50,Avonford,09:10,Brayton,09:30,2A01
+    """
+  trains = """
+    2A01,,Avonford,,09:10,1,
+    2A01,,Brayton,09:30,,1,
+    2B01,,Brayton,,09:40,1,
+    2B01,,Carrick,10:00,,1,
+    2C01,,Carrick,,10:10,1,
+    2C01,,Dunmere,10:30,,1,
+    2D03,,Dunmere,,11:10,1,
+    2D03,,Elmsea,11:30,,1,
+    2R03,,Brayton,,10:40,1,
+    2R03,,Avonford,11:00,,1,
+    """
+  walks = """
+    Elmsea,entrance,1,1,level,
+    """
+  stdout = """
+    MEETING SHEET for 2027-01-07
+
+    Nobody to meet.
+
+    CALL LIST for 2027-01-07
+
+      08:50  B1 Ann Lee: 07700 900101
+             Booked Avonford to Elmsea: 1E10, 09:10 to 11:00.
+             NO TRAIN: nothing runs from Avonford to Elmsea at about the booked
+             times. 2A01 leaves at 09:10, but doesn't go on to Elmsea.
+             NO OFFER: no suitable journey was found.
+
+      08:51  B2 Bo Sandhu: 07700 900102
+             Booked Avonford to Brayton: 2A01, 09:10 to 09:30.
+             Booked Brayton to Carrick: 2B01, 09:40 to 10:00.
+             Booked Carrick to Dunmere: 2C01, 10:10 to 10:30.
+             Booked Dunmere to Elmsea: 2D01, 10:40 to 11:00.
+             NO TRAIN: nothing runs from Dunmere to Elmsea at about the booked
+             times.
+             OFFER: meet by 09:07, arrive 11:30 (30 min late).
+             Take 2A01 from Avonford at 09:10 to Brayton at 09:30.
+             Take 2B01 from Brayton at 09:40 to Carrick at 10:00.
+             Take 2C01 from Carrick at 10:10 to Dunmere at 10:30.
+             Take 2D03 from Dunmere at 11:10 to Elmsea at 11:30.
+             ROUTE NOT CHECKED at Avonford.
+
+      08:52  B3 Cy Okafor: 07700 900103
+             Booked Avonford to Dunmere: 1D10, 09:10 to 10:30.
+             NO TRAIN: nothing runs from Avonford to Dunmere at about the booked
+             times. 2A01 leaves at 09:10, but doesn't go on to Dunmere.
+             OFFER: meet by 09:07, arrive 10:30 (as booked).
+             Take 2A01 from Avonford at 09:10 to Brayton at 09:30.
+             Take 2B01 from Brayton at 09:40 to Carrick at 10:00.
+             Take 2C01 from Carrick at 10:10 to Dunmere at 10:30.
+             ROUTE NOT CHECKED at Avonford.
+             ROUTE NOT CHECKED at Dunmere.
+
+      08:53  B4 Di Novak: 07700 900104
+             Booked Avonford to Brayton: 2A01, 09:10 to 09:30.
+             Booked Brayton to Avonford: 2R01, 09:40 to 10:00.
+             NO TRAIN: nothing runs from Brayton to Avonford at about the booked
+             times. 2B01 leaves at 09:40, but doesn't go on to Avonford.
+             NO OFFER: no suitable journey was found.
+
+      --:--  B5 Ed Price: 07700 900105
+             Booked Avonford to Brayton: 2A01, 09:10 to 09:30.
+             NOT CHECKED: it's booked for 2027-01-08, and this timetable is for
+             2027-01-07.
+
+    5 bookings: 0 to meet, 5 to call.
+
+    """
+  with_example(() => {
+    expect run_on(booked, trains, walks, "--offers") == CommandResult { exit_code: 1, stdout }
   })
 }

@@ -58,7 +58,7 @@ fn title(booking: Booking, meeting: Meeting) -> Text {
 fn board(leg: Leg, train: Match) -> Text {
   leaves = clock.format(train.ride.board.time)
   arrives = clock.format(train.ride.alight.time)
-  "Board {portions(train)} to {leg.to}. Leaves {leaves}, arrives {arrives}."
+  "Board {wording.portions(train)} to {leg.to}. Leaves {leaves}, arrives {arrives}."
 }
 
 // Whether the number or a time on the passenger's confirmation is out of date.
@@ -67,11 +67,7 @@ fn has_changed(leg: Leg, train: Match) -> Bool {
   is_renumbered or train.ride.drift(leg) > 0
 }
 
-fn help_off(train: Match) -> Text { "Help off {portions(train)}." }
-
-fn portions(train: Match) -> Text {
-  ([train.ride] + train.coupled).map(wording.train).join(" or ")
-}
+fn help_off(train: Match) -> Text { "Help off {wording.portions(train)}." }
 
 fn go_to(day: Day, needs: Needs, station: Name, stage: Stage) -> Text {
   platform = platform_of(stage.train.ride.board)

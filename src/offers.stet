@@ -23,7 +23,7 @@ data Proposal { meet: Time, trip: Trip }
 pub fn find(day: Day, network: Network, booked: Journey) -> Offers {
   require booked.date == day.date
 
-  last = booked.legs[booked.legs.size - 1]
+  last = booked.last_leg()
   if booked.legs[0].from.key == last.to.key { return Offers { best: none, earlier: none } }
 
   traveler = traveler_for(day, network, booked)
@@ -48,7 +48,7 @@ pub fn find(day: Day, network: Network, booked: Journey) -> Offers {
 
 fn traveler_for(day: Day, network: Network, booked: Journey) -> Traveler {
   needs = booked.needs
-  station = booked.legs[booked.legs.size - 1].to
+  station = booked.last_leg().to
   Traveler {
     is_step_free: needs.is_step_free,
     change_minutes: day.allowances.alighting + day.allowances.boarding + needs.extra_minutes,

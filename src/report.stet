@@ -3,11 +3,13 @@ import ./bookings { Booking }
 import ./call_list
 import ./journeys { Day }
 import ./meeting_sheet
+import ./network { Network }
 import ./plan { Plan }
 
 pub data Report { text: Text, has_calls: Bool }
 
-pub fn make(day: Day, all: [Booking]) -> Report {
+// With a network to search, the calls end with offers.
+pub fn make(day: Day, all: [Booking], network: Network?) -> Report {
   // Rules 4 and 5 of NOTES.md, carried from the plan to the page.
   claim if plan.make(day, all) returns work {
     result.has_calls == (work.calls.size > 0)
@@ -15,13 +17,13 @@ pub fn make(day: Day, all: [Booking]) -> Report {
         result.text.contains(meeting_sheet.entry(day, all[meeting.booking], meeting))
       }
       and every call in work.calls {
-        result.text.contains(call_list.entry(day, all[call.booking], call.problems))
+        result.text.contains(call_list.entry(day, all[call.booking], call.problems, network))
       }
   }
 
   work = plan.make(day, all)
   sheet = meeting_sheet.render(day, all, work.meetings)
-  calls = call_list.render(day, all, work.calls)
+  calls = call_list.render(day, all, work.calls, network)
   Report { text: "{sheet}\n{calls}\n{totals(all, work)}\n", has_calls: work.calls.size > 0 }
 }
 

@@ -4,7 +4,7 @@ import unicode
 import unicode/wrapping
 import ./bookings { Booking, Leg }
 import ./clock
-import ./matching { Ride }
+import ./matching { Match, Ride }
 import ./names { Name }
 import ./timetable { Timetable }
 
@@ -52,6 +52,10 @@ pub fn passenger(booking: Booking) -> Text {
 
 pub fn train(ride: Ride) -> Text {
   if ride.portion is some(portion) { "{ride.train} ({portion} portion)" } else { "{ride.train}" }
+}
+
+pub fn portions(matched: Match) -> Text {
+  ([matched.ride] + matched.coupled).map(train).join(" or ")
 }
 
 // As in "1A10, 09:00 to 10:00".
