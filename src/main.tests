@@ -569,3 +569,328 @@ test "a fourth train is only offered if four were booked, and some calls get no 
     expect run_on(booked, trains, walks, "--offers") == CommandResult { exit_code: 1, stdout }
   })
 }
+
+test "each passenger's offer suits their own needs" with scenarios {
+  booked = """
+    B1,Ann Lee,07700 900101,2027-01-07,yes,0,08:50,Avonford,09:10,Carrick,10:05,1A10
+    B2,Bo Sandhu,07700 900102,2027-01-07,no,0,08:50,Avonford,09:10,Carrick,10:05,1A10
+    B3,Cy Okafor,07700 900103,2027-01-07,no,12,08:50,Avonford,09:10,Carrick,10:05,1A10
+    """
+  trains = """
+    1A10,,Avonford,,09:10,1,cancelled
+    1A10,,Carrick,10:05,,2,cancelled
+    1A08,,Avonford,,08:55,3,
+    1A08,,Carrick,10:00,,2,
+    1A12,,Avonford,,09:40,1,
+    1A12,,Carrick,10:35,,2,
+    """
+  walks = """
+    Avonford,entrance,1,1,level,
+    Avonford,1,3,1,stairs,
+    Avonford,1,3,2,lift,closed
+    Carrick,entrance,2,2,ramp,
+    """
+  stdout = """
+    MEETING SHEET for 2027-01-07
+
+    Nobody to meet.
+
+    CALL LIST for 2027-01-07
+
+      08:50  B1 Ann Lee (step-free): 07700 900101
+             Booked Avonford to Carrick: 1A10, 09:10 to 10:05.
+             CANCELLED: 1A10 (09:10 to 10:05) no longer runs from Avonford to
+             Carrick.
+             OFFER: meet by 09:36, arrive 10:35 (30 min late).
+             Take 1A12 from Avonford at 09:40 to Carrick at 10:35.
+
+      08:50  B2 Bo Sandhu: 07700 900102
+             Booked Avonford to Carrick: 1A10, 09:10 to 10:05.
+             CANCELLED: 1A10 (09:10 to 10:05) no longer runs from Avonford to
+             Carrick.
+             OFFER: meet by 08:50, arrive 10:00 (5 min early).
+             Take 1A08 from Avonford at 08:55 to Carrick at 10:00.
+
+      08:50  B3 Cy Okafor (12 min extra): 07700 900103
+             Booked Avonford to Carrick: 1A10, 09:10 to 10:05.
+             CANCELLED: 1A10 (09:10 to 10:05) no longer runs from Avonford to
+             Carrick.
+             OFFER: meet by 09:24, arrive 10:35 (30 min late).
+             Take 1A12 from Avonford at 09:40 to Carrick at 10:35.
+             EARLIER OFFER: meet by 08:38, arrive 10:00 (5 min early).
+             Take 1A08 from Avonford at 08:55 to Carrick at 10:00.
+
+    3 bookings: 0 to meet, 3 to call.
+
+    """
+  with_example(() => {
+    expect run_on(booked, trains, walks, "--offers") == CommandResult { exit_code: 1, stdout }
+  })
+}
+
+test "an earlier offer can be the booked train, or the only offer, but not too much earlier"
+    with scenarios {
+  booked = """
+    B1,Ann Lee,07700 900101,2027-01-07,yes,5,09:00,Avonford,09:10,Carrick,10:05,1A10
+    B2,Bo Sandhu,07700 900102,2027-01-07,no,0,11:33,Avonford,11:50,Carrick,12:45,1A20
+    B3,Cy Okafor,07700 900103,2027-01-07,no,0,11:34,Avonford,11:50,Carrick,12:45,1A20
+    """
+  trains = """
+    1A10,,Avonford,,09:10,3,
+    1A10,,Carrick,10:05,,2,
+    1A12,,Avonford,,09:40,3,
+    1A12,,Carrick,10:35,,2,
+    """
+  walks = """
+    Avonford,entrance,3,4,lift,
+    Carrick,entrance,2,2,ramp,
+    """
+  stdout = """
+    MEETING SHEET for 2027-01-07
+
+    Nobody to meet.
+
+    CALL LIST for 2027-01-07
+
+      09:00  B1 Ann Lee (step-free, 5 min extra): 07700 900101
+             Booked Avonford to Carrick: 1A10, 09:10 to 10:05.
+             MEETING TOO LATE: at Avonford, the meeting is at 09:00 and the train
+             leaves at 09:10. That needs 12 min: 4 to walk, 3 to board, 5 extra.
+             OFFER: meet by 09:28, arrive 10:35 (30 min late).
+             Take 1A12 from Avonford at 09:40 to Carrick at 10:35.
+             EARLIER OFFER: meet by 08:58, arrive 10:05 (as booked).
+             Take 1A10 from Avonford at 09:10 to Carrick at 10:05.
+
+      11:33  B2 Bo Sandhu: 07700 900102
+             Booked Avonford to Carrick: 1A20, 11:50 to 12:45.
+             NO TRAIN: nothing runs from Avonford to Carrick at about the booked
+             times.
+             EARLIER OFFER: meet by 09:33, arrive 10:35 (130 min early).
+             Take 1A12 from Avonford at 09:40 to Carrick at 10:35.
+
+      11:34  B3 Cy Okafor: 07700 900103
+             Booked Avonford to Carrick: 1A20, 11:50 to 12:45.
+             NO TRAIN: nothing runs from Avonford to Carrick at about the booked
+             times.
+             NO OFFER: no suitable journey was found.
+
+    3 bookings: 0 to meet, 3 to call.
+
+    """
+  with_example(() => {
+    expect run_on(booked, trains, walks, "--offers") == CommandResult { exit_code: 1, stdout }
+  })
+}
+
+test "a change counts as 15 minutes, and the latest meeting settles a tie" with scenarios {
+  booked = """
+    B1,Ann Lee,07700 900101,2027-01-07,no,0,08:50,Avonford,09:10,Carrick,10:05,1A10
+    B2,Bo Sandhu,07700 900102,2027-01-07,no,0,08:50,Avonford,09:10,Dunmere,10:05,1D10
+    """
+  trains = """
+    2B01,,Avonford,,09:00,1,
+    2B01,,Brayton,09:20,,1,
+    2B03,,Avonford,,09:20,1,
+    2B03,,Brayton,09:40,,1,
+    2B05,,Avonford,,09:21,1,
+    2B05,,Brayton,09:41,,1,
+    2C01,,Brayton,,09:45,1,
+    2C01,,Carrick,10:14,10:14,1,
+    2C01,,Dunmere,10:24,,1,
+    1A12,,Avonford,,09:40,1,
+    1A12,,Carrick,10:29,10:30,1,
+    1A12,,Dunmere,10:40,,1,
+    """
+  walks = """
+    Avonford,entrance,1,1,level,
+    Carrick,entrance,1,1,level,
+    Dunmere,entrance,1,1,level,
+    """
+  stdout = """
+    MEETING SHEET for 2027-01-07
+
+    Nobody to meet.
+
+    CALL LIST for 2027-01-07
+
+      08:50  B1 Ann Lee: 07700 900101
+             Booked Avonford to Carrick: 1A10, 09:10 to 10:05.
+             NO TRAIN: nothing runs from Avonford to Carrick at about the booked
+             times.
+             OFFER: meet by 09:36, arrive 10:29 (24 min late).
+             Take 1A12 from Avonford at 09:40 to Carrick at 10:29.
+
+      08:50  B2 Bo Sandhu: 07700 900102
+             Booked Avonford to Dunmere: 1D10, 09:10 to 10:05.
+             NO TRAIN: nothing runs from Avonford to Dunmere at about the booked
+             times.
+             OFFER: meet by 09:16, arrive 10:24 (19 min late).
+             Take 2B03 from Avonford at 09:20 to Brayton at 09:40.
+             Take 2C01 from Brayton at 09:45 to Dunmere at 10:24.
+
+    2 bookings: 0 to meet, 2 to call.
+
+    """
+  with_example(() => {
+    expect run_on(booked, trains, walks, "--offers") == CommandResult { exit_code: 1, stdout }
+  })
+}
+
+test "an offer can ride past a platform with no step-free way out, and come back" with scenarios {
+  booked = """
+    B1,Ann Lee,07700 900101,2027-01-07,yes,2,08:50,Avonford,09:10,Carrick,10:05,1A10
+    """
+  trains = """
+    1A10,front,Avonford,,09:10,1,
+    1A10,front,Carrick,10:05,10:06,2,
+    1A10,front,Dunmere,10:15,,1,
+    1A10,rear,Avonford,,09:10,1,
+    1A10,rear,Carrick,10:05,10:06,2,
+    1A10,rear,Dunmere,10:15,10:20,1,
+    1A10,rear,Elmsea,10:40,,1,
+    2R01,,Dunmere,,10:25,2,
+    2R01,,Carrick,10:34,,1,
+    2R03,,Dunmere,,10:26,2,
+    2R03,,Carrick,10:36,,1,
+    """
+  walks = """
+    Avonford,entrance,1,1,level,
+    Carrick,entrance,1,1,level,
+    Carrick,1,2,1,stairs,
+    Carrick,1,2,3,lift,closed
+    Dunmere,1,2,4,ramp,
+    """
+  stdout = """
+    MEETING SHEET for 2027-01-07
+
+    Nobody to meet.
+
+    CALL LIST for 2027-01-07
+
+      08:50  B1 Ann Lee (step-free, 2 min extra): 07700 900101
+             Booked Avonford to Carrick: 1A10, 09:10 to 10:05.
+             NOT STEP-FREE: every open route at Carrick from platform 2 to entrance
+             uses stairs or an escalator.
+             OFFER: meet by 09:04, arrive 10:36 (31 min late).
+             Take 1A10 (front portion) or 1A10 (rear portion) from Avonford at 09:10
+             to Dunmere at 10:15.
+             Take 2R03 from Dunmere at 10:26 to Carrick at 10:36.
+
+    1 booking: 0 to meet, 1 to call.
+
+    """
+  with_example(() => {
+    expect run_on(booked, trains, walks, "--offers") == CommandResult { exit_code: 1, stdout }
+  })
+}
+
+test "a train isn't offered if booking it would get the passenger called" with scenarios {
+  booked = """
+    B1,Ann Lee,07700 900101,2027-01-07,no,0,22:40,AVONFORD,23:00,carrick,23:50,1A90
+    """
+  trains = """
+    1A91,,Avonford,,23:15,1,
+    1A91,,Carrick,24:05,,2,cancelled
+    1A92,front,Avonford,,23:20,1,
+    1A92,front,Brayton,23:45,,1,
+    1A92,rear,Brayton,,23:47,1,
+    1A92,rear,Carrick,24:10,,2,
+    1A93,,Avonford,,23:25,,
+    1A93,,Carrick,24:15,,2,
+    1A94,,Avonford,,23:30,1,
+    1A94,,Dunmere,23:50,,1,
+    1A94,,Elmsea,,24:00,1,
+    1A94,,Carrick,24:20,,2,
+    1A95,,Avonford,,23:35,1,
+    1A95,,Carrick,24:25,,2,
+    1A96,,Avonford,,23:35,3,
+    1A96,,Carrick,24:25,,2,
+    1A97,,Avonford,,24:05,1,
+    1A97,,Carrick,24:55,,2,
+    """
+  walks = """
+    Avonford,entrance,1,1,level,
+    Avonford,entrance,3,2,level,
+    Carrick,entrance,2,2,ramp,
+    """
+  stdout = """
+    MEETING SHEET for 2027-01-07
+
+    Nobody to meet.
+
+    CALL LIST for 2027-01-07
+
+      22:40  B1 Ann Lee: 07700 900101
+             Booked AVONFORD to carrick: 1A90, 23:00 to 23:50.
+             NO TRAIN: nothing runs from AVONFORD to carrick at about the booked
+             times.
+             OFFER: meet by 24:01, arrive 24:55 (65 min late).
+             Take 1A97 from Avonford at 24:05 to Carrick at 24:55.
+
+    1 booking: 0 to meet, 1 to call.
+
+    """
+  with_example(() => {
+    expect run_on(booked, trains, walks, "--offers") == CommandResult { exit_code: 1, stdout }
+  })
+}
+
+test "offers follow the options" with scenarios {
+  booked = """
+    B1,Ann Lee,07700 900101,2027-01-07,no,0,08:50,Avonford,09:10,Carrick,10:05,1A10
+    B2,Bo Sandhu,07700 900102,2027-01-07,no,0,08:51,Avonford,09:10,Carrick,10:04,1A10
+    B3,Cy Okafor,07700 900103,2027-01-07,no,0,00:02,Avonford,00:10,Dunmere,00:40,1D01
+    """
+  trains = """
+    1A12,,Avonford,,09:20,1,
+    1A12,,Carrick,10:10,,2,
+    1A06,,Avonford,,08:30,1,
+    1A06,,Carrick,09:30,,2,
+    2B01,,Avonford,,08:45,1,
+    2B01,,Brayton,09:05,,1,
+    2C01,,Brayton,,09:10,1,
+    2C01,,Carrick,09:25,,2,
+    1D01,,Avonford,,00:05,1,
+    1D01,,Dunmere,00:35,,1,
+    """
+  walks = """
+    Avonford,entrance,1,2,level,
+    Carrick,entrance,2,2,ramp,
+    """
+  stdout = """
+    MEETING SHEET for 2027-01-07
+
+    Nobody to meet.
+
+    CALL LIST for 2027-01-07
+
+      00:02  B3 Cy Okafor: 07700 900103
+             Booked Avonford to Dunmere: 1D01, 00:10 to 00:40.
+             MEETING TOO LATE: at Avonford, the meeting is at 00:02 and the train
+             leaves at 00:05. That needs 6 min: 2 to walk, 4 to board.
+             NO OFFER: no suitable journey was found.
+
+      08:50  B1 Ann Lee: 07700 900101
+             Booked Avonford to Carrick: 1A10, 09:10 to 10:05.
+             NO TRAIN: nothing runs from Avonford to Carrick at about the booked
+             times.
+             OFFER: meet by 09:14, arrive 10:10 (5 min late).
+             Take 1A12 from Avonford at 09:20 to Carrick at 10:10.
+
+      08:51  B2 Bo Sandhu: 07700 900102
+             Booked Avonford to Carrick: 1A10, 09:10 to 10:04.
+             NO TRAIN: nothing runs from Avonford to Carrick at about the booked
+             times.
+             OFFER: meet by 09:14, arrive 10:10 (6 min late).
+             Take 1A12 from Avonford at 09:20 to Carrick at 10:10.
+             EARLIER OFFER: meet by 08:24, arrive 09:30 (34 min early).
+             Take 1A06 from Avonford at 08:30 to Carrick at 09:30.
+
+    3 bookings: 0 to meet, 3 to call.
+
+    """
+  with_example(() => {
+    expect run_on(booked, trains, walks, "--offers --tolerance 5 --boarding 4 --alighting 1")
+      == CommandResult { exit_code: 1, stdout }
+  })
+}
