@@ -3,7 +3,11 @@ import csv
 import printf
 import unicode
 import server/scenarios { CommandResult, run_command, start_command, write_file }
+import ./bookings { Leg }
+import ./examples { time_of }
 import ./model_day { ModelDay }
+import ./model_offers { Railway }
+import ./names { Name }
 
 const example_bookings: [u8] = embed "../example/bookings.csv"
 const example_timetable: [u8] = embed "../example/timetable.csv"
@@ -103,7 +107,7 @@ test "damaged input is refused, or else every booking is printed and counted" (
 
   with_example(() => {
     write_file(name, damaged)
-    result = run_command(arguments)
+    result = run_command("{arguments} {each("", "--offers")}")
     if result.exit_code == 2 {
       expect result.stdout == "" and result.stderr.starts_with("assist: {name}: ")
     } else {
@@ -892,5 +896,95 @@ test "offers follow the options" with scenarios {
   with_example(() => {
     expect run_on(booked, trains, walks, "--offers --tolerance 5 --boarding 4 --alighting 1")
       == CommandResult { exit_code: 1, stdout }
+  })
+}
+
+fn Railway.run(self, booking_rows: Str, options: Str = "") -> CommandResult {
+  Allowances { tolerance, boarding, alighting } = @allowances
+  times = "--tolerance {tolerance} --boarding {boarding} --alighting {alighting}"
+  run_on(booking_rows, @portions.join(""), @walks, "{times} {options}")
+}
+
+// A run's sentences, without their wrapping or their full stops.
+fn sentences(output: Str) -> List<Text> {
+  output.words().list().join(" ").split_text(". ").map(sentence => copy sentence)
+}
+
+fn is_about_offers(sentence: Str) -> Bool {
+  ["OFFER: ", "EARLIER OFFER: ", "NO OFFER: ", "Take ", "ROUTE NOT CHECKED at "].any(
+    start => sentence.starts_with(start)
+  )
+}
+
+// Books the offer that these sentences start with, as staff would from what's printed.
+fn expect_met_as_offered(railway: Railway, offer: [Text]) {
+  meet = offer[0].cut_text("meet by ").1?.first_bytes(5) else panic("an offer has a meeting")
+  var legs = List<Leg>(), boardings = List<Text>(), warnings = List<Text>()
+  for sentence in offer[1..] {
+    if sentence.strip_prefix("ROUTE NOT CHECKED at ") is some(station) {
+      warnings.push(station)
+      continue
+    }
+
+    (trains, some(trip)) = (sentence.strip_prefix("Take ") else break).cut_text(" from ")
+      else panic("a train has a trip")
+    [from, "at", departs, "to", to, "at", arrives] = trip.words().list() else panic("not a trip")
+    legs.push(Leg {
+      from: Name(from),
+      departs: time_of(departs),
+      to: Name(to),
+      arrives: time_of(arrives),
+      train: Name(trains.cut(' ').0),
+    })
+
+    boardings.push("Board {trains} to {to}. Leaves {departs}, arrives {arrives}.")
+  }
+
+  result = railway.run(railway.rows_for(time_of(meet), legs))
+  expect result.exit_code == 0 and not result.stdout.contains("Changed")
+  printed = entries(result.stdout.cut_text("\nCALL LIST for ").0)
+  expect boardings.all(boarding => printed.any(entry => entry.ends_with(boarding)))
+  expect warnings
+    == printed
+      .filter(entry => entry.contains("ROUTE NOT CHECKED"))
+      .map(entry => copy entry.cut(' ').0)
+      .map(station => if station.lower_ascii() == "a" {
+        legs[0].from.text
+      } else {
+        legs[legs.size - 1].to.text
+      })
+}
+
+test "an offer that's booked as it's printed is on the sheet, with those trains and warnings" (
+  seed: u64,
+) with scenarios {
+  railway = Railway(seed)
+  with_example(() => {
+    printed = sentences(railway.run(railway.booking(), "--offers").stdout)
+    for at, sentence in printed {
+      if sentence.contains("OFFER: meet by ") { expect_met_as_offered(railway, printed[at..]) }
+    }
+  })
+}
+
+test "offers only replace the leads, and don't depend on the order of the trains" (seed: u64)
+    with scenarios {
+  railway = Railway(seed)
+  with_example(() => {
+    plain = railway.run(railway.booking())
+    offered = railway.run(railway.booking(), "--offers")
+    expect offered.exit_code == plain.exit_code
+    expect sentences(offered.stdout).filter(sentence => not is_about_offers(sentence))
+      == sentences(plain.stdout).filter(sentence => not sentence.contains(" direct train"))
+
+    reversed = Railway { ..railway, portions: railway.portions.reversed() }
+    expect reversed.run(railway.booking(), "--offers") == offered
+  })
+}
+
+test "an unreadable booking gets no offer, and no NO OFFER" with scenarios {
+  with_example(() => {
+    booking = ann.replace("yes", "maybe")
+    expect run_on(booking, to_carrick, "", "--offers") == run_on(booking, to_carrick, "")
   })
 }
