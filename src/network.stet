@@ -20,7 +20,8 @@ pub data Halt {
 // last.
 pub data Run { train: Name, end: Size }
 
-pub data Departure { time: Time, halt: Size }
+// `first_stop` is the first later halt that a ride from this one can be booked to.
+pub data Departure { time: Time, halt: Size, run: Size, first_stop: Size }
 
 // The quickest walk to a platform of the same station, which may be the same platform.
 pub data Link { to: Size, minutes: Int }
@@ -33,6 +34,9 @@ pub data Platform {
   step_free_links: List<Link> = [],
 }
 
+// A halt with its run, which saves looking that up at a busy station.
+data Visit { halt: Size, run: Size }
+
 data Station { name: Name, platforms: Map<Text, Size> = Map() }
 
 pub type Network {
@@ -41,8 +45,8 @@ pub type Network {
   pub readonly platforms: List<Platform> = [],
   stations: List<Station> = [],
   stations_by_key: Map<Text, Size> = Map(),
-  departing: Map<(Size, Time), List<Size>> = Map(),  // The halts at each station and minute.
-  arriving: Map<(Size, Time), List<Size>> = Map(),
+  departing: Map<(Size, Time), List<Visit>> = Map(),  // The halts at each station and minute.
+  arriving: Map<(Size, Time), List<Visit>> = Map(),
 }
 
 pub fn Network.new(today: Timetable, walks: Stations) -> Network {
@@ -51,6 +55,7 @@ pub fn Network.new(today: Timetable, walks: Stations) -> Network {
 
   var network = Network {}
   for at in order { network.add_portion(today.portions[at], at) }
+  for halt in 0..network.halts.size { network.add_departure(halt) }
   for edit platform in network.platforms {
     platform.departures.sort_by(departure => departure.time)
   }
@@ -88,20 +93,13 @@ fn Network.add_halt(edit self, call: Call, position: Position) {
   if call.platform is some(name) {
     number = copy @stations[station].platforms.get_or_insert(name.key, @platforms.size)
     if number == @platforms.size { @platforms.push(Platform { name }) }
-    if call.departs is some(time) {
-      @platforms[number].departures.push(Departure { time, halt: @halts.size })
-    }
-
     platform = number
   }
 
-  if call.departs is some(time) {
-    @departing.get_or_insert((station, time), []).push(@halts.size)
-  }
+  visit = Visit { halt: @halts.size, run: @runs.size }
+  if call.departs is some(time) { @departing.get_or_insert((station, time), []).push(visit) }
 
-  if call.arrives is some(time) {
-    @arriving.get_or_insert((station, time), []).push(@halts.size)
-  }
+  if call.arrives is some(time) { @arriving.get_or_insert((station, time), []).push(visit) }
 
   @halts.push(Halt {
     position,
@@ -111,6 +109,17 @@ fn Network.add_halt(edit self, call: Call, position: Position) {
     arrives: call.arrives,
     departs: call.departs,
   })
+}
+
+// This needs all of the halts, since any of them may belong to a rival.
+fn Network.add_departure(edit self, halt: Size) {
+  Halt { run, platform: some(platform), departs: some(time), .. } = @halts[halt] else return
+  for alight in halt + 1..@runs[run].end {
+    if @halts[alight].arrives is not none and @can_be_booked(Hop { board: halt, alight }) {
+      @platforms[platform].departures.push(Departure { time, halt, run, first_stop: alight })
+      return
+    }
+  }
 }
 
 fn Station.links_from(self, platform: Name, walks: Stations, is_step_free: Bool) -> List<Link> {
@@ -152,8 +161,8 @@ fn Network.hops_at_same_times(self, hop: Hop) -> List<Hop> {
   boardings = @departing.get((first.station, departs)) else panic("each departure is indexed")
   alightings = @arriving.get((second.station, arrives)) else panic("each arrival is indexed")
   boardings.filter_map(board => {
-    alight = try alightings.get(alightings.partition_point(halt => halt <= board))
-    if @halts[alight].run == @halts[board].run { Hop { board, alight } } else { none }
+    alight = try alightings.get(alightings.partition_point(visit => visit.halt <= board.halt))
+    if alight.run == board.run { Hop { board: board.halt, alight: alight.halt } } else { none }
   })
 }
 

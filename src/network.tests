@@ -21,10 +21,13 @@ test "a cut starts a new run, and a cancelled stop is passed through" {
 }
 
 test "trains are numbered by name, and a platform's departures are in order of time" {
-  network = network_of("9,,A,,09:00,1,\n8,rear,a,,09:20,1,\n8,front,A,,09:10,1,")
-  expect network.halts.map(halt => halt.position.portion) == [2, 1, 0]
+  network = network_of(
+    "9,,A,,09:00,1,\n8,rear,a,,09:20,1,\n8,front,A,,09:10,1,\n"
+      + "9,,B,10:00,,1,\n8,rear,B,10:00,,1,\n8,front,B,10:00,,1,"
+  )
+  expect network.halts.map(halt => halt.position.portion) == [2, 2, 1, 1, 0, 0]
   expect network.platforms_at(Name("A")) == [0]
-  expect network.platforms[0].departures.map(departure => departure.halt) == [2, 0, 1]
+  expect network.platforms[0].departures.map(departure => departure.halt) == [4, 0, 2]
 }
 
 test "a platform is linked to itself, and to the others by each kind of passenger's route" {

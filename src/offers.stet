@@ -3,7 +3,7 @@
 import ./bookings { Journey }
 import ./clock { Time }
 import ./journeys { Day, Itinerary }
-import ./network { Network }
+import ./network { Departure, Network }
 import ./search { Traveler, Trip }
 
 const usual_max_trains = 3
@@ -16,7 +16,7 @@ pub data Offer { journey: Journey, itinerary: Itinerary }
 pub data Offers { best: Offer?, earlier: Offer? }
 
 // A first train, with the latest meeting that leaves time to board it.
-data Start { meet: Time, halt: Size }
+data Start { meet: Time, departure: Departure }
 
 data Proposal { meet: Time, trip: Trip }
 
@@ -69,7 +69,7 @@ fn starts_for(day: Day, network: Network, booked: Journey) -> List<Start> {
     if needed >= bookings.half_a_day { continue }
     for departure in platform.departures {
       meet = Time.of(departure.time - needed) else continue
-      starts.push(Start { meet, halt: departure.halt })
+      starts.push(Start { meet, departure })
     }
   }
 
@@ -86,8 +86,8 @@ fn soonest_arrival(
   starts: [Start],
   max_trains: Size,
 ) -> Proposal? {
-  halts = starts.map(start => start.halt)
-  trips = search.soonest_trips(network, traveler, halts, clock.last_minute, max_trains)
+  departures = starts.map(start => start.departure)
+  trips = search.soonest_trips(network, traveler, departures, clock.last_minute, max_trains)
   best = try trips.min_by(trip => (trip.arrives + penalty(trip), trip.hops.size))
   last_chance(network, traveler, starts, best.arrives, best.hops.size)
 }
@@ -118,13 +118,15 @@ fn last_chance(
   deadline: Int,
   max_trains: Size,
 ) -> Proposal? {
-  // A binary search for the last start that works. None from `high` on does.
+  // A binary search for the last start that works. It tries them all together first, since a search
+  // that finds nothing is the slowest kind.
   var found: Proposal? = none, low = 0, high = starts.size
   while low < high {
-    middle = (low + high) / 2
+    middle = if found is none { 0 } else { (low + high) / 2 }
     meet = starts[middle].meet
-    halts = starts.filter(start => start.meet >= meet).map(start => start.halt)
-    if search.soonest_trips(network, traveler, halts, deadline, max_trains).first() is some(trip) {
+    departures = starts.filter(start => start.meet >= meet).map(start => start.departure)
+    if search.soonest_trips(network, traveler, departures, deadline, max_trains).first()
+        is some(trip) {
       found = Proposal { meet, trip }
       low = middle + 1
     } else {

@@ -1,36 +1,37 @@
 // Finds the journeys that arrive soonest. Each round takes one more train, from every platform that
 // the round before reached sooner than ever, so no departure is boarded twice after a change.
 import ./clock { Time }
-import ./network { Halt, Hop, Network }
+import ./network { Departure, Halt, Hop, Network }
 
-// `exits` are the platforms where the journey can end. A change takes `change_minutes` besides the
-// walk.
+// `exits` are the platforms where the journey can end, including any from which the traveler can
+// walk to another of them. A change takes `change_minutes` besides the walk.
 pub data Traveler { is_step_free: Bool, change_minutes: Int, exits: List<Size> }
 
 pub data Trip { hops: List<Hop>, arrives: Time } where hops.size > 0
 
 // `after` is the arrival that the passenger changes from, as a position in the search's `arrivals`.
-data Boarding { halt: Size, after: Size? }
-
-data Arrival { hop: Hop, time: Time, after: Size? }
+data Arrival { hop: Hop, platform: Size, time: Time, after: Size? }
 
 type Search {
   deadline: Int,
   arrivals: List<Arrival> = [],
-  reached_at: List<Int>,    // For each platform, the soonest that a train sets down there.
-  ready_at: List<Int>,      // For each platform, the soonest departure that a change can catch.
-  ridden_from: List<Size>,  // For each run, the halt from which it can't get anywhere sooner.
+  reached: Map<Size, Size> = Map(),  // This round's best arrival at each platform.
+  reached_at: List<Int>,             // The soonest that each platform can be reached.
+  ready_at: List<Int>,               // The soonest departure that a change can catch at each.
+  ridden_from: List<Size>,           // The halt from which each run has no sooner stop to give.
 }
 
 // The soonest trip with one train, then with two, and so on, leaving out any that's no sooner than
-// one with fewer. Each starts by boarding at one of `starts`, and arrives by the deadline.
+// one with fewer. Each starts with one of `starts`, and arrives by the deadline.
 pub fn soonest_trips(
   network: Network,
   traveler: Traveler,
-  starts: [Size],
+  starts: [Departure],
   deadline: Int,
   max_trains: Size,
 ) -> List<Trip> {
+  if traveler.exits.is_empty() { return [] }
+
   var search = Search {
     deadline,
     reached_at: List.filled(network.platforms.size, deadline + 1),
@@ -38,40 +39,40 @@ pub fn soonest_trips(
     ridden_from: network.runs.map(run => run.end),
   }
 
-  var trips = List<Trip>(), boardings = starts.map(halt => Boarding { halt, after: none })
-  for trains in 1..=max_trains {
-    var reached = Map<Size, Size>()  // The round's best arrival at each platform.
-    for boarding in boardings { search.ride(network, boarding, edit reached) }
+  for start in starts { search.ride(network, start, after: none) }
 
+  var trips = List<Trip>()
+  for trains in 1..=max_trains {
+    reached = replace(edit search.reached, Map())
     ends = traveler.exits.filter_map(platform => reached.get(platform))
     if ends.min_by(at => search.arrivals[at].time) is some(last) {
       trips.push(search.trip_to(last))
       search.deadline = search.arrivals[last].time - 1
     }
 
-    if trains == max_trains or reached.is_empty() { break }
-    boardings.clear()
-    for platform, at in reached {
-      search.change(network, traveler, platform, at, edit boardings)
-    }
+    if trains == max_trains { break }
+
+    // Taking the soonest first leaves little for the others to improve on.
+    var arrivals = reached.values()
+    arrivals.sort_by_int(at => search.arrivals[at].time)
+    for arrival in arrivals { search.change(network, traveler, arrival) }
   }
 
   trips
 }
 
-fn Search.ride(edit self, network: Network, boarding: Boarding, edit reached: Map<Size, Size>) {
-  run = network.halts[boarding.halt].run
+fn Search.ride(edit self, network: Network, departure: Departure, after: Size?) {
   var has_missed_any = false
-  for alight in boarding.halt + 1..@ridden_from[run] {
+  for alight in departure.first_stop..@ridden_from[departure.run] {
     Halt { arrives: some(time), platform: some(platform), .. } = network.halts[alight] else continue
     if time > @deadline { break }
     if time >= @reached_at[platform] { continue }
 
-    hop = Hop { board: boarding.halt, alight }
-    if network.can_be_booked(hop) {
+    hop = Hop { board: departure.halt, alight }
+    if alight == departure.first_stop or network.can_be_booked(hop) {
       @reached_at[platform] = time
-      reached[platform] = @arrivals.size
-      @arrivals.push(Arrival { hop, time, after: boarding.after })
+      @reached[platform] = @arrivals.size
+      @arrivals.push(Arrival { hop, platform, time, after })
     } else {
       has_missed_any = true
     }
@@ -79,22 +80,22 @@ fn Search.ride(edit self, network: Network, boarding: Boarding, edit reached: Ma
 
   // A stop that can't be booked from this halt may still be booked from another.
   if not has_missed_any {
-    @ridden_from[run] = min(@ridden_from[run], boarding.halt + 1)
+    @ridden_from[departure.run] = min(@ridden_from[departure.run], departure.first_stop)
   }
 }
 
-// Adds the departures that can be caught after an arrival, and couldn't before.
-fn Search.change(
-  edit self,
-  network: Network,
-  traveler: Traveler,
-  platform: Size,
-  arrival: Size,
-  edit boardings: List<Boarding>,
-) {
+// Rides each train that can be caught after an arrival, and couldn't before.
+fn Search.change(edit self, network: Network, traveler: Traveler, arrival: Size) {
+  Arrival { platform, time, .. } = copy @arrivals[arrival]
+
+  // Whoever could walk here by now has already been everywhere that the walks lead.
+  if @ready_at[platform] <= time + traveler.change_minutes { return }
+
   from = network.platforms[platform]
   for link in if traveler.is_step_free { from.step_free_links[..] } else { from.links[..] } {
-    ready = @arrivals[arrival].time + link.minutes + traveler.change_minutes
+    // Being able to walk to a platform is as good as being set down there.
+    @reached_at[link.to] = min(@reached_at[link.to], time + link.minutes)
+    ready = time + link.minutes + traveler.change_minutes
     end = min(@ready_at[link.to], @deadline + 1)
     if ready >= end { continue }
     @ready_at[link.to] = ready
@@ -102,7 +103,7 @@ fn Search.change(
     departures = network.platforms[link.to].departures
     for departure in departures[departures.partition_point(other => other.time < ready)..] {
       if departure.time >= end { break }
-      boardings.push(Boarding { halt: departure.halt, after: arrival })
+      @ride(network, departure, arrival)
     }
   }
 }

@@ -11,8 +11,7 @@ fn trips(
   day = day_of(trains, walks)
   net = Network(day.timetable, day.stations)
   traveler = Traveler { is_step_free: true, change_minutes: 5, exits: net.platforms_at(Name("C")) }
-  starts = net.platforms_at(Name("A"))
-    .flat_map(platform => net.platforms[platform].departures.map(departure => departure.halt))
+  starts = net.platforms_at(Name("A")).flat_map(platform => net.platforms[platform].departures)
   soonest_trips(net, traveler, starts, time_of(deadline), max_trains).map(trip => {
     legs = trip.hops.map(hop => net.leg(day.timetable, hop))
     legs.map(leg => "{leg.train?.text else ""} to {leg.to}").join(", ")
