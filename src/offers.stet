@@ -1,8 +1,9 @@
 // The journeys that staff can offer to a passenger whom they call. The search only proposes one,
 // and it's then checked just as a booking is.
-import ./bookings { Journey }
+import ./bookings { Booking, Journey, Leg }
 import ./clock { Time }
 import ./journeys { Day, Itinerary }
+import ./matching { Match }
 import ./network { Departure, Network }
 import ./search { Traveler, Trip }
 
@@ -20,31 +21,99 @@ data Start { meet: Time, departure: Departure }
 
 data Proposal { meet: Time, trip: Trip }
 
+spec fn arrival(journey: Journey) -> Int { journey.legs[journey.legs.size - 1].arrives }
+
+spec fn is_exactly(leg: Leg, train: Match) -> Bool {
+  train.ride.board.time == leg.departs
+    and train.ride.alight.time == leg.arrives
+    and leg.train is some(number)
+    and (train.ride.train.key == number.key
+      or any other in train.coupled { other.train.key == number.key })
+}
+
+// The bookings file would take these trains as one journey.
+spec fn is_readable(journey: Journey) -> Bool {
+  journey.legs[0].departs - journey.meet < 12 * 60 and every at, leg in journey.legs {
+    leg.from.key != leg.to.key
+      and leg.departs <= leg.arrives
+      and (at == 0
+        or (journey.legs[at - 1].to.key == leg.from.key
+          and journey.legs[at - 1].arrives <= leg.departs))
+  }
+}
+
+// The same passenger's journey between the same stations, on just the trains that it names, with no
+// time to spare at the meeting.
+spec fn is_alternative_to(day: Day, booked: Journey, offer: Offer) -> Bool {
+  legs = offer.journey.legs
+  stages = offer.itinerary.stages
+  stages.size == legs.size
+    and offer.journey.needs == booked.needs
+    and legs[0].from.key == booked.legs[0].from.key
+    and legs[legs.size - 1].to.key == booked.legs[booked.legs.size - 1].to.key
+    and legs.size <= max(3, booked.legs.size)
+    and every at, leg in legs { is_exactly(leg, stages[at].train) }
+    and legs[0].departs - offer.journey.meet
+      == day.allowances.boarding
+        + booked.needs.extra_minutes
+        + if stages[0].approach is some(route) { route.walks.sum(walk => walk.minutes) } else { 0 }
+}
+
+spec fn can_be_offered(day: Day, booked: Journey, offer: Offer) -> Bool {
+  is_alternative_to(day, booked, offer)
+    and is_readable(offer.journey)
+    and journeys.works(day, offer.journey, offer.itinerary)
+    and is_met_as_offered(day, offer)
+}
+
+// Rule 8 of NOTES.md. This verdict is what `plan.make` puts on the meeting sheet.
+spec fn is_met_as_offered(day: Day, offer: Offer) -> Bool {
+  every accepted: Booking {
+    if accepted.details == :journey(offer.journey) {
+      journeys.check(day, accepted) == :works(offer.journey, offer.itinerary)
+    }
+  }
+}
+
 pub fn find(day: Day, network: Network, booked: Journey) -> Offers {
   require booked.date == day.date
+  claim if result.best is some(offer) {
+    can_be_offered(day, booked, offer) and offer.journey.meet >= booked.meet
+  }
+
+  claim if result.earlier is some(offer) {
+    can_be_offered(day, booked, offer)
+      and 1 <= booked.meet - offer.journey.meet <= 120
+      and arrival(offer.journey) <= arrival(booked) + day.allowances.tolerance
+  }
+
+  claim if result.earlier is not none and result.best is some(offer) {
+    arrival(offer.journey) > arrival(booked) + day.allowances.tolerance
+  }
 
   last = booked.last_leg()
   if booked.legs[0].from.key == last.to.key { return Offers { best: none, earlier: none } }
 
   traveler = traveler_for(day, network, booked)
   starts = starts_for(day, network, booked)
-  max_trains = max(usual_max_trains, booked.legs.size)
+  max_trains = max_trains_for(booked)
   later_starts = starts.filter(start => start.meet >= booked.meet)
   best = soonest_arrival(network, traveler, later_starts, max_trains)
+    .map(proposal => checked(day, network, booked, proposal, clock.last_minute))
 
   deadline = last.arrives + day.allowances.tolerance
-  earlier = if best is some(found) and found.trip.arrives <= deadline {
+  earlier = if best is some(found) and found.journey.last_leg().arrives <= deadline {
     none
   } else {
     earlier_starts = starts.filter(start => 1 <= booked.meet - start.meet <= max_minutes_earlier)
     latest_meeting(network, traveler, earlier_starts, deadline, max_trains)
+      .map(proposal => checked(day, network, booked, proposal, deadline))
   }
 
-  Offers {
-    best: best.map(proposal => checked(day, network, booked, proposal)),
-    earlier: earlier.map(proposal => checked(day, network, booked, proposal)),
-  }
+  Offers { best, earlier }
 }
+
+fn max_trains_for(booked: Journey) -> Size { max(usual_max_trains, booked.legs.size) }
 
 fn traveler_for(day: Day, network: Network, booked: Journey) -> Traveler {
   needs = booked.needs
@@ -86,6 +155,10 @@ fn soonest_arrival(
   starts: [Start],
   max_trains: Size,
 ) -> Proposal? {
+  claim if result is some(proposal) {
+    any start in starts { start.meet == proposal.meet }
+  }
+
   departures = starts.map(start => start.departure)
   trips = search.soonest_trips(network, traveler, departures, clock.last_minute, max_trains)
   best = try trips.min_by(trip => (trip.arrives + penalty(trip), trip.hops.size))
@@ -100,6 +173,10 @@ fn latest_meeting(
   deadline: Int,
   max_trains: Size,
 ) -> Proposal? {
+  claim if result is some(proposal) {
+    any start in starts { start.meet == proposal.meet }
+  }
+
   var proposals = List<Proposal>(), limit = max_trains
   while limit > 0 and last_chance(network, traveler, starts, deadline, limit) is some(proposal) {
     limit = proposal.trip.hops.size - 1
@@ -118,6 +195,10 @@ fn last_chance(
   deadline: Int,
   max_trains: Size,
 ) -> Proposal? {
+  claim if result is some(proposal) {
+    any start in starts { start.meet == proposal.meet }
+  }
+
   // A binary search for the last start that works. It tries them all together first, since a search
   // that finds nothing is the slowest kind.
   var found: Proposal? = none, low = 0, high = starts.size
@@ -137,10 +218,55 @@ fn last_chance(
   found
 }
 
-fn checked(day: Day, network: Network, booked: Journey, proposal: Proposal) -> Offer {
+fn checked(
+  day: Day,
+  network: Network,
+  booked: Journey,
+  proposal: Proposal,
+  deadline: Int,
+) -> Offer {
+  require booked.date == day.date
+  claim can_be_offered(day, booked, result)
+  claim result.journey.meet == proposal.meet and arrival(result.journey) <= deadline
+
   legs = proposal.trip.hops.map(hop => network.leg(day.timetable, hop))
   journey = Journey { ..booked, meet: proposal.meet, legs }
   :works(_, itinerary) =
     journeys.check_journey(day, journey) else panic("the search only proposes journeys that work")
-  Offer { journey, itinerary }
+  offer = Offer { journey, itinerary }
+  prove is_met_as_offered(day, offer)
+  if not is_well_formed(day, booked, offer) or journey.last_leg().arrives > deadline {
+    panic("the search only proposes journeys that can be offered")
+  }
+
+  offer
+}
+
+// What `journeys.check` doesn't look at, or allows some slack in.
+fn is_well_formed(day: Day, booked: Journey, offer: Offer) -> Bool {
+  require offer.itinerary.stages.size == offer.journey.legs.size
+  claim if result {
+    is_alternative_to(day, booked, offer) and is_readable(offer.journey)
+  }
+
+  Offer { journey, itinerary } = offer
+  legs = journey.legs
+  for at, leg in legs {
+    train = itinerary.stages[at].train
+    is_exact = train.ride.drift(leg) == 0 and leg.train is some(number) and train.has_number(number)
+    follows =
+      at == 0 or (legs[at - 1].to.key == leg.from.key and legs[at - 1].arrives <= leg.departs)
+    if not is_exact or not follows or leg.from.key == leg.to.key or leg.arrives < leg.departs {
+      return false
+    }
+  }
+
+  walking = itinerary.stages[0].approach?.minutes() else 0
+  needed = walking + day.allowances.boarding + journey.needs.extra_minutes
+  journey.needs == booked.needs
+    and legs[0].from.key == booked.legs[0].from.key
+    and journey.last_leg().to.key == booked.last_leg().to.key
+    and legs.size <= max_trains_for(booked)
+    and journey.meet + needed == legs[0].departs
+    and needed < bookings.half_a_day
 }

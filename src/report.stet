@@ -21,6 +21,11 @@ pub fn make(day: Day, all: [Booking], network: Network?) -> Report {
       }
   }
 
+  // Rule 10. Neither the plan above nor the sheet's text can depend on the network.
+  claim if plan.make(day, all) returns work {
+    result.text.starts_with(meeting_sheet.render(day, all, work.meetings))
+  }
+
   work = plan.make(day, all)
   sheet = meeting_sheet.render(day, all, work.meetings)
   calls = call_list.render(day, all, work.calls, network)
