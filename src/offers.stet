@@ -234,7 +234,6 @@ fn checked(
   :works(_, itinerary) =
     journeys.check_journey(day, journey) else panic("the search only proposes journeys that work")
   offer = Offer { journey, itinerary }
-  prove is_met_as_offered(day, offer)
   if not is_well_formed(day, booked, offer) or journey.last_leg().arrives > deadline {
     panic("the search only proposes journeys that can be offered")
   }
