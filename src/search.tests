@@ -58,3 +58,26 @@ test "a circular line is left on the way, to reach another platform of the same 
   expect trips(trains) == []
   expect trips(trains, max_trains: 4) == ["6 to B, 7 to X, 7 to B, 8 to C"]
 }
+
+test "a train that sets down a minute before the walk from another would end isn't overlooked" {
+  (trains, expected) = each(
+    ("9,,A,,09:01,1,\n9,,B,09:35,,2,", "9 to B, 8 to C"),
+    ("6,,A,,09:01,1,\n6,,X,09:10,,1,\n9,,X,,09:20,1,\n9,,B,09:35,,2,", "6 to X, 9 to B, 8 to C"),
+  )
+  expect trips("{two_trains.replace("09:45", "09:40")}\n{trains}", three_stations) == [expected]
+}
+
+test "a train that can't be booked from one station can be joined at the one before" {
+  trains = """
+    6,,A,,08:00,1,
+    6,,B,08:10,08:11,1,
+    6,,X,08:20,,1,
+    7,,X,,09:00,1,
+    7,,B,09:30,09:31,1,
+    7,,C,10:00,10:01,1,
+    7,,Y,10:30,,1,
+    8,,B,,09:31,2,
+    8,,C,10:00,,2,
+    """
+  expect trips(trains) == ["6 to X, 7 to C"]
+}
