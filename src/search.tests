@@ -62,7 +62,7 @@ test "a circular line is left on the way, to reach another platform of the same 
 test "a train that sets down a minute before the walk from another would end isn't overlooked" {
   (trains, expected) = each(
     ("9,,A,,09:01,1,\n9,,B,09:35,,2,", "9 to B, 8 to C"),
-    ("6,,A,,09:01,1,\n6,,X,09:10,,1,\n9,,X,,09:20,1,\n9,,B,09:35,,2,", "6 to X, 9 to B, 8 to C"),
+    ("6,,A,,09:01,1,\n6,,X,09:30,,1,\n9,,X,,09:35,1,\n9,,B,09:35,,2,", "6 to X, 9 to B, 8 to C"),
   )
   expect trips("{two_trains.replace("09:45", "09:40")}\n{trains}", three_stations) == [expected]
 }
