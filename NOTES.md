@@ -1,7 +1,12 @@
 # Notes
 
 ## Open questions
-None.
+- **Should an offer be held back if it's no use in practice?** The rules set no limit, so none is.
+  OFFER can be many hours late, or wait overnight at a change. The command doesn't know the time of
+  day, so an EARLIER OFFER's meeting may already have passed.
+- **Should a journey that's on time be shown when OFFER isn't?** It isn't. If a direct train is 12
+  minutes late, and a journey with a change is on time, OFFER is the direct train. The other is only
+  an EARLIER OFFER if its meeting is before the agreed one.
 
 ## Rules that must always hold
 1. I'm only put on a train if the same portion of it picks me up at my first stop and later sets me
