@@ -1,12 +1,7 @@
 # Notes
 
 ## Open questions
-- **Should an offer be held back if it's no use in practice?** The rules set no limit, so none is.
-  OFFER can be many hours late, or wait overnight at a change. The command doesn't know the time of
-  day, so an EARLIER OFFER's meeting may already have passed.
-- **Should a journey that's on time be shown when OFFER isn't?** It isn't. If a direct train is 12
-  minutes late, and a journey with a change is on time, OFFER is the direct train. The other is only
-  an EARLIER OFFER if its meeting is before the agreed one.
+None.
 
 ## Rules that must always hold
 1. I'm only put on a train if the same portion of it picks me up at my first stop and later sets me
@@ -56,6 +51,12 @@ Decided by the owner
 - If two rows give the same way between the same places, in either direction, the slower time is used.
 - NO ENTRANCE isn't given at an end whose train can't be found, just as NO ROUTE isn't. The passenger
   is called about the train anyway.
+- No offer is held back for being of no use in practice. OFFER can be many hours late, or wait
+  overnight at a change. The command doesn't know the time of day, so staff check that an offer's
+  meeting hasn't already passed.
+- A journey that's on time isn't shown just because OFFER is late. If a direct train is 12 minutes
+  late, and a journey with a change is on time, OFFER is the direct train. The other is only an
+  EARLIER OFFER if its meeting is before the agreed one.
 
 Bookings
 - A booking for another day, or with a mistake in a cell, goes on the call list as not checked. So
