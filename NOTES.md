@@ -1,18 +1,26 @@
 # Notes
 
 ## Open questions
-None.
+- **Should a passenger stay on if the two trips have one number, but are in different portions?**
+  They don't. The ticket goes by the number, but if only the front portion makes the first trip and
+  only the rear makes the second, keeping their seat would take them to the wrong place, against
+  rule 1. So that's still a change: they're met, or called if it doesn't work.
+- **Should a portion that runs through be preferred to the one that's found?** It isn't, since each
+  booked train is found by itself. If the front arrives at platform 1a and the rear at 1b, the first
+  trip is on the front. If only the rear goes on, the passenger changes, though they could have sat
+  in the rear all the way.
 
 ## Rules that must always hold
 1. I'm only put on a train if the same portion of it picks me up at my first stop and later sets me
-   down at my second, at about the times that I booked.
+   down at my second, at about the times that I booked. If I stay on, one portion takes me all the
+   way from where I board to where I get off.
 2. If I need step-free access, I'm never sent by stairs or an escalator. Nobody is sent by a way
    that's closed.
 3. I always have time to get off, walk to the next platform and board, with all the extra time that
    I asked for. The same goes for my first train, from the time that I was told to come.
 4. My booking is on the meeting sheet or on the call list: never neither, and never both.
-5. If I'm on the meeting sheet, someone meets me for every train, on and off, at today's platform
-   and time.
+5. If I'm on the meeting sheet, someone meets me wherever I get on or off a train, at today's
+   platform and time.
 6. If a row closes a way to a place that nothing else in the walks or the timetable knows, other
    than the entrance, no sheet is printed until that row is put right.
 7. If I need step-free access, and a station where I start or end has any walks listed, I'm on the
@@ -22,6 +30,9 @@ None.
 9. I'm given the best offer that there is, and I'm told NO OFFER only if the rules for offers allow
    none.
 10. Being made an offer never takes me off the call list, or sends anyone to meet me.
+11. Where I stay on, nobody is sent to meet me, and I'm not called about a connection or a platform
+    there.
+12. Wherever I do change trains, I'm still met, and I have all of my time and a route that I can use.
 
 ## Other rules
 Decided by the owner
@@ -34,8 +45,9 @@ Decided by the owner
   time, the other is accepted. That also happens if the booked train has been shortened, and was
   renumbered or booked with no number. The other train is checked in full, and the sheet marks the
   change, but the passenger isn't called.
-- If one train now makes two booked trips, that's still a change. The passenger is helped off and on
-  again, or called if it doesn't stand long enough.
+- If one train now makes two booked trips in a row, and the second leaves from the stop at which the
+  first arrives, the passenger stays on. That needs no time, route or platform there, however long
+  the train stands. A train that leaves and comes round again later is still a change.
 - A booking whose meeting is 12 hours or more before its train goes on the call list as not checked.
 - A second row for a stop doesn't correct the first. The timetable is refused, even if one of the two
   is marked cancelled. But if the train is listed at another station between the two rows' times,
@@ -83,7 +95,11 @@ Trains
   unless both are cancelled. A later visit starts after the upper row ends and, if that row is
   running, not before any running stop above it. Another station has to lie between the two, in the
   file and in time, though it may be cancelled. So a stop is cancelled by changing its row.
-- A passenger is called if one of their stops has no platform.
+- A passenger is called if a stop where they get on or off has no platform. That includes the stops
+  on either side of a booked train that can't be found.
+- A passenger stays on for as long as one of the portions that they could have boarded is found for
+  each trip. If they have to move to another portion, they change at the last booked station that
+  they can reach without doing so, even if an earlier one would be easier.
 - The order of the trains and portions in the timetable makes no difference to what's printed.
 
 Walks
@@ -95,6 +111,9 @@ Walks
 
 Output
 - Every station's meetings are printed, in order of the station's name and then of time.
+- Trips that a passenger stays on for share one boarding entry. It has a `Stay on` line for each
+  station between, spelled as in the booking's row that arrives there, and always a `Changed` line
+  that lists each trip. `Board` and `Help off` name only the portions that make all of those trips.
 - In directions and reasons, a place is called a platform just if today's timetable gives it as one
   at that station, even for a cancelled stop, or its name is one letter, or digits followed by at
   most one letter. The letters and digits can be of any script.
@@ -124,4 +143,6 @@ Offers
   the same one, and its meeting is less than 12 hours before its first train. Where portions with
   one number keep the same times on different platforms, only the one that the sheet would take can
   be offered.
+- Between any two of an offer's trains there are the platforms, the route and the time to change, even
+  if they're one train. Each has its own `Take` line, though once it's booked the passenger stays on.
 - If the timetable spells a station in several ways, an offer spells it as that train's row does.
