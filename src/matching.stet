@@ -4,14 +4,16 @@ import ./clock { Minutes, Time }
 import ./names { Name }
 import ./timetable { Call, Portion, Timetable }
 
-// One end of a ride.
-pub data Stop { time: Time, platform: Name? }
+// One end of a ride. `call` is its position among its portion's calls.
+pub data Stop { time: Time, platform: Name?, call: Size }
 
 // A trip on one portion, from a leg's first station to its second.
 pub data Ride { train: Name, portion: Name?, board: Stop, alight: Stop, is_cancelled: Bool }
 
 // `coupled` has any other portions that make the very same trip, so that either will do.
 pub data Match { ride: Ride, coupled: List<Ride> }
+
+pub fn Match.rides(self) -> List<Ride> { [@ride] + @coupled }
 
 pub type Mismatch =
   | no_train
@@ -33,6 +35,8 @@ spec fn is_ride_on(portion: Portion, first: Call, second: Call, leg: Leg, ride: 
 
 spec fn is_ride_between(portion: Portion, start: Int, end: Int, leg: Leg, ride: Ride) -> Bool {
   0 <= start < end < portion.calls.size
+    and ride.board.call == start
+    and ride.alight.call == end
     and is_ride_on(portion, portion.calls[start], portion.calls[end], leg, ride)
     and timetable.runs_through(portion.calls, start, end)
 }
@@ -316,8 +320,8 @@ fn rides_from(portion: Portion, start: Size, leg: Leg) -> List<Ride> {
     rides.push(Ride {
       train: portion.train,
       portion: portion.name,
-      board: Stop { time: departs, platform: first.platform },
-      alight: Stop { time: arrives, platform: second.platform },
+      board: Stop { time: departs, platform: first.platform, call: start },
+      alight: Stop { time: arrives, platform: second.platform, call: later },
       is_cancelled: first.is_cancelled or second.is_cancelled,
     })
   }

@@ -54,9 +54,7 @@ pub fn train(ride: Ride) -> Text {
   if ride.portion is some(portion) { "{ride.train} ({portion} portion)" } else { "{ride.train}" }
 }
 
-pub fn portions(matched: Match) -> Text {
-  ([matched.ride] + matched.coupled).map(train).join(" or ")
-}
+pub fn portions(matched: Match) -> Text { matched.rides().map(train).join(" or ") }
 
 // As in "1A10, 09:00 to 10:00".
 pub fn booked_train(leg: Leg) -> Text {
