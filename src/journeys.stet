@@ -6,6 +6,7 @@ import ./matching { Match, Mismatch, Ride, Stop }
 import ./names { Name }
 import ./rows { BadRow }
 import ./stations { Route, Stations, Transfer }
+import ./stretches { Legs, Stretch }
 import ./timetable { Timetable }
 
 pub data Allowances { tolerance: Minutes, boarding: Minutes, alighting: Minutes }
@@ -13,9 +14,10 @@ pub data Allowances { tolerance: Minutes, boarding: Minutes, alighting: Minutes 
 // All that a booking is checked against.
 pub data Day { date: time.Date, timetable: Timetable, stations: Stations, allowances: Allowances }
 
-// A booked train as it runs today, and the way to it from the entrance or from the train before.
-// Only a route to or from an entrance can be none, which means that the station has none listed.
-pub data Stage { approach: Route?, train: Match }
+// A train that the passenger boards, the booked trips that they make on it, and the way to it from
+// the entrance or from the train before. Only a route to or from an entrance can be none, which
+// means that the station has none listed.
+pub data Stage { approach: Route?, legs: Legs, train: Match }
 
 pub data Itinerary { stages: List<Stage>, way_out: Route? }
 
@@ -98,23 +100,16 @@ spec fn connects(
 }
 
 spec fn stage_works(day: Day, journey: Journey, stages: [Stage], at: Int) -> Bool {
-  if not (0 <= at < stages.size and at < journey.legs.size) { return false }
-  leg = journey.legs[at]
-  stage = stages[at]
+  stage = stages.get(at) else return false
   leaving = stage.train.ride.board
-  matching.serves(day.timetable, leg, day.allowances.tolerance, stage.train.ride)
-    and matching.is_booked_train(day.timetable, leg, day.allowances.tolerance, stage.train.ride)
-    and every other in stage.train.coupled {
-      matching.serves(day.timetable, leg, day.allowances.tolerance, other)
-        and matching.are_coupled(stage.train.ride, other)
-    }
+  stretches.is_train_for(day.timetable, stage.legs, day.allowances.tolerance, stage.train)
     and if at == 0 {
       starts_well(day, journey, stage.approach, leaving)
     } else {
       connects(
         day,
         journey.needs,
-        leg.from,
+        stage.legs[0].from,
         stages[at - 1].train.ride.alight,
         stage.approach,
         leaving,
@@ -122,17 +117,18 @@ spec fn stage_works(day: Day, journey: Journey, stages: [Stage], at: Int) -> Boo
     }
 }
 
-// Rules 1 to 3 of NOTES.md, for every train and every walk of a journey.
+// Rules 1 to 3 and 12 of NOTES.md, for every train and every walk of a journey.
 pub spec fn works(day: Day, journey: Journey, itinerary: Itinerary) -> Bool {
-  last = journey.legs.size - 1
+  stages = itinerary.stages
   journey.date == day.date
-    and itinerary.stages.size == journey.legs.size
-    and every at in 0..journey.legs.size { stage_works(day, journey, itinerary.stages, at) }
+    and stages.size > 0
+    and stages.flat_map(stage => stage.legs) == journey.legs
+    and every at in 0..stages.size { stage_works(day, journey, stages, at) }
     and leads_if_listed(
       day,
       journey.needs,
-      journey.legs[last].to,
-      itinerary.stages[last].train.ride.alight.platform,
+      journey.legs[journey.legs.size - 1].to,
+      stages[stages.size - 1].train.ride.alight.platform,
       stations.entrance,
       itinerary.way_out,
     )
@@ -152,7 +148,6 @@ pub fn check(day: Day, booking: Booking) -> Verdict {
   }
 }
 
-// Carries on after a problem, so that one phone call can settle them all.
 pub fn check_journey(day: Day, journey: Journey) -> Verdict {
   require journey.date == day.date
   claim match result {
@@ -160,9 +155,26 @@ pub fn check_journey(day: Day, journey: Journey) -> Verdict {
     :broken(problems) => problems.size > 0
   }
 
+  apart = stretches.find_each(day.timetable, journey.legs, day.allowances.tolerance)
+  check_stretches(day, journey, stretches.join(apart))
+}
+
+// Checks the journey with a change between every two booked trains, even if they run as one.
+pub fn check_without_staying_on(day: Day, journey: Journey) -> Verdict {
+  require journey.date == day.date
+  claim if result is :works(_, itinerary) {
+    works(day, journey, itinerary) and itinerary.stages.size == journey.legs.size
+  }
+
+  apart = stretches.find_each(day.timetable, journey.legs, day.allowances.tolerance)
+  check_stretches(day, journey, apart)
+}
+
+// Carries on after a problem, so that one phone call can settle them all.
+fn check_stretches(day: Day, journey: Journey, all: [Stretch]) -> Verdict {
   var stages = List<Stage>(), problems = List<Problem>()
   var arrival: Stop? = none  // Of the train before, if that was found.
-  for at, leg in journey.legs {
+  for at, stretch in all {
     invariant if problems.is_empty() {
       stages.size == at
         and (at == 0 or arrival == stages[at - 1].train.ride.alight)
@@ -170,22 +182,26 @@ pub fn check_journey(day: Day, journey: Journey) -> Verdict {
         and every done in 0..at { stage_works(day, journey, stages, done) }
     }
 
+    legs = stretch.legs
     arriving = arrival.take()
-    train = matching.identify(day.timetable, leg, day.allowances.tolerance) catch mismatch {
-      problems.push(:no_match(leg, mismatch))
-      continue
+    train = match stretch.train {
+      :found(found) => found
+      :missing(mismatch) => {
+        problems.push(:no_match(legs[0], mismatch))
+        continue
+      }
     }
 
     leaving = train.ride.board
-    check_platform(leg.from, leaving, edit problems)
+    check_platform(legs[0].from, leaving, edit problems)
     if at == 0 {
-      stages.push(Stage { approach: way_in(day, journey, leaving, edit problems), train })
+      stages.push(Stage { approach: way_in(day, journey, leaving, edit problems), legs, train })
     } else if arriving is some(stop) {
-      approach = change(day, journey.needs, leg.from, stop, leaving, edit problems)
-      stages.push(Stage { approach, train })
+      approach = change(day, journey.needs, legs[0].from, stop, leaving, edit problems)
+      stages.push(Stage { approach, legs, train })
     }
 
-    check_platform(leg.to, train.ride.alight, edit problems)
+    check_platform(legs[legs.size - 1].to, train.ride.alight, edit problems)
     arrival = train.ride.alight
   }
 

@@ -988,3 +988,50 @@ test "an unreadable booking gets no offer, and no NO OFFER" with scenarios {
     expect run_on(booking, to_carrick, "", "--offers") == run_on(booking, to_carrick, "")
   })
 }
+
+const walks_to_elmsea = """
+  Avonford,entrance,1,1,level,
+  Brayton,1,4,2,stairs,
+  Brayton,1,4,8,ramp,
+  Carrick,entrance,2,2,ramp,
+  Carrick,2,3,4,lift,
+  Elmsea,entrance,1,1,level,
+  """
+
+test "a passenger stays on a train that now makes both of their trips" with scenarios {
+  booked = """
+    B201,Ann Lee,07700 900201,2027-01-07,yes,5,08:45,Avonford,09:10,Brayton,09:40,1A10
+    B201,,,,,,,Brayton,09:55,Elmsea,10:30,2E14
+    """
+  trains = """
+    1K40,,Avonford,,09:14,1,
+    1K40,,Brayton,09:43,09:46,1,
+    1K40,,Elmsea,10:25,,1,
+    """
+  stdout = """
+    MEETING SHEET for 2027-01-07
+
+    Avonford
+      08:45  Entrance: B201 Ann Lee (step-free, 5 min extra)
+             Go to platform 1 for 09:06 (1 min): on the level to platform 1.
+      09:06  Platform 1: B201 Ann Lee (step-free, 5 min extra)
+             Board 1K40 to Elmsea. Leaves 09:14, arrives 10:25.
+             Stay on at Brayton.
+             Changed: booked as 1A10, 09:10 to 09:40, then 2E14, 09:55 to 10:30.
+
+    Elmsea
+      10:25  Platform 1: B201 Ann Lee (step-free, 5 min extra)
+             Help off 1K40.
+             Go to the entrance (1 min): on the level to entrance.
+
+    CALL LIST for 2027-01-07
+
+    Nobody to call.
+
+    1 booking: 1 to meet, 0 to call.
+
+    """
+  with_example(() => {
+    expect run_on(booked, trains, walks_to_elmsea) == CommandResult { exit_code: 0, stdout }
+  })
+}

@@ -6,6 +6,7 @@ import ./matching { Match, Stop }
 import ./names { Name }
 import ./plan { Meeting }
 import ./stations { Route }
+import ./stretches { Legs }
 import ./wording
 
 pub fn render(day: Day, all: [Booking], meetings: [Meeting]) -> Text {
@@ -35,10 +36,7 @@ pub fn entry(day: Day, booking: Booking, meeting: Meeting) -> Text {
   :journey(journey) = booking.details else panic("an unreadable booking has no meetings")
   instructions: List<Text> = match meeting.task {
     :welcome(first) => [go_to(day, journey.needs, meeting.station, first)]
-    :board(leg, train) if has_changed(leg, train) => {
-      [board(leg, train), "Changed: booked as {wording.booked_train(leg)}."]
-    }
-    :board(leg, train) => [board(leg, train)]
+    :board(legs, train) => board(legs, train)
     :change(off, next) => [help_off(off), go_to(day, journey.needs, meeting.station, next)]
     :leave(off, way_out) => {
       [help_off(off), "Go to the entrance{directions(day, meeting.station, way_out)}"]
@@ -55,10 +53,19 @@ fn title(booking: Booking, meeting: Meeting) -> Text {
   "{place}: {wording.passenger(booking)}"
 }
 
-fn board(leg: Leg, train: Match) -> Text {
+fn board(legs: Legs, train: Match) -> List<Text> {
+  last = legs.size - 1
   leaves = clock.format(train.ride.board.time)
   arrives = clock.format(train.ride.alight.time)
-  "Board {wording.portions(train)} to {leg.to}. Leaves {leaves}, arrives {arrives}."
+  var lines: List<Text> = [
+    "Board {wording.portions(train)} to {legs[last].to}. Leaves {leaves}, arrives {arrives}.",
+  ]
+  for leg in legs[..last] { lines.push("Stay on at {leg.to}.") }
+  if legs.size > 1 or has_changed(legs[0], train) {
+    lines.push("Changed: booked as {legs.map(wording.booked_train).join(", then ")}.")
+  }
+
+  lines
 }
 
 // Whether the number or a time on the passenger's confirmation is out of date.

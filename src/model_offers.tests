@@ -137,8 +137,10 @@ pub fn Railway.booking(self) -> Text {
   @rows_for(@meet, legs)
 }
 
+// An offer needs the time to change between any two of its trains, even if they run as one.
 fn Railway.works(self, day: Day, meet: Time, legs: [Leg]) -> Bool {
-  journeys.check(day, bookings_of(@rows_for(meet, legs))[0]) is :works(_, _)
+  journeys.check(day, bookings_of(@rows_for(meet, legs))[0]) is :works(journey, _)
+    and journeys.check_without_staying_on(day, journey) is :works(_, _)
 }
 
 // Every pair of a portion's rows that has the times to be booked, whether or not it runs.

@@ -11,7 +11,8 @@ const usual_max_trains = 3
 const change_penalty = 15  // The minutes that each change counts for, in comparing journeys.
 const max_minutes_earlier = 120
 
-// The journey as it would be booked, and as the meeting sheet would then have it.
+// The journey as it would be booked. The itinerary has a change between every two of its trains,
+// even where the meeting sheet would let the passenger stay on.
 pub data Offer { journey: Journey, itinerary: Itinerary }
 
 pub data Offers { best: Offer?, earlier: Offer? }
@@ -70,7 +71,9 @@ spec fn can_be_offered(day: Day, booked: Journey, offer: Offer) -> Bool {
 spec fn is_met_as_offered(day: Day, offer: Offer) -> Bool {
   every accepted: Booking {
     if accepted.details == :journey(offer.journey) {
-      journeys.check(day, accepted) == :works(offer.journey, offer.itinerary)
+      journeys.check(day, accepted) is :works(journey, on_sheet)
+        and journey == offer.journey
+        and journeys.works(day, journey, on_sheet)
     }
   }
 }
@@ -231,8 +234,12 @@ fn checked(
 
   legs = proposal.trip.hops.map(hop => network.leg(day.timetable, hop))
   journey = Journey { ..booked, meet: proposal.meet, legs }
-  :works(_, itinerary) =
-    journeys.check_journey(day, journey) else panic("the search only proposes journeys that work")
+  if journeys.check_journey(day, journey) is :broken(_) {
+    panic("the search only proposes journeys that work")
+  }
+
+  :works(_, itinerary) = journeys.check_without_staying_on(day, journey)
+    else panic("the search allows for a change between any two trains")
   offer = Offer { journey, itinerary }
   if not is_well_formed(day, booked, offer) or journey.last_leg().arrives > deadline {
     panic("the search only proposes journeys that can be offered")

@@ -1,14 +1,15 @@
 // The day's work for the team: who to meet, where and when, and who to call.
-import ./bookings { Booking, Journey, Leg, Needs }
+import ./bookings { Booking, Journey, Needs }
 import ./clock { Time }
 import ./journeys { Day, Itinerary, Problem, Stage, Verdict }
 import ./matching { Match }
 import ./names { Name }
 import ./stations { Route }
+import ./stretches { Legs }
 
 pub type Task =
   | welcome(first: Stage)
-  | board(Leg, Match)
+  | board(Legs, Match)
   | change(off: Match, next: Stage)
   | leave(off: Match, way_out: Route?)
 
@@ -115,15 +116,13 @@ spec fn helps_on(
   at: Int,
   meeting: Meeting,
 ) -> Bool {
-  leg = journey.legs.get(at) else return false
   stage = itinerary.stages.get(at) else return false
   stop = stage.train.ride.board
   ready = stop.time - day.allowances.boarding - journey.needs.extra_minutes
-  is_at(meeting, leg.from, stop.platform, ready, :board(leg, stage.train))
+  is_at(meeting, stage.legs[0].from, stop.platform, ready, :board(stage.legs, stage.train))
 }
 
-spec fn helps_off(journey: Journey, itinerary: Itinerary, at: Int, meeting: Meeting) -> Bool {
-  leg = journey.legs.get(at) else return false
+spec fn helps_off(itinerary: Itinerary, at: Int, meeting: Meeting) -> Bool {
   stage = itinerary.stages.get(at) else return false
   stop = stage.train.ride.alight
   onward = if at + 1 < itinerary.stages.size {
@@ -132,7 +131,7 @@ spec fn helps_off(journey: Journey, itinerary: Itinerary, at: Int, meeting: Meet
     Task.leave(stage.train, itinerary.way_out)
   }
 
-  is_at(meeting, leg.to, stop.platform, stop.time, onward)
+  is_at(meeting, stage.legs[stage.legs.size - 1].to, stop.platform, stop.time, onward)
 }
 
 // Rule 5 of NOTES.md. The tasks are the checked itinerary's own trains and routes.
@@ -143,23 +142,23 @@ spec fn is_met_throughout(
   itinerary: Itinerary,
   meetings: [Meeting],
 ) -> Bool {
-  itinerary.stages.size == journey.legs.size
+  itinerary.stages.flat_map(stage => stage.legs) == journey.legs
     and any meeting in meetings {
       meeting.booking == booking and is_welcome(journey, itinerary, meeting)
     }
-    and every at in 0..journey.legs.size {
+    and every at in 0..itinerary.stages.size {
       any meeting in meetings {
         meeting.booking == booking and helps_on(day, journey, itinerary, at, meeting)
       }
         and any meeting in meetings {
-          meeting.booking == booking and helps_off(journey, itinerary, at, meeting)
+          meeting.booking == booking and helps_off(itinerary, at, meeting)
         }
     }
 }
 
 spec fn is_due(day: Day, journey: Journey, itinerary: Itinerary, meeting: Meeting) -> Bool {
-  is_welcome(journey, itinerary, meeting) or any at in 0..journey.legs.size {
-    helps_on(day, journey, itinerary, at, meeting) or helps_off(journey, itinerary, at, meeting)
+  is_welcome(journey, itinerary, meeting) or any at in 0..itinerary.stages.size {
+    helps_on(day, journey, itinerary, at, meeting) or helps_off(itinerary, at, meeting)
   }
 }
 
@@ -171,14 +170,14 @@ spec fn has_no_other_meetings(
   itinerary: Itinerary,
   meetings: [Meeting],
 ) -> Bool {
-  meetings.count(meeting => meeting.booking == booking) == 1 + 2 * journey.legs.size
+  meetings.count(meeting => meeting.booking == booking) == 1 + 2 * itinerary.stages.size
     and every meeting in meetings {
       meeting.booking != booking or is_due(day, journey, itinerary, meeting)
     }
 }
 
 fn meetings_for(day: Day, booking: Size, journey: Journey, itinerary: Itinerary) -> List<Meeting> {
-  require itinerary.stages.size == journey.legs.size
+  proved require itinerary.stages.flat_map(stage => stage.legs) == journey.legs
   claim is_met_throughout(day, booking, journey, itinerary, result)
   claim has_no_other_meetings(day, booking, journey, itinerary, result)
   claim every meeting in result { meeting.booking == booking }
@@ -193,19 +192,19 @@ fn meetings_for(day: Day, booking: Size, journey: Journey, itinerary: Itinerary)
       task: :welcome(stages[0]),
     },
   ]
-  for at, leg in journey.legs {
-    train = stages[at].train
+  for at, stage in stages {
+    Stage { legs, train, .. } = stage
     meetings.push(Meeting {
       booking,
-      station: leg.from,
+      station: legs[0].from,
       platform: train.ride.board.platform,
       time: boarding_time(day, journey.needs, train),
-      task: :board(leg, train),
+      task: :board(legs, train),
     })
 
     meetings.push(Meeting {
       booking,
-      station: leg.to,
+      station: legs[legs.size - 1].to,
       platform: train.ride.alight.platform,
       time: train.ride.alight.time,
       task: if stages.get(at + 1) is some(next) {

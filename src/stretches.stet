@@ -12,6 +12,47 @@ pub type Finding = found(Match) | missing(Mismatch)
 // of the last. A trip whose train is missing is a stretch by itself.
 pub data Stretch { legs: Legs, train: Finding }
 
+// The trips as one, from where the passenger boards to where they get off.
+spec fn whole_trip(legs: Legs) -> Leg {
+  Leg { ..legs[0], to: legs[legs.size - 1].to, arrives: legs[legs.size - 1].arrives }
+}
+
+// `second` leaves from the stop at which `first` arrives, on the same portion, and `whole` is both.
+spec fn runs_through(first: Ride, second: Ride, whole: Ride) -> Bool {
+  first.train.key == second.train.key
+    and first.portion?.key == second.portion?.key
+    and first.alight.call == second.board.call
+    and whole == Ride { ..first, alight: second.alight }
+}
+
+spec fn is_booked_ride(today: Timetable, leg: Leg, tolerance: Minutes, ride: Ride) -> Bool {
+  matching.identify(today, leg, tolerance) returns booked
+    and matching.is_booked_train(today, leg, tolerance, booked.ride)
+    and booked.rides().has(ride)
+}
+
+// The ride is on each leg's booked train in turn, and runs through from each to the next.
+spec fn makes_trips(today: Timetable, legs: [Leg], tolerance: Minutes, ride: Ride) -> Bool {
+  last = legs.last() else return false
+  if legs.size == 1 { return is_booked_ride(today, last, tolerance, ride) }
+  any first: Ride {
+    makes_trips(today, legs[..legs.size - 1], tolerance, first) and any second: Ride {
+      is_booked_ride(today, last, tolerance, second) and runs_through(first, second, ride)
+    }
+  }
+}
+
+// The train has just the portions that make all of the trips, and rule 1 of NOTES.md holds of each.
+pub spec fn is_train_for(today: Timetable, legs: Legs, tolerance: Minutes, train: Match) -> Bool {
+  every ride: Ride {
+    train.rides().has(ride) == makes_trips(today, legs, tolerance, ride)
+  }
+    and every ride in train.rides() {
+      matching.serves(today, whole_trip(legs), tolerance, ride)
+        and matching.are_coupled(train.ride, ride)
+    }
+}
+
 // One stretch for each booked train, as if the passenger never stayed on.
 pub fn find_each(today: Timetable, legs: [Leg], tolerance: Minutes) -> List<Stretch> {
   legs.map(leg => find(today, leg, tolerance))
