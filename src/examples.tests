@@ -64,3 +64,17 @@ pub fn change_at_b(step_free: Str, extra: Int, meet: Str = "08:40", reference: S
   first = "{reference},Ann,0123,2027-01-07,{step_free},{extra},{meet},A,09:00,B,09:30,"
   "{first}\n{reference},,,,,,,B,09:45,C,10:00,\n"
 }
+
+pub const three_trips = """
+  B1,Ann,0123,2027-01-07,no,0,08:40,A,09:00,B,09:30,
+  B1,,,,,,,B,09:35,C,10:00,
+  B1,,,,,,,C,10:05,D,10:30,
+  """
+
+// The rows of a portion that calls at these stations, at the times of `three_trips`.
+pub fn calling(portion: Str, stations: Str) -> Text {
+  ["A,,09:00", "B,09:30,09:35", "C,10:00,10:05", "D,10:30,"]
+    .filter(stop => stations.contains(stop[..1]))
+    .map(stop => "{portion},{stop},1,\n")
+    .join("")
+}

@@ -1,4 +1,6 @@
-import ./examples { bookings_of, change_at_b, day_of, three_stations, two_trains }
+import ./examples {
+  bookings_of, calling, change_at_b, day_of, three_stations, three_trips, two_trains,
+}
 
 fn problems_of(
   booking: Str,
@@ -195,4 +197,43 @@ test "a missing entrance is reported just to a step-free passenger, at each end"
   problems = problems_of(booking, trains, walks)
   expect problems.filter(problem => problem is :no_entrance(_)).map(summary) == expected
   expect problems.filter(problem => problem is not :no_entrance(_)) == problems_of(booking, trains)
+}
+
+test "a connection or a platform is a reason just where the passenger has to change" {
+  (first, second) = each(("7,", "8,"), ("7,front", "7,rear"))
+  (ends, starts, changes_at) =
+    each(("AB", "BCD", "B"), ("ABC", "CD", "C"), ("ABC", "BCD", "C"), ("AB", "ABCD", ""))
+  (station, arrives, departs) = each(("B", "09:30", "09:35"), ("C", "10:00", "10:05"))
+  lacks_platform = each(false, true)
+  is_short_of_time = each(false, true)
+
+  var trains = calling(first, ends) + calling(second, starts)
+  if lacks_platform { trains = trains.replace("{departs},1", "{departs},") }
+  booking = three_trips.replace("no,0", if is_short_of_time { "no,1" } else { "no,0" })
+
+  var expected = List<Text>()
+  if lacks_platform and changes_at == station {
+    expected = ["no platform at {station} {arrives}", "no platform at {station} {departs}"]
+  }
+
+  if is_short_of_time and changes_at != "" { expected.push("no time at {changes_at}") }
+  expect problems_of(booking, trains, "").map(summary) == expected
+}
+
+test "a passenger who stays on is still called about each end of their journey" {
+  trains = calling("7,", "ABCD").replace(",1,", ",,")
+  walks = "A,hall,1,1,lift,\nB,hall,1,1,lift,\nD,hall,1,1,lift,"
+  expect problems_of(three_trips.replace("no,0", "yes,30"), trains, walks).map(summary) == [
+    "no platform at A 09:00",
+    "no entrance at A",
+    "no time at A",
+    "no platform at D 10:30",
+    "no entrance at D",
+  ]
+}
+
+test "a platform is needed to get off before a train that can't be found" {
+  trains = calling("7,", "ABC").replace("5,1,", "5,,")
+  expect problems_of(three_trips, trains, "").map(summary)
+    == ["no platform at C 10:00", "no train from C"]
 }

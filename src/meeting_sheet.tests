@@ -1,4 +1,6 @@
-import ./examples { bookings_of, change_at_b, day_of, direct, three_stations, two_trains }
+import ./examples {
+  bookings_of, calling, change_at_b, day_of, direct, three_stations, three_trips, two_trains,
+}
 
 fn sheet_for(lines: Str, trains: Str, walks: Str) -> Text {
   day = day_of(trains, walks)
@@ -81,6 +83,20 @@ test "a change names platforms as its own station does" {
   trains = two_trains.replace("09:00,1", "09:00,Dock").replace("09:45,2", "09:45,Bay")
   expect sheet_for(change_at_b("no", 0), trains, "B,1,Dock,1,lift,\nB,Dock,Bay,1,lift,")
     .contains("by lift to Dock, then by lift to\n         platform Bay.")
+}
+
+test "a passenger who stays on is helped on and off just the portion that goes all the way" {
+  trains = calling("7,front", each("ABC", "BCD")) + calling("7,rear", "ABCD")
+  sheet = sheet_for(three_trips, trains, "")
+  expect sheet.contains("Board 7 (rear portion) to D.")
+  expect sheet.contains("Help off 7 (rear portion).")
+}
+
+test "a passenger can stay on round to where they started, and stations keep their booked spelling" {
+  booking = change_at_b("no", 0).replace("B,09:30", "b,09:30").replace(",C,", ",a,")
+  sheet = sheet_for(booking, "7,,A,,09:00,1,\n7,,B,09:30,09:45,1,\n7,,A,10:00,,2,", "")
+  expect sheet.contains("Board 7 to a. Leaves 09:00, arrives 10:00.\n         Stay on at b.\n")
+  expect sheet.contains("10:00  Platform 2: B1 Ann\n         Help off 7.")
 }
 
 expect sheet_for("", "", "") == "MEETING SHEET for 2027-01-07\n\nNobody to meet.\n"

@@ -1,11 +1,5 @@
-import ./examples { bookings_of, timetable_of }
+import ./examples { bookings_of, calling, three_trips, timetable_of }
 import ./wording
-
-const three_trips = """
-  B1,Ann,0123,2027-01-07,no,0,08:40,A,09:00,B,09:30,
-  B1,,,,,,,B,09:35,C,10:00,
-  B1,,,,,,,C,10:05,D,10:30,
-  """
 
 // The stations and the train of each stretch of `three_trips`.
 fn stretches_on(trains: Str) -> List<Text> {
@@ -17,14 +11,6 @@ fn stretches_on(trains: Str) -> List<Text> {
       :missing(_) => "{way} missing"
     }
   })
-}
-
-// The rows of a portion that calls at these stations, at the booked times.
-fn calling(portion: Str, stations: Str) -> Text {
-  ["A,,09:00", "B,09:30,09:35", "C,10:00,10:05", "D,10:30,"]
-    .filter(stop => stations.contains(stop[..1]))
-    .map(stop => "{portion},{stop},1,\n")
-    .join("")
 }
 
 test "trips in a row on one train are one stretch" {
