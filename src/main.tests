@@ -8,6 +8,7 @@ import ./examples { time_of }
 import ./model_day { ModelDay }
 import ./model_offers { Railway }
 import ./names { Name }
+import ./wording
 
 const example_bookings: [u8] = embed "../example/bookings.csv"
 const example_timetable: [u8] = embed "../example/timetable.csv"
@@ -916,10 +917,46 @@ fn is_about_offers(sentence: Str) -> Bool {
   )
 }
 
+// Trips in a row, and the portions that make them all, named as in the output.
+data Boarding { legs: List<Leg>, portions: List<Text> }
+
+// Whether one row of the portion has both the arrival of one trip and the departure of the next.
+fn Railway.stands_between(self, portion: Str, arriving: Leg, leaving: Leg) -> Bool {
+  cells = portion.replace(" (", ",").trim_suffix(" portion)")
+  row = "{cells},{leaving.from},{clock.format(arriving.arrives)},{clock.format(leaving.departs)},"
+  @portions.any(rows => rows.lower_ascii().contains(row.lower_ascii()))
+}
+
+fn Railway.add_trip(self, edit boardings: List<Boarding>, leg: Leg, portions: [Text]) {
+  if boardings.size > 0 {
+    edit last = boardings[boardings.size - 1]
+    through = last.portions.filter(portion => {
+      portions.has(portion) and @stands_between(portion, last.legs[last.legs.size - 1], leg)
+    })
+
+    if not through.is_empty() {
+      last = Boarding { legs: last.legs + [leg], portions: through }
+      return
+    }
+  }
+
+  boardings.push(Boarding { legs: [leg], portions })
+}
+
+// The whole of what the sheet says, for trips that run just as they were booked.
+fn Boarding.instructions(self) -> Text {
+  last = @legs[@legs.size - 1]
+  times = "Leaves {clock.format(@legs[0].departs)}, arrives {clock.format(last.arrives)}."
+  board = "Board {@portions.join(" or ")} to {last.to}. {times}"
+  if @legs.size == 1 { return board }
+  stays = @legs[..@legs.size - 1].map(leg => "Stay on at {leg.to}.").join(" ")
+  "{board} {stays} Changed: booked as {@legs.map(wording.booked_train).join(", then ")}."
+}
+
 // Books the offer that these sentences start with, as staff would from what's printed.
 fn expect_met_as_offered(railway: Railway, offer: [Text]) {
   meet = offer[0].cut_text("meet by ").1?.first_bytes(5) else panic("an offer has a meeting")
-  var legs = List<Leg>(), boardings = List<Text>(), warnings = List<Text>()
+  var legs = List<Leg>(), boardings = List<Boarding>(), warnings = List<Text>()
   for sentence in offer[1..] {
     if sentence.strip_prefix("ROUTE NOT CHECKED at ") is some(station) {
       warnings.push(station)
@@ -937,13 +974,15 @@ fn expect_met_as_offered(railway: Railway, offer: [Text]) {
       train: Name(trains.cut(' ').0),
     })
 
-    boardings.push("Board {trains} to {to}. Leaves {departs}, arrives {arrives}.")
+    portions = trains.split_text(" or ").map(portion => copy portion)
+    railway.add_trip(edit boardings, legs[legs.size - 1], portions)
   }
 
   result = railway.run(railway.rows_for(time_of(meet), legs))
-  expect result.exit_code == 0 and not result.stdout.contains("Changed")
+  expect result.exit_code == 0
+  expect result.stdout.count("Changed") == boardings.count(boarding => boarding.legs.size > 1)
   printed = entries(result.stdout.cut_text("\nCALL LIST for ").0)
-  expect boardings.all(boarding => printed.any(entry => entry.ends_with(boarding)))
+  expect boardings.all(boarding => printed.any(entry => entry.ends_with(boarding.instructions())))
   expect warnings
     == printed
       .filter(entry => entry.contains("ROUTE NOT CHECKED"))
@@ -963,6 +1002,39 @@ test "an offer that's booked as it's printed is on the sheet, with those trains 
     printed = sentences(railway.run(railway.booking(), "--offers").stdout)
     for at, sentence in printed {
       if sentence.contains("OFFER: meet by ") { expect_met_as_offered(railway, printed[at..]) }
+    }
+  })
+}
+
+// Train 7 can't be booked from A to E, since train 8 fits equally well.
+test "an offer of two trips on one train needs the time to change, though the passenger stays on"
+    with scenarios {
+  (leaves_b, has_time) = each(("09:35", true), ("09:34", false))
+  railway = Railway {
+    portions: [
+      "7,front,A,,09:00,1,\n7,front,B,09:30,,1,\n",
+      "7,rear,A,,09:00,1,\n7,rear,B,09:30,{leaves_b},1,\n7,rear,E,10:00,,1,\n",
+      "8,,A,,09:00,2,\n8,,E,10:00,,2,\n",
+    ],
+    walks: "",
+    allowances: Allowances { tolerance: 10, boarding: 3, alighting: 2 },
+    needs: "no,0",
+    meet: time_of("08:40"),
+    arrives: time_of("10:00"),
+    booked_trains: 1,
+  }
+
+  with_example(() => {
+    offer = sentences(railway.run(railway.booking(), "--offers").stdout).filter(is_about_offers)
+    if has_time {
+      expect offer.first_items(3) == [
+        "OFFER: meet by 08:57, arrive 10:00 (as booked)",
+        "Take 7 (front portion) or 7 (rear portion) from A at 09:00 to B at 09:30",
+        "Take 7 (rear portion) from B at 09:35 to E at 10:00",
+      ]
+      expect_met_as_offered(railway, offer)
+    } else {
+      expect offer == ["NO OFFER: no suitable journey was found"]
     }
   })
 }
