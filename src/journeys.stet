@@ -155,8 +155,8 @@ pub fn check_journey(day: Day, journey: Journey) -> Verdict {
     :broken(problems) => problems.size > 0
   }
 
-  apart = stretches.find_each(day.timetable, journey.legs, day.allowances.tolerance)
-  check_stretches(day, journey, stretches.join(apart))
+  longest = stretches.find_longest(day.timetable, journey.legs, day.allowances.tolerance)
+  check_stretches(day, journey, longest)
 }
 
 // Checks the journey with a change between every two booked trains, even if they run as one.
@@ -172,6 +172,20 @@ pub fn check_without_staying_on(day: Day, journey: Journey) -> Verdict {
 
 // Carries on after a problem, so that one phone call can settle them all.
 fn check_stretches(day: Day, journey: Journey, all: [Stretch]) -> Verdict {
+  require journey.date == day.date
+  proved require all.flat_map(stretch => stretch.legs) == journey.legs
+  proved require every stretch in all {
+    stretches.is_rightly_found(day.timetable, day.allowances.tolerance, stretch)
+  }
+
+  claim match result {
+    :works(checked, itinerary) => checked == journey
+      and works(day, journey, itinerary)
+      and itinerary.stages.size == all.size
+      and every at, stretch in all { itinerary.stages[at].legs == stretch.legs }
+    :broken(problems) => problems.size > 0
+  }
+
   var stages = List<Stage>(), problems = List<Problem>()
   var arrival: Stop? = none  // Of the train before, if that was found.
   for at, stretch in all {
@@ -179,6 +193,8 @@ fn check_stretches(day: Day, journey: Journey, all: [Stretch]) -> Verdict {
       stages.size == at
         and (at == 0 or arrival == stages[at - 1].train.ride.alight)
         and (at == 0 or arrival?.platform is not none)
+        and stages.flat_map(stage => stage.legs) == all[..at].flat_map(done => done.legs)
+        and every done in 0..at { stages[done].legs == all[done].legs }
         and every done in 0..at { stage_works(day, journey, stages, done) }
     }
 

@@ -64,6 +64,38 @@ pub spec fn serves(today: Timetable, leg: Leg, tolerance: Int, ride: Ride) -> Bo
   fits(today, leg, tolerance, ride) and not ride.is_cancelled
 }
 
+// `second` leaves from the stop at which `first` arrives, on the same portion, and `whole` is both.
+pub spec fn joins(first: Ride, second: Ride, whole: Ride) -> Bool {
+  first.train.key == second.train.key
+    and first.portion?.key == second.portion?.key
+    and first.alight.call == second.board.call
+    and whole == Ride { ..first, alight: second.alight }
+}
+
+pub spec fn whole_trip(first: Leg, last: Leg) -> Leg {
+  Leg { ..first, to: last.to, arrives: last.arrives }
+}
+
+// Staying on never carries a passenger across a cut, or into another portion.
+pub proof fn joined_rides_serve_whole_trip(
+  today: Timetable,
+  one: Leg,
+  next: Leg,
+  tolerance: Minutes,
+) {
+  claim every first: Ride {
+    every second: Ride {
+      every whole: Ride {
+        if serves(today, one, tolerance, first)
+            and serves(today, next, tolerance, second)
+            and joins(first, second, whole) {
+          serves(today, whole_trip(one, next), tolerance, whole)
+        }
+      }
+    }
+  }
+}
+
 spec fn distance(leg: Leg, ride: Ride) -> Int {
   (ride.board.time - leg.departs).abs() + (ride.alight.time - leg.arrives).abs()
 }

@@ -4,7 +4,7 @@ import ./wording
 // The stations and the train of each stretch of `three_trips`.
 fn stretches_on(trains: Str) -> List<Text> {
   :journey(journey) = bookings_of(three_trips)[0].details else panic("the booking is readable")
-  join(find_each(timetable_of(trains), journey.legs, 10)).map(stretch => {
+  find_longest(timetable_of(trains), journey.legs, 10).map(stretch => {
     way = stretch.legs[0].from.text + stretch.legs.map(leg => leg.to.text).join("")
     match stretch.train {
       :found(train) => "{way} {wording.portions(train)}"
