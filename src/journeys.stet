@@ -134,12 +134,59 @@ pub spec fn works(day: Day, journey: Journey, itinerary: Itinerary) -> Bool {
     )
 }
 
+spec fn changes_only_if_needed(day: Day, stages: [Stage]) -> Bool {
+  every at in 1..stages.size {
+    stretches.has_to_change(
+      day.timetable,
+      day.allowances.tolerance,
+      stages[at - 1].legs,
+      stages[at].legs[0],
+    )
+  }
+}
+
+spec fn gets_on_or_off_at(all: [Stretch], station: Name) -> Bool {
+  any stretch in all {
+    station == stretch.legs[0].from or station == stretch.legs[stretch.legs.size - 1].to
+  }
+}
+
+// The station whose platforms, routes or times the problem is about.
+spec fn station_of(problem: Problem) -> Name? {
+  match problem {
+    :unreadable(_) | :other_day(_) | :no_match(_, _) => none
+    :needs_steps(transfer) | :no_route(transfer) => transfer.station
+    :no_platform(station, _) | :no_entrance(station) => station
+    :late_meeting(station, _, _, _) | :tight_change(station, _, _, _) => station
+  }
+}
+
+spec fn are_only_at_ends(all: [Stretch], problems: [Problem]) -> Bool {
+  every problem in problems {
+    if station_of(problem) is some(station) { gets_on_or_off_at(all, station) }
+  }
+}
+
+// Rule 11 of NOTES.md. `plan.make` only sends staff to the ends of each stage.
+spec fn lets_passenger_stay_on(day: Day, journey: Journey, verdict: Verdict) -> Bool {
+  match verdict {
+    :works(_, itinerary) => changes_only_if_needed(day, itinerary.stages)
+    :broken(problems) => if stretches.find_longest(
+      day.timetable, journey.legs, day.allowances.tolerance,
+    ) returns longest {
+      are_only_at_ends(longest, problems)
+    }
+  }
+}
+
 pub fn check(day: Day, booking: Booking) -> Verdict {
   claim match result {
     :works(journey, itinerary) =>
       booking.details == :journey(journey) and works(day, journey, itinerary)
     :broken(problems) => problems.size > 0
   }
+
+  claim if booking.details is :journey(journey) { lets_passenger_stay_on(day, journey, result) }
 
   match booking.details {
     :unreadable(mistake) => :broken([:unreadable(mistake)])
@@ -154,6 +201,8 @@ pub fn check_journey(day: Day, journey: Journey) -> Verdict {
     :works(checked, itinerary) => checked == journey and works(day, journey, itinerary)
     :broken(problems) => problems.size > 0
   }
+
+  claim lets_passenger_stay_on(day, journey, result)
 
   longest = stretches.find_longest(day.timetable, journey.legs, day.allowances.tolerance)
   check_stretches(day, journey, longest)
@@ -183,12 +232,14 @@ fn check_stretches(day: Day, journey: Journey, all: [Stretch]) -> Verdict {
       and works(day, journey, itinerary)
       and itinerary.stages.size == all.size
       and every at, stretch in all { itinerary.stages[at].legs == stretch.legs }
-    :broken(problems) => problems.size > 0
+    :broken(problems) => problems.size > 0 and are_only_at_ends(all, problems)
   }
 
+  proof ends_are_kept(all, journey.legs)
   var stages = List<Stage>(), problems = List<Problem>()
   var arrival: Stop? = none  // Of the train before, if that was found.
   for at, stretch in all {
+    invariant are_only_at_ends(all, problems)
     invariant if problems.is_empty() {
       stages.size == at
         and (at == 0 or arrival == stages[at - 1].train.ride.alight)
@@ -236,6 +287,16 @@ fn check_stretches(day: Day, journey: Journey, all: [Stretch]) -> Verdict {
   } else {
     :broken(problems)
   }
+}
+
+proof fn ends_are_kept(all: [Stretch], legs: [Leg]) {
+  require legs.size > 0 and all.flat_map(stretch => stretch.legs) == legs
+  claim gets_on_or_off_at(all, legs[0].from) and gets_on_or_off_at(all, legs[legs.size - 1].to)
+
+  prove all.size > 0
+  prove identical(all, [all[0]] + all[1..])
+  prove legs == all[0].legs + all[1..].flat_map(stretch => stretch.legs)
+  prove legs[0] == all[0].legs[0]
 }
 
 fn check_platform(station: Name, stop: Stop, edit problems: List<Problem>) {
