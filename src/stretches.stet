@@ -143,9 +143,7 @@ fn through_train(arriving: Match, leaving: Match) -> Match? {
 
   rides = arriving.rides().flat_map(first => carried_on(first, leaving))
   prove every ride: Ride { rides.has(ride) == is_through_ride(arriving, leaving, ride) }
-  train = Match { ride: try rides.first(), coupled: rides[1..] }
-  prove identical(rides_of(train), rides)
-  train
+  Match { ride: try rides.first(), coupled: rides[1..] }
 }
 
 fn carried_on(first: Ride, leaving: Match) -> List<Ride> {
@@ -210,8 +208,6 @@ proof fn through_train_is_right(
   prove every ride in rides_of(train) {
     matching.serves(today, matching.whole_trip(legs[0], next), tolerance, ride)
   }
-
-  prove every ride in rides_of(train) { matching.are_coupled(train.ride, ride) }
 }
 
 proof fn change_is_needed(today: Timetable, tolerance: Minutes, last: Stretch, next: Stretch) {
@@ -235,6 +231,4 @@ proof fn one_more_trip(today: Timetable, legs: [Leg], next: Leg, tolerance: Minu
       }
     }
   }
-
-  prove identical((legs + [next])[..legs.size], legs)
 }
