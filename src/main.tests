@@ -1371,3 +1371,41 @@ test "a train that leaves and comes round again is still a change" with scenario
     expect run_on(booked, trains, walks_to_elmsea) == CommandResult { exit_code: 0, stdout }
   })
 }
+
+const joined_rows = "a quote that opens here takes in the next row"
+
+test "ditto marks side by side don't lose a booking" with scenarios {
+  booked = """
+    B301,Ann Lee,07700 900301,2027-01-07,yes,0,08:45,Avonford,09:10,Carrick,10:05,1A10
+    B302,",",",yes,0,11:00,Avonford,11:30,Dunmere,12:40,1D24
+    B303,Cy Okafor,",2027-01-07,no,0,10:40,Avonford,11:00,Brayton,11:30,1D22
+    """
+  with_example(() => {
+    expect run_on(booked, to_carrick, walks_to_elmsea)
+      == CommandResult { exit_code: 2, stderr: "assist: bookings: line 3: {joined_rows}\n" }
+  })
+}
+
+test "ditto marks side by side don't lose a closure" with scenarios {
+  walks = """
+    Carrick,entrance,2,3,lift,
+    ",",",3,lift,closed
+    ",",",2,stairs,
+    """
+  with_example(() => {
+    expect run_on(ann, to_carrick, walks)
+      == CommandResult { exit_code: 2, stderr: "assist: walks: line 3: {joined_rows}\n" }
+  })
+}
+
+test "ditto marks side by side don't lose a cancelled stop" with scenarios {
+  trains = """
+    1A10,,Avonford,,09:10,3,
+    ",",",09:40,,1,cancelled
+    ",",",10:05,,2,
+    """
+  with_example(() => {
+    expect run_on(ann, trains, walks_to_elmsea)
+      == CommandResult { exit_code: 2, stderr: "assist: timetable: line 3: {joined_rows}\n" }
+  })
+}
