@@ -33,6 +33,7 @@
 11. Where I stay on, nobody is sent to meet me, and I'm not called about a connection or a platform
     there.
 12. Wherever I do change trains, I'm still met, and I have all of my time and a route that I can use.
+13. My booking, or a closure, is never lost because quotes joined two whole rows.
 
 ## Other rules
 Decided by the owner
@@ -77,8 +78,11 @@ Bookings
 - The run stops, with no sheet, at a bookings row with no reference, at a row of any file that isn't
   valid CSV, and at any mistake in the timetable or the walks. The message names the file and line,
   or just the file if it isn't UTF-8.
-- It also stops at a quoted cell of several lines that has the separators to be the rest of its row
-  and the start of another, since two stray quotes can hide a row that way.
+- It also stops if quotes join several lines of any file into one row, and two of those lines each
+  have the separators to be a whole row. So it does at a quoted cell whose first line has the
+  separators to end a whole row, and whose last has them to start another, counting any other cell of
+  several lines as one cell. The message gives the line where the row starts.
+- That goes for the header too. If nothing comes after it, a whole row is just the needed columns.
 - The meeting at the entrance never moves, since the passenger hasn't been told of a change. If it's
   now too late for the train, they're called.
 

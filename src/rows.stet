@@ -19,22 +19,28 @@ pub fn each_row<E>(text: Str, columns: [Str], handle: fn(Row) fails E) {
   separator = csv.guess_separator(text)
   var reader = csv.reader(text, separator)
   _ = reader.next() catch e { fail malformed(e) }
-  header = reader.row.map(name => name.trim().lower_ascii())
-  positions = columns.map(column => find_column(header, column, reader.line))
+  (headings, header_line) = (copy reader.row, copy reader.line)
+  check_quotes(headings, header_line, separator, width: headings.size)
+  header = headings.map(name => name.trim().lower_ascii())
+  positions = columns.map(column => find_column(header, column, header_line))
 
+  var has_rows = false
   while (reader.next() catch e { fail malformed(e) }) {
+    has_rows = true
     if reader.row.size != header.size {
       fail malformed(csv.ParseError { line: reader.line, kind: :wrong_cell_count })
     }
 
-    if hides_a_row(reader.row, separator) {
-      fail BadRow { line: reader.line, message: "a quote that opens here takes in the next row" }
-    }
-
+    check_quotes(reader.row, reader.line, separator, width: header.size)
     if reader.row.all(cell => cell.is_blank()) { continue }
     var cells = Map<Text, Text>()
     for at, column in columns { cells[column] = unicode.trim(reader.row[positions[at]]) }
     handle(Row { line: reader.line, cells })
+  }
+
+  // A header that has taken in all of the rows may have more cells than they did.
+  if not has_rows {
+    check_quotes(headings, header_line, separator, width: columns.size)
   }
 }
 
@@ -47,19 +53,38 @@ fn find_column(header: [Text], column: Str, line: Int) -> Size {
     else fail BadRow { line, message: "there's no column called {column}" }
 }
 
-// Two stray quotes in one column, such as ditto marks, make one valid cell of all that's between
-// them. Its first line is then the rest of one row, and its last line is the start of another.
-fn hides_a_row(cells: [Text], separator: csv.Separator) -> Bool {
+// Stray quotes, such as ditto marks, make one valid row of all the lines between them. A whole row
+// has `width` cells.
+fn check_quotes(cells: [Text], line: Int, separator: csv.Separator, width: Int) {
+  if not cells.any(cell => cell.has('\n')) { return }
+  if has_two_whole_lines(cells, separator, width) or spans_two_rows(cells, separator, width) {
+    fail BadRow { line, message: "a quote that opens here takes in the next row" }
+  }
+}
+
+fn has_two_whole_lines(cells: [Text], separator: csv.Separator, width: Int) -> Bool {
+  lines = cells.join("{Char(separator)}").lines()
+  lines.count(line => parts_of(line, separator) >= width) >= 2
+}
+
+// Whether one cell's first line ends a whole row, and its last line starts another. Either row may
+// have a real note of several lines too, and so be on no one line. Such a note counts as one cell.
+fn spans_two_rows(cells: [Text], separator: csv.Separator, width: Int) -> Bool {
+  widths = cells.map(cell => if cell.has('\n') { 1 } else { parts_of(cell, separator) })
   for at, cell in cells {
     (first_line, some(rest)) = cell.cut('\n') else continue
     last_line = rest.cut_last('\n').1 else rest
-    if first_line.bytes.count(byte => byte == separator) >= cells.size - 1 - at
-        and last_line.bytes.count(byte => byte == separator) >= at {
+    if widths[..at].sum() + parts_of(first_line, separator) >= width
+        and parts_of(last_line, separator) + widths[at + 1..].sum() >= width {
       return true
     }
   }
 
   false
+}
+
+fn parts_of(text: Str, separator: csv.Separator) -> Int {
+  1 + text.bytes.count(byte => byte == separator)
 }
 
 fn malformed(error: csv.ParseError) -> BadRow {

@@ -96,9 +96,9 @@ fn row_of_marks(marks: Int, note_at: Int? = none) -> Text {
   "{cells.join(",")}\n"
 }
 
-fn expect_all_or_refused(text: Str, row_count: Int) {
-  found = all_rows(text) catch _ { return }
-  expect found.size == row_count
+fn is_read_whole_or_refused(text: Str, row_count: Int) -> Bool {
+  found = all_rows(text) catch _ { return true }
+  found.size == row_count
 }
 
 test "no mix of ditto marks hides a row, even among notes of several lines" {
@@ -109,7 +109,7 @@ test "no mix of ditto marks hides a row, even among notes of several lines" {
     lines = row_of_marks(marks % 32, note_at)
       + row_of_marks(0).repeat(between)
       + row_of_marks(marks / 32, note_at)
-    expect_all_or_refused("a,b,c,d,e\n{lines}".replace(",", separator), 2 + between)
+    expect is_read_whole_or_refused("a,b,c,d,e\n{lines}".replace(",", separator), 2 + between)
   }
 }
 
@@ -118,7 +118,7 @@ test "a stray quote in the header never hides a row" {
   below = each(0, 1)
   for marks in 0..32 {
     lines = row_of_marks(marks) + row_of_marks(0).repeat(below)
-    expect_all_or_refused("a,b,{heading}\n{lines}", 1 + below)
+    expect is_read_whole_or_refused("a,b,{heading}\n{lines}", 1 + below)
   }
 }
 
