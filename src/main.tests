@@ -1409,3 +1409,71 @@ test "ditto marks side by side don't lose a cancelled stop" with scenarios {
       == CommandResult { exit_code: 2, stderr: "assist: timetable: line 3: {joined_rows}\n" }
   })
 }
+
+test "a platform that's yet to be confirmed is neither used nor offered" with scenarios {
+  booked = """
+    B301,Ann Lee,07700 900301,2027-01-07,yes,0,08:45,Avonford,09:10,Brayton,09:40,1A10
+    B301,,,,,,,Brayton,09:55,Elmsea,10:30,2E14
+    B302,Bo Sandhu,07700 900302,2027-01-07,no,0,10:45,Avonford,11:00,Carrick,11:50,1C20
+    B303,Cy Okafor,07700 900303,2027-01-07,no,0,12:45,Avonford,13:00,Dunmere,13:40,1D30
+    """
+  trains = """
+    1A10,,Avonford,,09:10,1,
+    1A10,,Brayton,09:40,,TBC,
+    2E14,,Brayton,,09:55,tbc,
+    2E14,,Elmsea,10:30,,1,
+    1C20,,Avonford,,11:00,1,
+    1C20,,Carrick,11:50,,?,
+    1C22,,Avonford,,11:20,1,
+    1C22,,Carrick,12:10,,n/a,
+    1C24,,Avonford,,11:40,1,
+    1C24,,Carrick,12:30,,2,
+    1D30,,Avonford,,13:00,1,
+    1D30,,Dunmere,13:40,,Bay,
+    """
+  walks = """
+    Avonford,entrance,1,1,level,
+    Brayton,1,4,2,stairs,
+    Dunmere,entrance,Bay,2,level,
+    Elmsea,entrance,1,1,level,
+    """
+  stdout = """
+    MEETING SHEET for 2027-01-07
+
+    Avonford
+      12:45  Entrance: B303 Cy Okafor
+             Go to platform 1 for 12:57 (1 min): on the level to platform 1.
+      12:57  Platform 1: B303 Cy Okafor
+             Board 1D30 to Dunmere. Leaves 13:00, arrives 13:40.
+
+    Dunmere
+      13:40  Platform Bay: B303 Cy Okafor
+             Help off 1D30.
+             Go to the entrance (2 min): on the level to entrance.
+
+    CALL LIST for 2027-01-07
+
+      08:45  B301 Ann Lee (step-free): 07700 900301
+             Booked Avonford to Brayton: 1A10, 09:10 to 09:40.
+             Booked Brayton to Elmsea: 2E14, 09:55 to 10:30.
+             NO PLATFORM: the timetable gives none at Brayton for the train at
+             09:40.
+             NO PLATFORM: the timetable gives none at Brayton for the train at
+             09:55.
+             NO OFFER: no suitable journey was found.
+
+      10:45  B302 Bo Sandhu: 07700 900302
+             Booked Avonford to Carrick: 1C20, 11:00 to 11:50.
+             NO PLATFORM: the timetable gives none at Carrick for the train at
+             11:50.
+             OFFER: meet by 11:36, arrive 12:30 (40 min late).
+             Take 1C24 from Avonford at 11:40 to Carrick at 12:30.
+             ROUTE NOT CHECKED at Carrick.
+
+    3 bookings: 1 to meet, 2 to call.
+
+    """
+  with_example(() => {
+    expect run_on(booked, trains, walks, "--offers") == CommandResult { exit_code: 1, stdout }
+  })
+}
