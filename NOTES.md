@@ -34,6 +34,8 @@
     there.
 12. Wherever I do change trains, I'm still met, and I have all of my time and a route that I can use.
 13. My booking, or a closure, is never lost because quotes joined two whole rows.
+14. I'm never sent to a platform that the timetable marks as not yet known: `TBC`, `TBA`, `TBD`, `N/A`
+    or `unknown` in any case, or anything with no letter or digit.
 
 ## Other rules
 Decided by the owner

@@ -2,10 +2,10 @@
 import ./bookings { Leg }
 import ./clock { Minutes, Time }
 import ./names { Name }
-import ./timetable { Call, Portion, Timetable }
+import ./timetable { Call, PlatformName, Portion, Timetable }
 
 // One end of a ride. `call` is its position among its portion's calls.
-pub data Stop { time: Time, platform: Name?, call: Size }
+pub data Stop { time: Time, platform: PlatformName?, call: Size }
 
 // A trip on one portion, from a leg's first station to its second.
 pub data Ride { train: Name, portion: Name?, board: Stop, alight: Stop, is_cancelled: Bool }

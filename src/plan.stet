@@ -6,6 +6,7 @@ import ./matching { Match }
 import ./names { Name }
 import ./stations { Route }
 import ./stretches { Legs }
+import ./timetable { PlatformName }
 
 pub type Task =
   | welcome(first: Stage)
@@ -14,7 +15,7 @@ pub type Task =
   | leave(off: Match, way_out: Route?)
 
 // `booking` is a position in the list of bookings. With no platform, the place is the entrance.
-pub data Meeting { booking: Size, station: Name, platform: Name?, time: Time, task: Task }
+pub data Meeting { booking: Size, station: Name, platform: PlatformName?, time: Time, task: Task }
 
 pub data PhoneCall { booking: Size, problems: List<Problem> }
 

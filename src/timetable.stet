@@ -1,12 +1,27 @@
 // Today's timetable, as the run of each portion of each train.
+import unicode
 import ./clock { Time }
 import ./names { Name }
 import ./rows { Row }
 
+// Rule 14 of NOTES.md. Every ride and meeting takes its platform from a call, and keeps this type.
+pub type PlatformName = Name where not is_placeholder(it)
+
+// What a timetable says of a platform that isn't known yet.
+fn is_placeholder(name: Name) -> Bool {
+  name.key is "tbc" | "tba" | "tbd" | "n/a" | "unknown"
+    or not name.text.chars.any(char => unicode.is_letter(char) or unicode.is_digit(char))
+}
+
 // A stop at a station. Passengers can only get off if it has an arrival time, and only board if it
 // has a departure time.
-pub data Call { station: Name, arrives: Time?, departs: Time?, platform: Name?, is_cancelled: Bool }
-  where has_times_in_order(arrives, departs)
+pub data Call {
+  station: Name,
+  arrives: Time?,
+  departs: Time?,
+  platform: PlatformName?,
+  is_cancelled: Bool,
+} where has_times_in_order(arrives, departs)
 
 fn has_times_in_order(arrives: Time?, departs: Time?) -> Bool {
   arrival = arrives else return departs is not none

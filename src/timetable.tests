@@ -37,6 +37,37 @@ test "each portion has its own run, even if the rows are mixed" {
   expect timetable.calls_at(Name("D")).is_empty()
 }
 
+test "a platform is blank just if it's marked as not yet known, or has no letter or digit" (
+  capitals: u8,
+) {
+  blanks = [
+    "",
+    "tbc",
+    "tba",
+    "tbd",
+    "n/a",
+    "unknown",
+    " tbc\u{a0}",
+    "-",
+    "?",
+    "(?)",
+    "—",
+    "\u{200b}",
+  ]
+  real = ["0", "4a", "-1", "2?", "bay", "é", "٣", "北", "tbc 2", "t.b.c.", "na", "none", "tb"]
+  (word, is_blank) = if each(true, false) { (each(blanks), true) } else { (each(real), false) }
+  cell = List
+    .filled_by(word.char_count(), at => {
+      letter = "{word.char_list()[at]}"
+      if (capitals >> at) % 2 == 1 { unicode.upper(letter) } else { letter }
+    })
+    .join("")
+
+  timetable = with_rows("1,,A,,09:00,{cell},{each("", "cancelled")}")
+  expect timetable.portions[0].calls[0].platform?.text == if is_blank { none } else { some(cell) }
+  expect timetable.has_platform(Name("A"), Name(cell)) == not is_blank
+}
+
 test "a train that's cut in the middle becomes two runs" {
   lines = """
     1,,A,,09:00,1,
