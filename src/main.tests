@@ -383,6 +383,15 @@ test "a bay is called a platform where trains use it, and a floor isn't" with sc
   })
 }
 
+test "a closure can't name a platform that's yet to be confirmed" with scenarios {
+  trains = to_carrick.replace("10:05,,2", "10:05,,TBC")
+  with_example(() => {
+    expect run_on(ann, trains, "Carrick,entrance,TBC,2,lift,closed").stderr
+      .starts_with(`assist: walks: line 2: this closure names "TBC" at Carrick`)
+  })
+}
+
+// In the timetable, "-" counts as blank.
 test "a place is called a platform just if it is one there, or is named like one" with scenarios {
   platform_like = ["3", "12", "12a", "B", "É", "E\u{301}", "4é"]
   others = ["Bay", "1st floor", "12ab", "1a2", "A1", "3 a", "-", "4+", "-1"]
@@ -399,7 +408,7 @@ test "a place is called a platform just if it is one there, or is named like one
     ("9,,Avonford,,12:00,{name},", false),
   )
   walks = "Carrick,2,{name},1,lift,\nCarrick,{name},entrance,1,lift,"
-  called = if is_platform or looks_like_one { "platform {name}" } else { name }
+  called = if (is_platform and name != "-") or looks_like_one { "platform {name}" } else { name }
   with_example(() => {
     expect run_on(bo, to_carrick + stop, walks).stdout.contains("(2 min): by lift to {called},")
   })

@@ -267,7 +267,7 @@ fn parse_call(row: Row) -> Call {
     station: row.name("station"),
     arrives,
     departs,
-    platform: row.optional_name("platform"),
+    platform: PlatformName.of(Name(row.cell("platform"))),
     is_cancelled: row.flag("status", "cancelled"),
   }
 }
