@@ -1486,3 +1486,122 @@ test "a platform that's yet to be confirmed is neither used nor offered" with sc
     expect run_on(booked, trains, walks, "--offers") == CommandResult { exit_code: 1, stdout }
   })
 }
+
+test "a passenger stays in their portion when it joins one that comes first by name"
+    with scenarios {
+  booked = """
+    B301,Ann Lee,07700 900301,2027-01-07,yes,0,08:45,Avonford,09:10,Brayton,09:40,1A10
+    B301,,,,,,,Brayton,09:55,Elmsea,10:30,2E14
+    """
+  trains = """
+    1K40,front,Carrick,,09:10,1,
+    1K40,front,Brayton,09:40,09:47,1,
+    1K40,front,Elmsea,10:25,,2a,
+    1K40,rear,Avonford,,09:14,1,
+    1K40,rear,Brayton,09:44,09:47,1,
+    1K40,rear,Elmsea,10:25,,2b,
+    """
+  walks = """
+    Avonford,entrance,1,1,level,
+    Elmsea,entrance,2a,1,level,
+    Elmsea,entrance,2b,3,level,
+    """
+  stdout = """
+    MEETING SHEET for 2027-01-07
+
+    Avonford
+      08:45  Entrance: B301 Ann Lee (step-free)
+             Go to platform 1 for 09:11 (1 min): on the level to platform 1.
+      09:11  Platform 1: B301 Ann Lee (step-free)
+             Board 1K40 (rear portion) to Elmsea. Leaves 09:14, arrives 10:25.
+             Stay on at Brayton.
+             Changed: booked as 1A10, 09:10 to 09:40, then 2E14, 09:55 to 10:30.
+
+    Elmsea
+      10:25  Platform 2b: B301 Ann Lee (step-free)
+             Help off 1K40 (rear portion).
+             Go to the entrance (3 min): on the level to entrance.
+
+    CALL LIST for 2027-01-07
+
+    Nobody to call.
+
+    1 booking: 1 to meet, 0 to call.
+
+    """
+  with_example(() => {
+    expect run_on(booked, trains.replace("09:47", each("09:47", "09:52")), walks)
+      == CommandResult { exit_code: 0, stdout }
+  })
+}
+
+test "a passenger boards the portion that runs through, unless only the other journey works"
+    with scenarios {
+  booked = """
+    B301,Ann Lee,07700 900301,2027-01-07,yes,0,08:45,Avonford,09:10,Brayton,09:40,1A10
+    B301,,,,,,,Brayton,09:55,Elmsea,10:30,2E14
+    B302,Bo Sandhu,07700 900302,2027-01-07,no,0,08:50,Avonford,09:10,Brayton,09:40,1A10
+    B302,,,,,,,Brayton,09:55,Elmsea,10:30,2E14
+    B303,Cy Okafor,07700 900303,2027-01-07,yes,5,08:55,Avonford,09:10,Brayton,09:40,1A10
+    B303,,,,,,,Brayton,09:55,Elmsea,10:30,2E14
+    """
+  trains = """
+    1K40,front,Avonford,,09:14,3a,
+    1K40,front,Brayton,09:44,09:48,1,
+    1K40,front,Dunmere,10:20,,1,
+    1K40,rear,Avonford,,09:14,3b,
+    1K40,rear,Brayton,09:44,09:52,1,
+    1K40,rear,Elmsea,10:25,,1,
+    """
+  walks = """
+    Avonford,entrance,3a,1,level,
+    Avonford,entrance,3b,2,stairs,
+    Elmsea,entrance,1,1,level,
+    """
+  stdout = """
+    MEETING SHEET for 2027-01-07
+
+    Avonford
+      08:45  Entrance: B301 Ann Lee (step-free)
+             Go to platform 3a for 09:11 (1 min): on the level to platform 3a.
+      08:50  Entrance: B302 Bo Sandhu
+             Go to platform 3b for 09:11 (2 min): by stairs to platform 3b.
+      09:11  Platform 3a: B301 Ann Lee (step-free)
+             Board 1K40 (front portion) to Brayton. Leaves 09:14, arrives 09:44.
+             Changed: booked as 1A10, 09:10 to 09:40.
+      09:11  Platform 3b: B302 Bo Sandhu
+             Board 1K40 (rear portion) to Elmsea. Leaves 09:14, arrives 10:25.
+             Stay on at Brayton.
+             Changed: booked as 1A10, 09:10 to 09:40, then 2E14, 09:55 to 10:30.
+
+    Brayton
+      09:44  Platform 1: B301 Ann Lee (step-free)
+             Help off 1K40 (front portion).
+             Stay on platform 1, to start boarding at 09:49.
+      09:49  Platform 1: B301 Ann Lee (step-free)
+             Board 1K40 (rear portion) to Elmsea. Leaves 09:52, arrives 10:25.
+             Changed: booked as 2E14, 09:55 to 10:30.
+
+    Elmsea
+      10:25  Platform 1: B301 Ann Lee (step-free)
+             Help off 1K40 (rear portion).
+             Go to the entrance (1 min): on the level to entrance.
+      10:25  Platform 1: B302 Bo Sandhu
+             Help off 1K40 (rear portion).
+             Go to the entrance (1 min): on the level to entrance.
+
+    CALL LIST for 2027-01-07
+
+      08:55  B303 Cy Okafor (step-free, 5 min extra): 07700 900303
+             Booked Avonford to Brayton: 1A10, 09:10 to 09:40.
+             Booked Brayton to Elmsea: 2E14, 09:55 to 10:30.
+             NOT STEP-FREE: every open route at Avonford from entrance to platform
+             3b uses stairs or an escalator.
+
+    3 bookings: 2 to meet, 1 to call.
+
+    """
+  with_example(() => {
+    expect run_on(booked, trains, walks) == CommandResult { exit_code: 1, stdout }
+  })
+}
