@@ -1,6 +1,8 @@
+import random
 import ./examples {
   bookings_of, calling, change_at_b, day_of, three_stations, three_trips, two_trains,
 }
+import ./model_portions { DividedTrain }
 
 fn problems_of(
   booking: Str,
@@ -236,4 +238,26 @@ test "a platform is needed to get off before a train that can't be found" {
   trains = calling("7,", "ABC").replace("5,1,", "5,,")
   expect problems_of(three_trips, trains, "").map(summary)
     == ["no platform at C 10:00", "no train from C"]
+}
+
+// The stations and portions of each stage, or else the problems.
+fn outcome(verdict: Verdict) -> List<Text> {
+  match verdict {
+    :broken(problems) => problems.map(summary)
+    :works(_, itinerary) => itinerary.stages.map(stage => {
+      portions = stage.train.rides().map(ride => copy ride.portion?.text else "-").join(" ")
+      "{stage.legs[0].from}{stage.legs[stage.legs.size - 1].to} {portions}"
+    })
+  }
+}
+
+test "takes the portions that a plain model does, or gives its reasons, in any order" (seed: u64) {
+  var rng = random.new(seed)
+  for _ in 0..20 {
+    train = DividedTrain(edit rng)
+    booking = bookings_of(three_trips.replace("no,0", "yes,{train.extra}"))[0]
+    for rows in [train.rows(), train.rows().reversed()] {
+      expect outcome(check(day_of(rows.join(""), train.walks()), booking)) == train.expected()
+    }
+  }
 }
