@@ -5,10 +5,6 @@
   They don't. The ticket goes by the number, but if only the front portion makes the first trip and
   only the rear makes the second, keeping their seat would take them to the wrong place, against
   rule 1. So that's still a change: they're met, or called if it doesn't work.
-- **Should a portion that runs through be preferred to the one that's found?** It isn't, since each
-  booked train is found by itself. If the front arrives at platform 1a and the rear at 1b, the first
-  trip is on the front. If only the rear goes on, the passenger changes, though they could have sat
-  in the rear all the way.
 
 ## Rules that must always hold
 1. I'm only put on a train if the same portion of it picks me up at my first stop and later sets me
@@ -26,7 +22,7 @@
 7. If I need step-free access, and a station where I start or end has any walks listed, I'm on the
    meeting sheet only with an open, step-free route between its entrance and my platform.
 8. If I accept an offer, and it's entered as my booking with the same timetable, walks and options,
-   I'm on the meeting sheet with those trains.
+   I'm on the meeting sheet with those trains, though I may be in a portion that goes further.
 9. I'm given the best offer that there is, and I'm told NO OFFER only if the rules for offers allow
    none.
 10. Being made an offer never takes me off the call list, or sends anyone to meet me.
@@ -36,6 +32,8 @@
 13. My booking, or a closure, is never lost because quotes joined two whole rows.
 14. I'm never sent to a platform that the timetable marks as not yet known: `TBC`, `TBA`, `TBD`, `N/A`
     or `unknown` in any case, or anything with no letter or digit.
+15. A portion that runs through never turns my working journey, or an offer that I accept, into a
+    call.
 
 ## Other rules
 Decided by the owner
@@ -91,8 +89,15 @@ Bookings
 Trains
 - Portions with the same times and platforms at both stops count as one train, even with different
   numbers, and the sheet names them all. That train has all of their numbers. Portions with the same
-  number never make a tie: of those that nothing counts against, the first by number and then by
-  name is taken, even if another has a better platform. Of two equally near laps, the earlier is.
+  number never make a tie. Of two equally near laps of one portion, the earlier is taken, even if
+  the later runs through.
+- Of the equally near portions that nothing counts against, each boarding is on the one that makes
+  the most booked trips in a row. Of those, the first by number and then by name is taken, even if
+  another has a better platform. Another portion is named with it only if they count as one train
+  for each of those trips.
+- If that journey doesn't work, each trip is tried on its first portion by number and name, staying
+  on where that can be done. If that doesn't work either, the call has the first journey's reasons.
+  No mix of the two is tried.
 - A running train that's just as near as a cancelled one is taken to be its replacement. A cancelled
   portion doesn't count against a train that has its number.
 - A timetable is refused if a portion's times go backwards (cancelled stops aside), even across a
@@ -103,9 +108,8 @@ Trains
   file and in time, though it may be cancelled. So a stop is cancelled by changing its row.
 - A passenger is called if a stop where they get on or off has no platform. That includes the stops
   on either side of a booked train that can't be found.
-- A passenger stays on for as long as one of the portions that they could have boarded is found for
-  each trip. If they have to move to another portion, they change at the last booked station that
-  they can reach without doing so, even if an earlier one would be easier.
+- If a passenger has to move to another portion, they change at the last booked station that they can
+  reach without doing so, even if an earlier one would be easier.
 - The order of the trains and portions in the timetable makes no difference to what's printed.
 
 Walks
@@ -147,8 +151,8 @@ Offers
   then the earliest arrival.
 - The rules for bookings apply to offers too. So no train of an offer goes from a station round to
   the same one, and its meeting is less than 12 hours before its first train. Where portions with
-  one number keep the same times on different platforms, only the one that the sheet would take can
-  be offered.
+  one number keep the same times on different platforms, only the first by number and name that
+  nothing counts against can be offered.
 - Between any two of an offer's trains there are the platforms, the route and the time to change, even
   if they're one train. Each has its own `Take` line, though once it's booked the passenger stays on.
 - If the timetable spells a station in several ways, an offer spells it as that train's row does.

@@ -6,7 +6,7 @@ import ./matching { Match, Mismatch, Ride, Stop }
 import ./names { Name }
 import ./rows { BadRow }
 import ./stations { Route, Stations, Transfer }
-import ./stretches { Legs, Stretch }
+import ./stretches { Choice, Legs, Stretch }
 import ./timetable { Timetable }
 
 pub data Allowances { tolerance: Minutes, boarding: Minutes, alighting: Minutes }
@@ -134,11 +134,12 @@ pub spec fn works(day: Day, journey: Journey, itinerary: Itinerary) -> Bool {
     )
 }
 
-spec fn changes_only_if_needed(day: Day, stages: [Stage]) -> Bool {
+spec fn changes_only_if_needed(day: Day, choice: Choice, stages: [Stage]) -> Bool {
   every at in 1..stages.size {
     stretches.has_to_change(
       day.timetable,
       day.allowances.tolerance,
+      choice,
       stages[at - 1].legs,
       stages[at].legs[0],
     )
@@ -167,16 +168,21 @@ spec fn are_only_at_ends(all: [Stretch], problems: [Problem]) -> Bool {
   }
 }
 
-// Rule 11 of NOTES.md. `plan.make` only sends staff to the ends of each stage.
+// Rule 11 of NOTES.md. `plan.make` only sends staff to the ends of each stage. The portions that go
+// furthest are only given up if their journey doesn't work, and another does.
 spec fn lets_passenger_stay_on(day: Day, journey: Journey, verdict: Verdict) -> Bool {
-  match verdict {
-    :works(_, itinerary) => changes_only_if_needed(day, itinerary.stages)
-    :broken(problems) => if stretches.find_longest(
-      day.timetable, journey.legs, day.allowances.tolerance,
-    ) returns longest {
-      are_only_at_ends(longest, problems)
+  if stretches.find_longest(day.timetable, journey.legs, day.allowances.tolerance) returns longest {
+    match verdict {
+      :works(_, itinerary) => changes_only_if_needed(day, :any_portion, itinerary.stages)
+        or (changes_only_if_needed(day, :first_portion, itinerary.stages)
+          and not can_be_made(day, journey, longest.furthest))
+      :broken(problems) => are_only_at_ends(longest.furthest, problems)
     }
   }
+}
+
+spec fn can_be_made(day: Day, journey: Journey, all: [Stretch]) -> Bool {
+  journey.date == day.date and check_stretches(day, journey, all) is :works(_, _)
 }
 
 pub fn check(day: Day, booking: Booking) -> Verdict {
@@ -204,8 +210,20 @@ pub fn check_journey(day: Day, journey: Journey) -> Verdict {
 
   claim lets_passenger_stay_on(day, journey, result)
 
+  // Rule 15 of NOTES.md.
+  claim if stretches.find_longest(
+    day.timetable, journey.legs, day.allowances.tolerance,
+  ) returns longest {
+    (result is :works(_, _))
+      == (can_be_made(day, journey, longest.furthest)
+        or can_be_made(day, journey, longest.first_named))
+  }
+
   longest = stretches.find_longest(day.timetable, journey.legs, day.allowances.tolerance)
-  check_stretches(day, journey, longest)
+  verdict = check_stretches(day, journey, longest.furthest)
+  if verdict is :works(_, _) or longest.first_named == longest.furthest { return verdict }
+  fallback = check_stretches(day, journey, longest.first_named)
+  if fallback is :works(_, _) { fallback } else { verdict }
 }
 
 // Checks the journey with a change between every two booked trains, even if they run as one.

@@ -8,6 +8,7 @@ import ./examples { time_of }
 import ./model_day { ModelDay }
 import ./model_offers { Railway }
 import ./names { Name }
+import ./stretches
 import ./wording
 
 const example_bookings: [u8] = embed "../example/bookings.csv"
@@ -962,6 +963,22 @@ fn Boarding.instructions(self) -> Text {
   "{board} {stays} Changed: booked as {@legs.map(wording.booked_train).join(", then ")}."
 }
 
+fn has_boardings(sheet: [Text], boardings: [Boarding]) -> Bool {
+  sheet.sum(entry => entry.count("Changed")) == boardings.count(boarding => boarding.legs.size > 1)
+    and boardings.all(boarding => sheet.any(entry => entry.ends_with(boarding.instructions())))
+}
+
+// A booking names no portion, so the sheet may use one that goes further than the one offered. This
+// is none if there's no such portion.
+fn Railway.further_boardings(self, legs: [Leg]) -> List<Boarding>? {
+  longest = stretches.find_longest(@day().timetable, legs, @allowances.tolerance)
+  if longest.furthest == longest.first_named { return none }
+  longest.furthest.map(stretch => {
+    :found(train) = stretch.train else panic("an offer's trains can be found")
+    Boarding { legs: stretch.legs, portions: train.rides().map(wording.train) }
+  })
+}
+
 // Books the offer that these sentences start with, as staff would from what's printed.
 fn expect_met_as_offered(railway: Railway, offer: [Text]) {
   meet = offer[0].cut_text("meet by ").1?.first_bytes(5) else panic("an offer has a meeting")
@@ -989,9 +1006,9 @@ fn expect_met_as_offered(railway: Railway, offer: [Text]) {
 
   result = railway.run(railway.rows_for(time_of(meet), legs))
   expect result.exit_code == 0
-  expect result.stdout.count("Changed") == boardings.count(boarding => boarding.legs.size > 1)
   printed = entries(result.stdout.cut_text("\nCALL LIST for ").0)
-  expect boardings.all(boarding => printed.any(entry => entry.ends_with(boarding.instructions())))
+  expect has_boardings(printed, boardings)
+    or (railway.further_boardings(legs) is some(further) and has_boardings(printed, further))
   expect warnings
     == printed
       .filter(entry => entry.contains("ROUTE NOT CHECKED"))
@@ -1003,16 +1020,24 @@ fn expect_met_as_offered(railway: Railway, offer: [Text]) {
       })
 }
 
-test "an offer that's booked as it's printed is on the sheet, with those trains and warnings" (
-  seed: u64,
-) with scenarios {
-  railway = Railway(seed)
+fn expect_each_offer_met(railway: Railway) {
   with_example(() => {
     printed = sentences(railway.run(railway.booking(), "--offers").stdout)
     for at, sentence in printed {
       if sentence.contains("OFFER: meet by ") { expect_met_as_offered(railway, printed[at..]) }
     }
   })
+}
+
+test "an offer that's booked as it's printed is on the sheet, with those trains and warnings" (
+  seed: u64,
+) with scenarios {
+  expect_each_offer_met(Railway(seed))
+}
+
+// Only about one railway in 10,000 has such an offer.
+test "so is an offer that has another portion running further" with scenarios {
+  expect_each_offer_met(Railway(each(11817, 12896, 17471, 18811, 27246, 32238, 38709)))
 }
 
 // Train 7 can't be booked from A to E, since train 8 fits equally well.
@@ -1603,5 +1628,38 @@ test "a passenger boards the portion that runs through, unless only the other jo
     """
   with_example(() => {
     expect run_on(booked, trains, walks) == CommandResult { exit_code: 1, stdout }
+  })
+}
+
+// Train 7 can't be booked from A to E, since train 8 fits equally well.
+test "an accepted offer is moved to a portion that runs through, but only if that works"
+    with scenarios {
+  (minutes_to_3b, is_reachable) = each((1, true), (2, false))
+  railway = Railway {
+    portions: [
+      "7,front,A,,09:00,3a,\n7,front,B,09:30,,1,\n",
+      "7,rear,A,,09:00,3b,\n7,rear,B,09:30,09:35,1,\n7,rear,E,10:00,,1,\n",
+      "8,,A,,09:00,2,\n8,,E,10:00,,2,\n",
+    ],
+    walks: "A,entrance,3a,1,level,\nA,entrance,3b,{minutes_to_3b},level,\n",
+    allowances: Allowances { tolerance: 10, boarding: 3, alighting: 2 },
+    needs: "no,0",
+    meet: time_of("08:40"),
+    arrives: time_of("10:00"),
+    booked_trains: 1,
+  }
+
+  with_example(() => {
+    offer = sentences(railway.run(railway.booking(), "--offers").stdout).filter(is_about_offers)
+    expect offer.first_items(3) == [
+      "OFFER: meet by 08:56, arrive 10:00 (as booked)",
+      "Take 7 (front portion) from A at 09:00 to B at 09:30",
+      "Take 7 (rear portion) from B at 09:35 to E at 10:00",
+    ]
+    expect_met_as_offered(railway, offer)
+
+    accepted = "B1,Ann,0123,2027-01-07,no,0,08:56,A,09:00,B,09:30,7\nB1,,,,,,,B,09:35,E,10:00,7"
+    boarding = if is_reachable { "7 (rear portion) to E" } else { "7 (front portion) to B" }
+    expect railway.run(accepted).stdout.contains("Board {boarding}. Leaves 09:00")
   })
 }

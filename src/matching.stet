@@ -187,16 +187,34 @@ pub proof fn order_of_trains_is_ignored(
   }
 }
 
-pub fn identify(today: Timetable, leg: Leg, tolerance: Minutes) -> Match {
-  claim if succeeds { serves(today, leg, tolerance, result.ride) }
+spec fn is_same_portion(one: Ride, other: Ride) -> Bool {
+  one.train.key == other.train.key and one.portion?.key == other.portion?.key
+}
+
+spec fn names_portion(trains: [Match], ride: Ride) -> Bool {
+  any train in trains {
+    is_same_portion(train.ride, ride) or any other in train.coupled { is_same_portion(other, ride) }
+  }
+}
+
+pub spec fn is_booked_match(today: Timetable, leg: Leg, tolerance: Int, train: Match) -> Bool {
+  is_booked_train(today, leg, tolerance, train.ride)
+    and names_all_coupled(today, leg, tolerance, train)
+}
+
+// The portions that fit equally well, in order of number and then of name. Those that are coupled
+// make one match. Of a portion's equally near laps, only the earlier is among them.
+pub fn identify(today: Timetable, leg: Leg, tolerance: Minutes) -> List<Match> {
   claim if succeeds {
-    every other in result.coupled {
-      serves(today, leg, tolerance, other) and are_coupled(result.ride, other)
+    result.size > 0 and every train in result { is_booked_match(today, leg, tolerance, train) }
+  }
+
+  claim if succeeds {
+    every ride: Ride {
+      if is_booked_train(today, leg, tolerance, ride) { names_portion(result, ride) }
     }
   }
 
-  claim if succeeds { is_booked_train(today, leg, tolerance, result.ride) }
-  claim if succeeds { names_all_coupled(today, leg, tolerance, result) }
   claim if fails {
     every ride: Ride { not is_booked_train(today, leg, tolerance, ride) }
   }
@@ -205,19 +223,32 @@ pub fn identify(today: Timetable, leg: Leg, tolerance: Minutes) -> Match {
   running = fitting.filter(ride => not ride.is_cancelled)
   nearest =
     running.first() else fail Mismatch.cancelled(fitting.first() else fail Mismatch.no_train)
-  train = with_coupled(nearest, fitting)
-  mismatch = objection(today, leg, tolerance, fitting, train) else return train
 
-  // A portion that's just as near may run under more numbers, and so escape the objection.
+  // A portion that's just as near may run under more numbers, and so escape an objection.
+  var trains = List<Match>()
   for at, ride in running {
-    invariant every done in 0..at { not is_booked_train(today, leg, tolerance, running[done]) }
+    invariant every train in trains { is_booked_match(today, leg, tolerance, train) }
+    invariant every done in 0..at {
+      if is_booked_train(today, leg, tolerance, running[done]) {
+        names_portion(trains, running[done])
+      }
+    }
 
-    if ride.drift(leg) > nearest.drift(leg) { continue }
-    other = with_coupled(ride, fitting)
-    if objection(today, leg, tolerance, fitting, other) is none { return other }
+    if ride.drift(leg) > nearest.drift(leg) or trains.any(train => train.has_portion_of(ride)) {
+      continue
+    }
+
+    train = with_coupled(ride, fitting)
+    if objection(today, leg, tolerance, fitting, train) is none { trains.push(train) }
   }
 
-  fail mismatch
+  if trains.is_empty()
+      and objection(today, leg, tolerance, fitting, with_coupled(nearest, fitting))
+        is some(mismatch) {
+    fail mismatch
+  }
+
+  trains
 }
 
 // The rides at about the booked times, nearest first.
@@ -256,6 +287,14 @@ fn with_coupled(ride: Ride, fitting: [Ride]) -> Match {
 
 pub fn Match.has_number(self, train: Name) -> Bool {
   @ride.train.key == train.key or @coupled.any(other => other.train.key == train.key)
+}
+
+fn Match.has_portion_of(self, ride: Ride) -> Bool {
+  @ride.is_on_portion_of(ride) or @coupled.any(other => other.is_on_portion_of(ride))
+}
+
+pub fn Ride.is_on_portion_of(self, other: Ride) -> Bool {
+  @train.key == other.train.key and @portion?.key == other.portion?.key
 }
 
 // Why `train`, which is as near as any that runs, can't be taken for the booked one.
@@ -370,10 +409,13 @@ pub fn Ride.drift(self, leg: Leg) -> Int {
   (@board.time - leg.departs).abs() + (@alight.time - leg.arrives).abs()
 }
 
-// Puts the nearest first, and breaks a tie in a way that doesn't depend on the order of the trains.
-pub fn Ride.rank(self, leg: Leg) -> (Int, Str, Str) {
-  (@drift(leg), @train.key, if @portion is some(name) { name.key[..] } else { "" })
+// Breaks a tie by number and name, which doesn't depend on the order of the trains in the file.
+pub fn Ride.order(self) -> (Str, Str) {
+  (@train.key, if @portion is some(name) { name.key[..] } else { "" })
 }
+
+// Puts the nearest first.
+pub fn Ride.rank(self, leg: Leg) -> (Int, (Str, Str)) { (@drift(leg), @order()) }
 
 // Portions that share both platforms and times are one train, whatever their numbers.
 fn Ride.is_same_trip(self, other: Ride) -> Bool {

@@ -2,7 +2,7 @@ import ./examples { booked_leg, direct, timetable_of }
 
 // The train and portion of each ride that's accepted.
 fn accepted(lines: Str, leg: Leg = booked_leg(), tolerance: Minutes = 10) -> Text {
-  found = identify(timetable_of(lines), leg, tolerance)
+  found = identify(timetable_of(lines), leg, tolerance)[0]
   ([found.ride] + found.coupled)
     .map(ride => "{ride.train} {ride.portion?.text else "-"}")
     .join(", ")
@@ -74,7 +74,7 @@ test "the train has to pick up at the first stop, and then set down at the secon
 
 test "on a circular line, the lap at the booked time is taken" {
   lines = "7,,A,,08:00,1,\n7,,C,08:30,08:30,1,\n7,,A,09:00,09:00,3,\n7,,C,10:00,,4,"
-  ride = identify(timetable_of(lines), booked_leg(), 10).ride
+  ride = identify(timetable_of(lines), booked_leg(), 10)[0].ride
   expect ride.board.platform == Name("3") and ride.alight.platform == Name("4")
 }
 

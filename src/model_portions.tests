@@ -20,7 +20,10 @@ pub fn DividedTrain.new(edit rng: random.Rng) -> DividedTrain {
     first = [0, 0, 1, 2][rng.below(4)]
     var visits = List<Visit>()
     for _ in station_names {
-      visits.push(Visit { shift: [0, 0, 0, 0, 0, 0, -1, 1][rng.below(8)], platform: 1 + rng.below(2) })
+      visits.push(Visit {
+        shift: [0, 0, 0, 0, 0, 0, -1, 1][rng.below(8)],
+        platform: 1 + rng.below(2),
+      })
     }
 
     portions.push(Coaches { first, last: first + 1 + rng.below(3 - first), visits })
@@ -58,7 +61,8 @@ pub fn DividedTrain.walks(self) -> Text {
 
 // The portions that fit best for the trip from this station to the next.
 fn DividedTrain.nearest(self, trip: Int) -> List<Int> {
-  running = List.filled_by(@portions.size, at => Int(at))
+  running = List
+    .filled_by(@portions.size, at => Int(at))
     .filter(at => @portions[at].first <= trip < @portions[at].last)
   distances = @portions.map(its => its.visits[trip].shift.abs() + its.visits[trip + 1].shift.abs())
   running.filter(at => running.all(other => distances[at] <= distances[other]))
@@ -127,8 +131,9 @@ fn DividedTrain.reasons(self, all: [Boarding]) -> List<Text> {
 // The stations and portions of each boarding, as in "AC 0 2", or else the reasons for a call.
 pub fn DividedTrain.expected(self) -> List<Text> {
   staying_on = @boardings(goes_furthest: true)
-  journey = [staying_on, @boardings(goes_furthest: false)].first_where(all => @reasons(all).is_empty())
-    else return @reasons(staying_on)
+  journey = [staying_on, @boardings(goes_furthest: false)].first_where(
+    all => @reasons(all).is_empty()
+  ) else return @reasons(staying_on)
   journey.map(boarding => {
     portions = boarding.portions.map(portion => "{portion}").join(" ")
     "{station_names[boarding.from]}{station_names[boarding.to]} {portions}"

@@ -136,7 +136,7 @@ pub fn Network.platforms_at(self, station: Name) -> List<Size> {
 pub data Hop { board: Size, alight: Size }
 
 // Whether a booking with the hop's stations and exact times would put the passenger on this
-// portion, or on one that's coupled to it. That's what `matching.identify` decides, but a search
+// portion, or on one that's coupled to it. That's what `matching.identify` puts first, but a search
 // has to ask too often to call it. With exact times, the only rivals are running trains at those
 // same times.
 pub fn Network.can_be_booked(self, hop: Hop) -> Bool {

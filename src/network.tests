@@ -80,7 +80,7 @@ test "a hop can be booked just if the booking would be matched to its platforms"
       hop = Hop { board, alight }
       own = [board, alight].map(halt => day.timetable.call(network.halts[halt].position).platform)
       is_matched = {
-        ride = matching.identify(day.timetable, network.leg(day.timetable, hop), 10).ride
+        ride = matching.identify(day.timetable, network.leg(day.timetable, hop), 10)[0].ride
         [ride.board.platform, ride.alight.platform][..] == own
       } catch _ {
         false

@@ -12,37 +12,89 @@ pub type Finding = found(Match) | missing(Mismatch)
 // of the last. A trip whose train is missing is a stretch by itself.
 pub data Stretch { legs: Legs, train: Finding }
 
-spec fn rides_of(train: Match) -> [Ride] { [train.ride] + train.coupled }
+// Which of the portions that fit a trip equally well the passenger may take.
+pub type Choice = any_portion | first_portion
 
-spec fn is_booked_ride(today: Timetable, leg: Leg, tolerance: Minutes, ride: Ride) -> Bool {
-  opaque
-  matching.identify(today, leg, tolerance) returns booked
-    and matching.is_booked_train(today, leg, tolerance, booked.ride)
-    and rides_of(booked).has(ride)
+// A journey's stretches with each choice. They're the same unless portions fit equally well.
+pub data Longest { furthest: List<Stretch>, first_named: List<Stretch> }
+
+// A booked trip as a stretch by itself, and all of the trains that fit it equally well.
+data Trip { alone: Stretch, trains: List<Match> }
+
+fn Trip.trains_for(self, choice: Choice) -> [Match] {
+  match choice {
+    :any_portion => @trains
+    :first_portion => @trains.first_items(1)
+  }
 }
 
-// The ride is on each leg's booked train in turn, and runs through from each to the next.
-spec fn makes_trips(today: Timetable, legs: [Leg], tolerance: Minutes, ride: Ride) -> Bool {
+spec fn rides_of(train: Match) -> [Ride] { [train.ride] + train.coupled }
+
+spec fn can_take(
+  today: Timetable,
+  leg: Leg,
+  tolerance: Minutes,
+  choice: Choice,
+  train: Match,
+) -> Bool {
+  opaque
+  matching.identify(today, leg, tolerance) returns trains
+    and (if choice == :any_portion { trains.has(train) } else { trains.first() == train })
+    and matching.is_booked_match(today, leg, tolerance, train)
+}
+
+// The train has just the portions that are on a booked train for each leg in turn, and run through
+// from each to the next.
+spec fn makes_trips(
+  today: Timetable,
+  legs: [Leg],
+  tolerance: Minutes,
+  choice: Choice,
+  train: Match,
+) -> Bool {
   last = legs.last() else return false
-  if legs.size == 1 { return is_booked_ride(today, last, tolerance, ride) }
-  any first: Ride {
-    makes_trips(today, legs[..legs.size - 1], tolerance, first) and any second: Ride {
-      is_booked_ride(today, last, tolerance, second) and matching.joins(first, second, ride)
+  if legs.size == 1 { return can_take(today, last, tolerance, choice, train) }
+  any arriving: Match {
+    makes_trips(today, legs[..legs.size - 1], tolerance, choice, arriving) and any leaving: Match {
+      can_take(today, last, tolerance, choice, leaving) and runs_on_as(arriving, leaving, train)
     }
   }
 }
 
-// The train has just the portions that make all of the trips, and rule 1 of NOTES.md holds of each.
+spec fn runs_on_as(arriving: Match, leaving: Match, train: Match) -> Bool {
+  opaque
+  through_train(arriving, leaving) returns _
+    and through_train(arriving, leaving) == train
+    and is_through_train(arriving, leaving, train)
+}
+
+// Rule 1 of NOTES.md holds of each portion, from the start of the first trip to the end of the
+// last.
+spec fn goes_all_the_way(today: Timetable, legs: [Leg], tolerance: Minutes, train: Match) -> Bool {
+  opaque
+  legs.size > 0 and every ride in rides_of(train) {
+    matching.serves(today, matching.whole_trip(legs[0], legs[legs.size - 1]), tolerance, ride)
+      and matching.are_coupled(train.ride, ride)
+  }
+}
+
 pub spec fn is_train_for(today: Timetable, legs: [Leg], tolerance: Minutes, train: Match) -> Bool {
   opaque
-  legs.size > 0
-    and every ride: Ride {
-      rides_of(train).has(ride) == makes_trips(today, legs, tolerance, ride)
-    }
-    and every ride in rides_of(train) {
-      matching.serves(today, matching.whole_trip(legs[0], legs[legs.size - 1]), tolerance, ride)
-        and matching.are_coupled(train.ride, ride)
-    }
+  goes_all_the_way(today, legs, tolerance, train)
+    and any choice: Choice { makes_trips(today, legs, tolerance, choice, train) }
+}
+
+spec fn are_all_trains_for(
+  today: Timetable,
+  legs: [Leg],
+  tolerance: Minutes,
+  choice: Choice,
+  trains: [Match],
+) -> Bool {
+  opaque
+  every train: Match {
+    trains.has(train) == makes_trips(today, legs, tolerance, choice, train)
+  } and every train in trains { goes_all_the_way(today, legs, tolerance, train) }
 }
 
 pub spec fn is_rightly_found(today: Timetable, tolerance: Minutes, stretch: Stretch) -> Bool {
@@ -55,8 +107,17 @@ pub spec fn is_rightly_found(today: Timetable, tolerance: Minutes, stretch: Stre
 }
 
 // No portion that makes the trips in `arriving` runs through to make the next.
-pub spec fn has_to_change(today: Timetable, tolerance: Minutes, arriving: Legs, next: Leg) -> Bool {
-  every ride: Ride { not makes_trips(today, arriving + [next], tolerance, ride) }
+pub spec fn has_to_change(
+  today: Timetable,
+  tolerance: Minutes,
+  choice: Choice,
+  arriving: Legs,
+  next: Leg,
+) -> Bool {
+  opaque
+  every train: Match {
+    not makes_trips(today, arriving + [next], tolerance, choice, train)
+  }
 }
 
 // One stretch for each booked train, as if the passenger never stayed on.
@@ -65,61 +126,118 @@ pub fn find_each(today: Timetable, legs: [Leg], tolerance: Minutes) -> List<Stre
   claim result.flat_map(stretch => stretch.legs) == legs
   claim every stretch in result { is_rightly_found(today, tolerance, stretch) }
 
-  legs.map(leg => find(today, leg, tolerance))
+  legs.map(leg => find(today, leg, tolerance).alone)
+}
+
+pub spec fn are_longest(
+  today: Timetable,
+  legs: [Leg],
+  tolerance: Minutes,
+  choice: Choice,
+  all: [Stretch],
+) -> Bool {
+  all.flat_map(stretch => stretch.legs) == legs
+    and every stretch in all { is_rightly_found(today, tolerance, stretch) }
+    and every at in 1..all.size {
+      has_to_change(today, tolerance, choice, all[at - 1].legs, all[at].legs[0])
+    }
 }
 
 // Each stretch goes on for as long as the passenger can stay on.
-pub fn find_longest(today: Timetable, legs: [Leg], tolerance: Minutes) -> List<Stretch> {
-  claim result.flat_map(stretch => stretch.legs) == legs
-  claim every stretch in result { is_rightly_found(today, tolerance, stretch) }
-  claim every at in 1..result.size {
-    has_to_change(today, tolerance, result[at - 1].legs, result[at].legs[0])
+pub fn find_longest(today: Timetable, legs: [Leg], tolerance: Minutes) -> Longest {
+  claim are_longest(today, legs, tolerance, :any_portion, result.furthest)
+  claim are_longest(today, legs, tolerance, :first_portion, result.first_named)
+
+  trips = legs.map(leg => find(today, leg, tolerance))
+  Longest {
+    furthest: join(today, legs, tolerance, :any_portion, trips),
+    first_named: join(today, legs, tolerance, :first_portion, trips),
   }
+}
+
+// Of the trains that go furthest, a stretch has the first by number and name.
+fn join(
+  today: Timetable,
+  legs: [Leg],
+  tolerance: Minutes,
+  choice: Choice,
+  trips: [Trip],
+) -> List<Stretch> {
+  proved require trips.size == legs.size
+    and every at, leg in legs { is_trip_for(today, leg, tolerance, trips[at]) }
+  claim are_longest(today, legs, tolerance, choice, result)
 
   var all = List<Stretch>()
+  var arriving = List<Match>()  // Every train that makes the whole of the last stretch.
   for at, leg in legs {
     invariant all.flat_map(stretch => stretch.legs) == legs[..at]
     invariant every stretch in all { is_rightly_found(today, tolerance, stretch) }
     invariant every done in 1..all.size {
-      has_to_change(today, tolerance, all[done - 1].legs, all[done].legs[0])
+      has_to_change(today, tolerance, choice, all[done - 1].legs, all[done].legs[0])
     }
 
-    next = find(today, leg, tolerance)
-    if all.last()?.train is some(:found(arriving))
-        and next.train is :found(leaving)
-        and through_train(arriving, leaving) is some(train) {
-      proof through_train_is_right(
+    invariant if all.size > 0 {
+      are_all_trains_for(today, all[all.size - 1].legs, tolerance, choice, arriving)
+    } else {
+      arriving.size == 0
+    }
+
+    leaving = trips[at].trains_for(choice)
+    through = through_trains(arriving, leaving)
+    if through.min_by(train => train.ride.order()) is some(train) {
+      proof through_trains_are_right(
         today,
         all[all.size - 1].legs,
         leg,
         tolerance,
+        choice,
         arriving,
         leaving,
-        train,
+        through,
       )
       edit last = all[all.size - 1]
       last.legs.push(leg)
       last.train = :found(train)
+      arriving = through
     } else {
-      prove if all.size > 0 { has_to_change(today, tolerance, all[all.size - 1].legs, leg) } by {
-        change_is_needed(today, tolerance, all[all.size - 1], next)
+      prove if all.size > 0 {
+        has_to_change(today, tolerance, choice, all[all.size - 1].legs, leg)
+      } by {
+        through_trains_are_right(
+          today,
+          all[all.size - 1].legs,
+          leg,
+          tolerance,
+          choice,
+          arriving,
+          leaving,
+          through,
+        )
       }
 
-      all.push(next)
+      all.push(trips[at].alone)
+      arriving = leaving
     }
   }
 
   all
 }
 
-fn find(today: Timetable, leg: Leg, tolerance: Minutes) -> Stretch {
-  claim result.legs == [leg] and is_rightly_found(today, tolerance, result)
+spec fn is_trip_for(today: Timetable, leg: Leg, tolerance: Minutes, trip: Trip) -> Bool {
+  trip.alone.legs == [leg]
+    and is_rightly_found(today, tolerance, trip.alone)
+    and are_all_trains_for(today, [leg], tolerance, :any_portion, trip.trains)
+    and are_all_trains_for(today, [leg], tolerance, :first_portion, trip.trains.first_items(1))
+}
 
-  train = Finding.found(matching.identify(today, leg, tolerance)) catch mismatch {
-    :missing(mismatch)
+fn find(today: Timetable, leg: Leg, tolerance: Minutes) -> Trip {
+  claim is_trip_for(today, leg, tolerance, result)
+
+  trains = matching.identify(today, leg, tolerance) catch mismatch {
+    return Trip { alone: Stretch { legs: [leg], train: :missing(mismatch) }, trains: [] }
   }
 
-  Stretch { legs: [leg], train }
+  Trip { alone: Stretch { legs: [leg], train: :found(trains[0]) }, trains }
 }
 
 spec fn is_through_ride(arriving: Match, leaving: Match, ride: Ride) -> Bool {
@@ -132,6 +250,20 @@ spec fn is_through_train(arriving: Match, leaving: Match, train: Match) -> Bool 
   every ride: Ride {
     rides_of(train).has(ride) == is_through_ride(arriving, leaving, ride)
   }
+}
+
+spec fn are_through_trains(arriving: [Match], leaving: [Match], trains: [Match]) -> Bool {
+  every train: Match {
+    trains.has(train) == any first in arriving {
+      any second in leaving { runs_on_as(first, second, train) }
+    }
+  }
+}
+
+fn through_trains(arriving: [Match], leaving: [Match]) -> List<Match> {
+  claim are_through_trains(arriving, leaving, result)
+
+  arriving.flat_map(first => leaving.filter_map(second => through_train(first, second)))
 }
 
 // The portions that make one trip and then the other, or none if the passenger has to change.
@@ -159,12 +291,56 @@ fn carried_on(first: Ride, leaving: Match) -> List<Ride> {
 // The same number isn't enough, since another portion may go elsewhere. Nor is the same station,
 // since a train may come round to it again.
 fn carries_on(first: Ride, second: Ride) -> Bool {
-  first.train.key == second.train.key
-    and first.portion?.key == second.portion?.key
-    and first.alight.call == second.board.call
+  first.is_on_portion_of(second) and first.alight.call == second.board.call
 }
 
-proof fn through_train_is_right(
+proof fn through_trains_are_right(
+  today: Timetable,
+  legs: [Leg],
+  next: Leg,
+  tolerance: Minutes,
+  choice: Choice,
+  arriving: [Match],
+  leaving: [Match],
+  trains: [Match],
+) {
+  require legs.size > 0 and are_all_trains_for(today, legs, tolerance, choice, arriving)
+  require are_all_trains_for(today, [next], tolerance, choice, leaving)
+  require are_through_trains(arriving, leaving, trains)
+  claim are_all_trains_for(today, legs + [next], tolerance, choice, trains)
+  claim every train in trains { is_train_for(today, legs + [next], tolerance, train) }
+
+  one_more_trip(today, legs, next, tolerance, choice)
+  prove every train: Match {
+    leaving.has(train) == can_take(today, next, tolerance, choice, train)
+  }
+
+  prove every train: Match {
+    arriving.has(train) == makes_trips(today, legs, tolerance, choice, train)
+  }
+
+  prove every train: Match {
+    if trains.has(train) { makes_trips(today, legs + [next], tolerance, choice, train) }
+  }
+
+  prove every train: Match {
+    if makes_trips(today, legs + [next], tolerance, choice, train) { trains.has(train) }
+  }
+
+  prove every first in arriving {
+    every second in leaving {
+      every train in trains {
+        if runs_on_as(first, second, train) {
+          goes_all_the_way(today, legs + [next], tolerance, train)
+        }
+      }
+    }
+  } by {
+    through_train_goes_all_the_way(today, legs, next, tolerance, first, second, train)
+  }
+}
+
+proof fn through_train_goes_all_the_way(
   today: Timetable,
   legs: [Leg],
   next: Leg,
@@ -173,34 +349,17 @@ proof fn through_train_is_right(
   leaving: Match,
   train: Match,
 ) {
-  require is_train_for(today, legs, tolerance, arriving)
-  require is_train_for(today, [next], tolerance, leaving)
-  require is_through_train(arriving, leaving, train)
-  claim is_train_for(today, legs + [next], tolerance, train)
+  require goes_all_the_way(today, legs, tolerance, arriving)
+  require goes_all_the_way(today, [next], tolerance, leaving)
+  require runs_on_as(arriving, leaving, train)
+  claim goes_all_the_way(today, legs + [next], tolerance, train)
 
-  one_more_trip(today, legs, next, tolerance)
   matching.joined_rides_serve_whole_trip(
     today,
     matching.whole_trip(legs[0], legs[legs.size - 1]),
     next,
     tolerance,
   )
-
-  prove every ride: Ride {
-    rides_of(leaving).has(ride) == is_booked_ride(today, next, tolerance, ride)
-  }
-
-  prove every ride: Ride {
-    rides_of(arriving).has(ride) == makes_trips(today, legs, tolerance, ride)
-  }
-
-  prove every ride: Ride {
-    if rides_of(train).has(ride) { makes_trips(today, legs + [next], tolerance, ride) }
-  }
-
-  prove every ride: Ride {
-    if makes_trips(today, legs + [next], tolerance, ride) { rides_of(train).has(ride) }
-  }
 
   prove every ride in rides_of(train) { is_through_ride(arriving, leaving, ride) }
   prove is_through_ride(arriving, leaving, train.ride)
@@ -210,24 +369,18 @@ proof fn through_train_is_right(
   }
 }
 
-proof fn change_is_needed(today: Timetable, tolerance: Minutes, last: Stretch, next: Stretch) {
-  require is_rightly_found(today, tolerance, last)
-  require is_rightly_found(today, tolerance, next) and next.legs.size == 1
-  require if last.train is :found(arriving) and next.train is :found(leaving) {
-    every ride: Ride { not is_through_ride(arriving, leaving, ride) }
-  }
-
-  claim has_to_change(today, tolerance, last.legs, next.legs[0])
-
-  one_more_trip(today, last.legs, next.legs[0], tolerance)
-}
-
-proof fn one_more_trip(today: Timetable, legs: [Leg], next: Leg, tolerance: Minutes) {
+proof fn one_more_trip(
+  today: Timetable,
+  legs: [Leg],
+  next: Leg,
+  tolerance: Minutes,
+  choice: Choice,
+) {
   require legs.size > 0
-  claim every ride: Ride {
-    makes_trips(today, legs + [next], tolerance, ride) == any first: Ride {
-      makes_trips(today, legs, tolerance, first) and any second: Ride {
-        is_booked_ride(today, next, tolerance, second) and matching.joins(first, second, ride)
+  claim every train: Match {
+    makes_trips(today, legs + [next], tolerance, choice, train) == any arriving: Match {
+      makes_trips(today, legs, tolerance, choice, arriving) and any leaving: Match {
+        can_take(today, next, tolerance, choice, leaving) and runs_on_as(arriving, leaving, train)
       }
     }
   }

@@ -4,7 +4,9 @@ import ./wording
 // The stations and the train of each stretch of `three_trips`.
 fn stretches_on(trains: Str) -> List<Text> {
   :journey(journey) = bookings_of(three_trips)[0].details else panic("the booking is readable")
-  find_longest(timetable_of(trains), journey.legs, 10).map(stretch => {
+  longest = find_longest(timetable_of(trains), journey.legs, 10)
+  expect longest.furthest == longest.first_named
+  longest.furthest.map(stretch => {
     way = stretch.legs[0].from.text + stretch.legs.map(leg => leg.to.text).join("")
     match stretch.train {
       :found(train) => "{way} {wording.portions(train)}"
@@ -50,4 +52,9 @@ test "nobody stays on across a trip whose train is missing" {
   expect stretches_on(through.replace("09:35", each("09:46", ""))) == ["AB 7", "BC missing", "CD 7"]
   expect stretches_on(through.replace("09:35,1,", "09:35,1,cancelled"))
     == ["AB missing", "BC missing", "CD 7"]
+}
+
+test "of two equally near laps the earlier is taken, even if the later runs through" {
+  laps = "7,,A,,09:00,1,\n7,,B,09:28,09:29,1,\n7,,X,09:30,09:31,1,\n7,,B,09:32,09:35,1,\n"
+  expect stretches_on(laps + calling("7,", "CD")) == ["AB 7", "BCD 7"]
 }
