@@ -1663,3 +1663,57 @@ test "an accepted offer is moved to a portion that runs through, but only if tha
     expect railway.run(accepted).stdout.contains("Board {boarding}. Leaves 09:00")
   })
 }
+
+test "notes with another separator on each line don't get the bookings refused" with scenarios {
+  booked = """
+    booking,passenger,phone,date,step_free,extra_minutes,meet,from,departs,to,arrives,train,notes
+    B301,Ann Lee,07700 900301,2027-01-07,yes,0,08:45,Avonford,09:10,Carrick,10:05,1A10,"Wheelchair; needs ramp
+    Two bags, a coat; one heavy"
+    B302,Bo Sandhu,07700 900302,2027-01-07,no,0,08:50,Avonford,09:10,Carrick,10:05,1A10,"Blind; has a dog
+    Deaf; please text"
+    """
+  trains = """
+    train;portion;station;arrives;departs;platform;status
+    1A10;;Avonford;;09:10;1;
+    1A10;;Carrick;10:05;;2;
+    """
+  walks = """
+    station\tfrom\tto\tminutes\tway\tstatus
+    Avonford\tentrance\t1\t1\tlevel\t
+    Carrick\tentrance\t2\t2\tramp\t
+    """
+  stdout = """
+    MEETING SHEET for 2027-01-07
+
+    Avonford
+      08:45  Entrance: B301 Ann Lee (step-free)
+             Go to platform 1 for 09:07 (1 min): on the level to platform 1.
+      08:50  Entrance: B302 Bo Sandhu
+             Go to platform 1 for 09:07 (1 min): on the level to platform 1.
+      09:07  Platform 1: B301 Ann Lee (step-free)
+             Board 1A10 to Carrick. Leaves 09:10, arrives 10:05.
+      09:07  Platform 1: B302 Bo Sandhu
+             Board 1A10 to Carrick. Leaves 09:10, arrives 10:05.
+
+    Carrick
+      10:05  Platform 2: B301 Ann Lee (step-free)
+             Help off 1A10.
+             Go to the entrance (2 min): by ramp to entrance.
+      10:05  Platform 2: B302 Bo Sandhu
+             Help off 1A10.
+             Go to the entrance (2 min): by ramp to entrance.
+
+    CALL LIST for 2027-01-07
+
+    Nobody to call.
+
+    2 bookings: 2 to meet, 0 to call.
+
+    """
+  with_example(() => {
+    write_file("bookings", booked.replace(";", each(";", "\t", "|")))
+    write_file("timetable", trains)
+    write_file("walks", walks)
+    expect run_command(arguments) == CommandResult { exit_code: 0, stdout }
+  })
+}
