@@ -82,7 +82,9 @@ Bookings
   have the separators to be a whole row. So it does at a quoted cell whose first line has the
   separators to end a whole row, and whose last has them to start another, counting any other cell of
   several lines as one cell. The message gives the line where the row starts.
-- That goes for the header too. If nothing comes after it, a whole row is just the needed columns.
+- That goes for the header too. If nothing comes after it, a whole row is taken to end one cell after
+  the last needed column.
+- A file's separator is the one that finds the most of the needed columns in its header.
 - The meeting at the entrance never moves, since the passenger hasn't been told of a change. If it's
   now too late for the train, they're called.
 

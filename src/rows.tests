@@ -199,3 +199,7 @@ test "a header that isn't valid CSV is refused as that, and not for a missing co
   header = each("a{own}b{own}x{other}\"y\"", "\"x\"{other}y{own}a{own}b")
   expect refusal_of("{header}\n") is some(message) and message.contains("quote")
 }
+
+test "a file with no rows may have a heading of several lines" {
+  expect all_rows(each("a,\"x\ny\",b,c\n", "a,b,\"x\ny\",c\n")).is_empty()
+}
