@@ -113,3 +113,64 @@ test "the reasons don't depend on the order of the trains" {
   )
   expect reasons(one + other) == reasons(other + one)
 }
+
+// What has become of 1A10, and the sentence about it. Each is too far out for it to be accepted.
+const fates: List<(Text, Text)> = [
+  ("1A10,,A,,09:01,1,\n1A10,,B,09:30,,1,\n", "1A10 leaves at 09:01, but doesn't go on to C."),
+  (
+    "1A10,,A,,09:01,1,\n1A10,,C,10:30,,1,cancelled\n",
+    "1A10 leaves at 09:01, but doesn't go on to C.",
+  ),
+  ("1a10,,B,,09:30,1,\n1a10,,C,10:10,,1,\n", "1a10 arrives at 10:10, but doesn't come from A."),
+  (
+    "1A10,front,A,,09:00,1,\n1A10,rear,C,10:00,,1,\n",
+    "1A10 picks up in its front portion, but sets down from its rear portion.",
+  ),
+  ("1A10,,A,,09:10,1,\n1A10,,C,10:11,,1,\n", "1A10 now leaves at 09:10 and arrives at 10:11."),
+  ("1A10,,A,,08:30,1,\n1A10,,C,09:50,,1,\n", "1A10 now leaves at 08:30 and arrives at 09:50."),
+  (
+    "1A10,a,A,,09:00,1,\n1A10,a,C,10:50,,1,\n1A10,b,A,,09:00,1,\n1A10,b,C,10:40,,1,\n"
+      + "1A10,c,A,,09:11,1,\n1A10,c,C,10:11,,1,\n",
+    "1A10 now leaves at 09:00 and arrives at 10:40.",
+  ),
+  ("1A10,,A,,09:11,1,\n1A10,,C,10:11,,1,\n", ""),
+  ("1A10,,A,,09:00,1,cancelled\n1A10,,C,10:30,,1,cancelled\n", ""),
+  ("", ""),
+]
+
+test "whatever the other trains do, the booked number's fate comes second, and no other is blamed" {
+  (booked, sentence) = each(fates)
+  (neighbors, opening) = each(
+    ("", "NO TRAIN: "),
+    (direct("7", "09:02", "10:02", "cancelled"), "CANCELLED: 7 "),
+    (direct("7", "09:02", "10:02", "cancelled") + direct("8", "09:05", "10:05"), "CANCELLED: 7 "),
+    (direct("7", "08:58", "09:58") + direct("8", "09:02", "10:02"), "WHICH TRAIN? 7 "),
+  )
+  shortened = each("", "0B20,,A,,09:00,1,\n0B20,,B,09:30,,1,\n")
+  said = reasons(booked + neighbors + shortened + "9,,A,,15:00,1,\n9,,X,15:30,,1,\n6,,C,16:00,,1,")
+  expect said.starts_with(opening)
+
+  expected = if sentence == "" and neighbors == "" and shortened != "" {
+    "0B20 leaves at 09:00, but doesn't go on to C."
+  } else {
+    sentence
+  }
+
+  rest = said.cut('.').1 else panic("a reason has a full stop")
+  expect rest.cut_text(" The nearest direct").0.trim_suffix(" There's no direct train.").trim()
+    == expected
+}
+
+test "nothing is added to a reason that names the booked number" {
+  part = "1A10,front,A,,09:00,1,\n1A10,front,B,09:30,,1,\n"
+  expect reasons(part + "1A10,rear,A,,09:00,1,\n1A10,rear,C,10:00,,2,cancelled")
+    == "CANCELLED: 1A10 (rear portion) (09:00 to 10:00) no longer runs from A to C. There's no direct train."
+  expect reasons(direct("1A10", "08:58", "09:58") + direct(each("0", "8"), "09:02", "10:02"))
+    .ends_with("fit equally well from A to C.")
+}
+
+test "the booked number is mentioned if it's the third of the trains that tie" {
+  trains =
+    direct("0", "08:58", "09:58") + direct("1", "09:02", "10:02") + direct("1A10", "09:00", "10:04")
+  expect reasons(trains).ends_with("from A to C. 1A10 now leaves at 09:00 and arrives at 10:04.")
+}
