@@ -135,8 +135,12 @@ Output
 - NO ENTRANCE is given for each end of the journey that it affects, where NO ROUTE would be, whether
   or not the stop has a platform. It spells the station as the booking does. A meeting that would be
   too late even with no walk is reported after it.
-- When a train can't be found, the call list says what happened to the booked number if that's still
-  at either stop at about the booked time. It never blames a train that makes the trip at another.
+- NO TRAIN goes on to say what happened to the booked number, if that still runs at either stop at
+  about the booked time. So do CANCELLED, and WHICH TRAIN? about two equal trains, if they name only
+  other numbers. Only NO TRAIN may speak of another train instead.
+- If the booked number still makes the trip, within the tolerance at one end or both, that sentence
+  gives its nearest such trip, with no portion. A number that makes the trip, at whatever time, is
+  never called shortened or divided.
 - The nearest direct train that the call list names is a lead for staff, and hasn't been checked.
   With `--offers`, nothing is said about it, or about there being none.
 

@@ -99,15 +99,12 @@ fn describe_mismatch(day: Day, leg: Leg, mismatch: Mismatch, with_lead: Bool) ->
     ""
   }
 
+  why = if clue_for(day, leg, mismatch) is some(clue) { " {describe_clue(leg, clue)}" } else { "" }
   match mismatch {
-    :no_train => {
-      clue = diagnosis.find_clue(day.timetable, leg, day.allowances.tolerance)
-      why = if clue is some(found) { " {describe_clue(leg, found)}" } else { "" }
-      "NO TRAIN: nothing runs {trip} at about the booked times.{why}{lead}"
-    }
-    :cancelled(ride) => "CANCELLED: {with_times(ride)} no longer runs {trip}.{lead}"
+    :no_train => "NO TRAIN: nothing runs {trip} at about the booked times.{why}{lead}"
+    :cancelled(ride) => "CANCELLED: {with_times(ride)} no longer runs {trip}.{why}{lead}"
     :ambiguous(one, other) => {
-      "WHICH TRAIN? {with_times(one)} and {with_times(other)} fit equally well {trip}."
+      "WHICH TRAIN? {with_times(one)} and {with_times(other)} fit equally well {trip}.{why}"
     }
     :doubtful(ride, booked) => {
       doubt = "{booked} is still listed nearer to the booked time at one of those stations"
@@ -116,9 +113,25 @@ fn describe_mismatch(day: Day, leg: Leg, mismatch: Mismatch, with_lead: Bool) ->
   }
 }
 
+// A reason that names only other trains goes on to say what happened to the booked one.
+fn clue_for(day: Day, leg: Leg, mismatch: Mismatch) -> Clue? {
+  named: List<Ride> = match mismatch {
+    :no_train => return diagnosis.find_clue(day.timetable, leg, day.allowances.tolerance)
+    :doubtful(_, _) => return none
+    :cancelled(ride) => [ride]
+    :ambiguous(one, other) => [one, other]
+  }
+
+  if named.any(ride => ride.train.key == leg.train?.key) { return none }
+  diagnosis.find_booked_clue(day.timetable, leg, day.allowances.tolerance)
+}
+
 fn describe_clue(leg: Leg, clue: Clue) -> Text {
   match clue {
     :unknown_station(station) => "The timetable has no station called {station}."
+    :retimed(ride) => {
+      "{ride.train} now leaves at {clock.format(ride.board.time)} and arrives at {clock.format(ride.alight.time)}."
+    }
     :divided(train, picks_up, sets_down) => {
       "{train} picks up in its {picks_up} portion, but sets down from its {sets_down} portion."
     }

@@ -8,6 +8,7 @@ import ./timetable { Portion, Timetable }
 
 pub type Clue =
   | unknown_station(Name)
+  | retimed(Ride)  // The booked number still makes the trip.
   | divided(train: Name, picks_up: Name, sets_down: Name)
   | misses_destination(train: Name, departs: Time)
   | misses_origin(train: Name, arrives: Time)
@@ -26,6 +27,14 @@ pub fn find_clue(today: Timetable, leg: Leg, tolerance: Minutes) -> Clue? {
 
   // A train that makes the trip at other times has been retimed, and not divided or shortened.
   direct = matching.direct_rides(today, leg).filter(ride => not ride.is_cancelled)
+  retimed = direct.filter(ride => {
+    ride.train.key == leg.train?.key
+      and (matching.is_near(ride.board.time, leg.departs, tolerance)
+        or matching.is_near(ride.alight.time, leg.arrives, tolerance))
+  })
+
+  if retimed.min_by(ride => ride.rank(leg)) is some(ride) { return :retimed(ride) }
+
   var leaving = sightings(today, leg.from, :departure, leg.departs, tolerance)
   var arriving = sightings(today, leg.to, :arrival, leg.arrives, tolerance)
   leaving.retain(seen => not seen.is_among(direct))
@@ -57,6 +66,20 @@ pub fn find_clue(today: Timetable, leg: Leg, tolerance: Minutes) -> Clue? {
   }
 
   if today.calls_at(leg.to).is_empty() { :unknown_station(leg.to) } else { none }
+}
+
+// The clue, but only if it's about the booked number.
+pub fn find_booked_clue(today: Timetable, leg: Leg, tolerance: Minutes) -> Clue? {
+  booked = try leg.train
+  clue = try find_clue(today, leg, tolerance)
+  is_booked = match clue {
+    :unknown_station(_) => false
+    :retimed(_) => true
+    :divided(train, _, _) | :misses_destination(train, _) | :misses_origin(train, _) =>
+      train.key == booked.key
+  }
+
+  if is_booked { clue } else { none }
 }
 
 // The running train between the leg's stations that's nearest to the booked times, however far.

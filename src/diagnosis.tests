@@ -30,7 +30,7 @@ fn Run.is_near(self) -> Bool {
 
 fn blamed(clue: Clue?) -> Text? {
   match try clue {
-    :unknown_station(_) => none
+    :unknown_station(_) | :retimed(_) => none
     :divided(train, _, _) | :misses_destination(train, _) | :misses_origin(train, _) => train.text
   }
 }
