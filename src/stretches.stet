@@ -315,18 +315,6 @@ proof fn through_trains_are_right(
     leaving.has(train) == can_take(today, next, tolerance, choice, train)
   }
 
-  prove every train: Match {
-    arriving.has(train) == makes_trips(today, legs, tolerance, choice, train)
-  }
-
-  prove every train: Match {
-    if trains.has(train) { makes_trips(today, legs + [next], tolerance, choice, train) }
-  }
-
-  prove every train: Match {
-    if makes_trips(today, legs + [next], tolerance, choice, train) { trains.has(train) }
-  }
-
   prove every first in arriving {
     every second in leaving {
       every train in trains {
@@ -362,11 +350,7 @@ proof fn through_train_goes_all_the_way(
   )
 
   prove every ride in rides_of(train) { is_through_ride(arriving, leaving, ride) }
-  prove is_through_ride(arriving, leaving, train.ride)
   prove every ride in rides_of(leaving) { matching.serves(today, next, tolerance, ride) }
-  prove every ride in rides_of(train) {
-    matching.serves(today, matching.whole_trip(legs[0], next), tolerance, ride)
-  }
 }
 
 proof fn one_more_trip(
