@@ -1,10 +1,9 @@
 # Notes
 
 ## Open questions
-- **Should a passenger stay on if the two trips have one number, but are in different portions?**
-  They don't. The ticket goes by the number, but if only the front portion makes the first trip and
-  only the rear makes the second, keeping their seat would take them to the wrong place, against
-  rule 1. So that's still a change: they're met, or called if it doesn't work.
+- **Should a call say that the booked number is cancelled too, if it names another cancelled train
+  that's nearer?** It doesn't. The added sentence is whatever NO TRAIN would say, and that only
+  speaks of stops that are running. The passenger is still called.
 
 ## Rules that must always hold
 1. I'm only put on a train if the same portion of it picks me up at my first stop and later sets me
@@ -70,6 +69,21 @@ Decided by the owner
 - A journey that's on time isn't shown just because OFFER is late. If a direct train is 12 minutes
   late, and a journey with a change is on time, OFFER is the direct train. The other is only an
   EARLIER OFFER if its meeting is before the agreed one.
+- Moving between two portions is a change, even if they have one number. It's made at the last booked
+  station that can be reached without it, even if an earlier one would be easier.
+- Of two portions that fit equally well and go equally far, the first by number and then by name is
+  taken, even if only the other has a usable platform. The other isn't offered either.
+- If the stop at a booked change is cancelled, the passenger is called, even if the train runs through.
+- A stop with no departure, then cancelled stops with arrival times, then a running stop with one,
+  isn't a cut.
+- A return under one reference gets no warning, and the passenger stays on if one train makes it.
+- The booked number only casts doubt by its departures from the first stop and its arrivals at the
+  second. If it's cancelled, it doesn't count against a running train that's at least as near.
+- A destination that the timetable spells differently may be reported as a shortened train.
+- A file that's cut short is read as it stands, if what's left is valid.
+- A closure with the wrong `way` closes nothing. Open walks under a misspelled station are accepted,
+  and don't count for the real one.
+- A cancelled stop with both times blank stops the run. So does a line with nothing but spaces.
 
 Bookings
 - A booking for another day, or with a mistake in a cell, goes on the call list as not checked. So
@@ -94,8 +108,7 @@ Trains
   number never make a tie. Of two equally near laps of one portion, the earlier is taken, even if
   the later runs through.
 - Of the equally near portions that nothing counts against, each boarding is on the one that makes
-  the most booked trips in a row. Of those, the first by number and then by name is taken, even if
-  another has a better platform. Another portion is named with it only if they count as one train
+  the most booked trips in a row. Another portion is named with it only if they count as one train
   for each of those trips.
 - If that journey doesn't work, each trip is tried on its first portion by number and name, staying
   on where that can be done. If that doesn't work either, the call has the first journey's reasons.
@@ -110,8 +123,6 @@ Trains
   file and in time, though it may be cancelled. So a stop is cancelled by changing its row.
 - A passenger is called if a stop where they get on or off has no platform. That includes the stops
   on either side of a booked train that can't be found.
-- If a passenger has to move to another portion, they change at the last booked station that they can
-  reach without doing so, even if an earlier one would be easier.
 - The order of the trains and portions in the timetable makes no difference to what's printed.
 
 Walks

@@ -1,5 +1,8 @@
 # Reviews
 
+The four bugs below have been mended, and so has the first review's point about `TBC`. The owner
+decided that the other points stand as built. NOTES.md and README.md say what holds today.
+
 ## 2027-01-07, at 32b0fb6
 
 One bug was found.
