@@ -78,7 +78,7 @@ Decided by the owner
   isn't a cut.
 - A return under one reference gets no warning, and the passenger stays on if one train makes it.
 - The booked number only casts doubt by its departures from the first stop and its arrivals at the
-  second. If it's cancelled, it doesn't count against a running train that's at least as near.
+  second. If it's cancelled, it doesn't count against a running train that's as near at both.
 - A destination that the timetable spells differently may be reported as a shortened train.
 - A file that's cut short is read as it stands, if what's left is valid.
 - A closure with the wrong `way` closes nothing. Open walks under a misspelled station are accepted,
