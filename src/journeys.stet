@@ -117,7 +117,7 @@ spec fn stage_works(day: Day, journey: Journey, stages: [Stage], at: Int) -> Boo
     }
 }
 
-// Rules 1 to 3 and 12 of NOTES.md, for every train and every walk of a journey.
+// Rules 1 to 3 of NOTES.md, for every train and every walk of a journey.
 pub spec fn works(day: Day, journey: Journey, itinerary: Itinerary) -> Bool {
   stages = itinerary.stages
   journey.date == day.date
@@ -210,7 +210,7 @@ pub fn check_journey(day: Day, journey: Journey) -> Verdict {
 
   claim lets_passenger_stay_on(day, journey, result)
 
-  // Rule 15 of NOTES.md.
+  // Rule 8 of NOTES.md: a portion that goes further never turns a working journey into a call.
   claim if stretches.find_longest(
     day.timetable, journey.legs, day.allowances.tolerance,
   ) returns longest {

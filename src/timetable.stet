@@ -4,7 +4,7 @@ import ./clock { Time }
 import ./names { Name }
 import ./rows { Row }
 
-// Rule 14 of NOTES.md. Every ride and meeting takes its platform from a call, and keeps this type.
+// Rule 13 of NOTES.md. Every ride and meeting takes its platform from a call, and keeps this type.
 pub type PlatformName = Name where not is_placeholder(it)
 
 // What a timetable says of a platform that isn't known yet.
