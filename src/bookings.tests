@@ -1,15 +1,11 @@
-fn with_rows(lines: Str) -> List<Booking> {
-  parse(
-    "booking,passenger,phone,date,step_free,extra_minutes,meet,from,departs,to,arrives,train\n{lines}"
-  )
-}
+import ./examples { bookings_of }
 
 const first_row = "B1,Ann,0123,2027-01-07,yes,5,08:40,A,09:00,B,09:30,1A10"
 
 test "a booking's rows are its trains, wherever they are in the file" {
   later_row =
     each("b1,,,,,,,b,09:45,C,24:10,", "B1,Ann,0123,2027-01-07,YES,5,08:40,B,09:45,C,24:10,")
-  found = with_rows("{first_row}\nB2,Bo,,2027-01-07,no,0,10:00,C,10:20,A,11:00,\n{later_row}")
+  found = bookings_of("{first_row}\nB2,Bo,,2027-01-07,no,0,10:00,C,10:20,A,11:00,\n{later_row}")
   expect found.map(booking => "{booking.reference} {booking.passenger} {booking.phone}")
     == ["B1 Ann 0123", "B2 Bo "]
 
@@ -21,7 +17,7 @@ test "a booking's rows are its trains, wherever they are in the file" {
 }
 
 test "rows that write one meeting time in two ways agree" {
-  expect with_rows("{first_row}\nB1,,,,,,8:40,B,09:45,C,10:10,")[0].details is :journey(_)
+  expect bookings_of("{first_row}\nB1,,,,,,8:40,B,09:45,C,10:10,")[0].details is :journey(_)
 }
 
 // Ways to write a cell on a later row, each with whether it means what `first_row` does.
@@ -29,7 +25,7 @@ test "a later row agrees just when its needs and meeting mean the same" {
   (step_free, same_access) = each(("", true), ("YES", true), ("no", false), ("y", false))
   (extra, same_extra) = each(("", true), ("05", true), ("+5", true), ("50", false), ("x", false))
   (meet, same_meet) = each(("", true), ("8:40", true), ("08:04", false), ("840", false))
-  found = with_rows("{first_row}\nB1,,,,{step_free},{extra},{meet},B,09:45,C,10:10,")
+  found = bookings_of("{first_row}\nB1,,,,{step_free},{extra},{meet},B,09:45,C,10:10,")
   expect (found[0].details is :journey(_)) == (same_access and same_extra and same_meet)
 }
 
@@ -42,19 +38,19 @@ test "a booking with a bad cell is kept, with who to call" {
     "B1,Ann,0123,2027-01-07,yes,5,08:40,A,09:00,a,09:30,",
     "B1,Ann,0123,2027-01-07,yes,5,23:30,A,23:50,B,00:10,",
   )
-  found = with_rows(row)
+  found = bookings_of(row)
   expect found.size == 1 and found[0].phone == "0123"
   expect found[0].details is :unreadable(BadRow { line: 2, .. })
 }
 
 test "a meeting after midnight isn't put at the start of the day" {
-  expect with_rows("B1,Ann,0123,2027-01-07,yes,5,00:05,A,24:30,B,25:00,")[0].details
+  expect bookings_of("B1,Ann,0123,2027-01-07,yes,5,00:05,A,24:30,B,25:00,")[0].details
     is :unreadable(BadRow { line: 2, .. })
 }
 
 test "a meeting can be up to half a day early, and no more" {
-  expect with_rows("B1,Ann,0123,2027-01-07,yes,5,9:01,A,21:00,B,22:00,")[0].details is :journey(_)
-  expect with_rows("B1,Ann,0123,2027-01-07,yes,5,9:00,A,21:00,B,22:00,")[0].details
+  expect bookings_of("B1,Ann,0123,2027-01-07,yes,5,9:01,A,21:00,B,22:00,")[0].details is :journey(_)
+  expect bookings_of("B1,Ann,0123,2027-01-07,yes,5,9:00,A,21:00,B,22:00,")[0].details
     is :unreadable(_)
 }
 
@@ -70,35 +66,36 @@ test "rows that don't make one journey are unreadable" {
     "B1,,,,,,,X,09:45,C,10:10,",
     "B1,,,,,,,B,09:29,C,10:10,",
   )
-  found = with_rows("{first_row}\n{later_row}")
+  found = bookings_of("{first_row}\n{later_row}")
   expect found.size == 1 and found[0].details is :unreadable(BadRow { line: 3, .. })
 }
 
 test "an unreadable booking has a name and a phone number from any of its rows" {
-  found = with_rows("B1,,,,,,,B,09:45,C,10:10,\n{first_row}")
+  found = bookings_of("B1,,,,,,,B,09:45,C,10:10,\n{first_row}")
   expect found.size == 1 and found[0].details is :unreadable(_)
   expect (found[0].passenger, found[0].phone) == ("Ann", "0123")
 }
 
 test "two passengers who were given one reference are both named" {
-  found =
-    with_rows("{first_row.replace("0123", "")}\nB1,Bo,0456,2027-01-07,no,0,10:40,X,11:00,Y,12:00,")
+  found = bookings_of(
+    "{first_row.replace("0123", "")}\nB1,Bo,0456,2027-01-07,no,0,10:40,X,11:00,Y,12:00,"
+  )
   expect found.size == 1 and found[0].details is :unreadable(_)
   expect (found[0].passenger, found[0].phone) == ("Ann / Bo", "0456")
 }
 
 test "a trip or a change that's booked to take no time isn't a mistake" {
-  expect with_rows("{first_row}\nB1,,,,,,,B,09:30,C,09:30,")[0].details is :journey(_)
+  expect bookings_of("{first_row}\nB1,,,,,,,B,09:30,C,09:30,")[0].details is :journey(_)
 }
 
 test "ditto marks don't swallow a booking" {
   lines =
     ["B2", "B3"].map(reference => "{reference},\",0123,2027-01-07,no,0,08:40,A,09:00,B,09:30,")
-  expect with_rows("{first_row}\n{lines.join("\n")}") fails BadRow { line: 3, .. }
+  expect bookings_of("{first_row}\n{lines.join("\n")}") fails BadRow { line: 3, .. }
 }
 
 test "a row with no reference fails the file" {
-  expect with_rows("{first_row}\n,,,,,,,B,09:45,C,10:10,") fails BadRow {
+  expect bookings_of("{first_row}\n,,,,,,,B,09:45,C,10:10,") fails BadRow {
     line: 3,
     message: "booking is blank",
   }
@@ -119,7 +116,7 @@ test "a booking has each name and phone number in its rows once, and no others" 
     "B{contact.reference},{who},2027-01-07,no,0,08:40,A,09:00,B,09:30,"
   })
 
-  for booking in with_rows(lines.join("\n")) {
+  for booking in bookings_of(lines.join("\n")) {
     own = contacts.filter(contact => booking.reference.text == "B{contact.reference}")
     for person in 0..3 {
       expect booking.passenger.count("name{person}") == min(own.count(one => one.name == person), 1)

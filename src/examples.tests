@@ -9,17 +9,18 @@ import ./timetable { Timetable }
 
 pub fn time_of(text: Str) -> Time { clock.parse(text) else panic("not a time") }
 
-pub fn timetable_of(lines: Str) -> Timetable {
-  timetable.parse("train,portion,station,arrives,departs,platform,status\n{lines}")
-}
+pub const bookings_header =
+  "booking,passenger,phone,date,step_free,extra_minutes,meet,from,departs,to,arrives,train\n"
+
+pub const timetable_header = "train,portion,station,arrives,departs,platform,status\n"
+pub const walks_header = "station,from,to,minutes,way,status\n"
+
+pub fn bookings_of(lines: Str) -> List<Booking> { bookings.parse(bookings_header + lines) }
+
+pub fn timetable_of(lines: Str) -> Timetable { timetable.parse(timetable_header + lines) }
 
 pub fn stations_of(lines: Str, timetable_lines: Str = "") -> Stations {
-  stations.parse("station,from,to,minutes,way,status\n{lines}", timetable_of(timetable_lines))
-}
-
-pub fn bookings_of(lines: Str) -> List<Booking> {
-  header = "booking,passenger,phone,date,step_free,extra_minutes,meet,from,departs,to,arrives,train"
-  bookings.parse("{header}\n{lines}")
+  stations.parse(walks_header + lines, timetable_of(timetable_lines))
 }
 
 pub fn day_of(timetable_lines: Str, walk_lines: Str) -> Day {

@@ -1,12 +1,9 @@
+import ./examples { timetable_of }
 import ./rows { BadRow }
-
-fn with_rows(lines: Str) -> Timetable {
-  parse("train,portion,station,arrives,departs,platform,status\n{lines}")
-}
 
 fn runs(lines: Str) -> List<Text> {
   var found = List<Text>()
-  for portion in with_rows(lines).portions {
+  for portion in timetable_of(lines).portions {
     var start = 0
     while start < portion.calls.size {
       end = portion.end_of_run(start)
@@ -30,7 +27,7 @@ test "each portion has its own run, even if the rows are mixed" {
     """
   expect runs(lines) == ["1:AB", "1:AC", "2:AB"]
 
-  timetable = with_rows(lines)
+  timetable = timetable_of(lines)
   calls = timetable.calls_at(Name("b")).map(position => timetable.call(position))
   expect calls.map(call => call.is_cancelled) == [false, true]
   expect calls[1].arrives == 1450 and calls[1].departs is none and calls[1].platform is none
@@ -63,7 +60,7 @@ test "a platform is blank just if it's marked as not yet known, or has no letter
     })
     .join("")
 
-  timetable = with_rows("1,,A,,09:00,{cell},{each("", "cancelled")}")
+  timetable = timetable_of("1,,A,,09:00,{cell},{each("", "cancelled")}")
   expect timetable.portions[0].calls[0].platform?.text == if is_blank { none } else { some(cell) }
   expect timetable.has_platform(Name("A"), Name(cell)) == not is_blank
 }
@@ -104,28 +101,28 @@ test "refuses a timetable that can't be right" {
     ",,B,23:59,,1,",
     "1,,B,23:59,,1,canceled?",
   )
-  expect with_rows("1,,A,,23:50,1,\n{second_row}") fails BadRow { line: 3, .. }
+  expect timetable_of("1,,A,,23:50,1,\n{second_row}") fails BadRow { line: 3, .. }
 }
 
 test "refuses a second row for the same stop" {
   second_row = each("1,,A,,09:00,2,", "1,,a,,09:00,1,cancelled")
-  expect with_rows("1,,A,,09:00,1,\n{second_row}") fails BadRow { line: 3, .. }
+  expect timetable_of("1,,A,,09:00,1,\n{second_row}") fails BadRow { line: 3, .. }
 }
 
 test "times can't go backwards across a cut, as when a train is listed twice" {
   first_run = "T2,,A,,09:00,1,\nT2,,C,10:00,,1,"
-  expect with_rows("{first_run}\nT2,,A,,09:00,4,\nT2,,C,10:00,,1,") fails BadRow {
+  expect timetable_of("{first_run}\nT2,,A,,09:00,4,\nT2,,C,10:00,,1,") fails BadRow {
     line: 4,
     message: backwards,
   }
 
-  expect with_rows("{first_run}\nT2,,D,,09:59,1,") fails BadRow { line: 4, message: backwards }
+  expect timetable_of("{first_run}\nT2,,D,,09:59,1,") fails BadRow { line: 4, message: backwards }
   expect runs("{first_run}\nT2,,D,,10:00,1,") == ["T2:AC", "T2:D"]
 }
 
 test "a cut that ends at a cancelled stop doesn't hide the rows above it" {
   start = "T2,,A,,09:00,1,\nT2,,C,10:00,,1,\nT2,,D,,10:10,1,cancelled"
-  expect with_rows("{start}\n{each("T2,,E,09:30,,1,", "T2,,C,10:05,,1,")}") fails BadRow {
+  expect timetable_of("{start}\n{each("T2,,E,09:30,,1,", "T2,,C,10:05,,1,")}") fails BadRow {
     line: 5,
     ..,
   }
@@ -136,21 +133,21 @@ const a_to_c = "T2,,A,,09:00,1,\nT2,,B,09:30,09:31,1,\nT2,,C,10:00,,1,"
 test "refuses a stop that's listed again as cancelled, whatever times that row has kept" {
   cancelled =
     each("B,09:30,09:31,1", "b,09:25,09:26,", "B,09:35,09:36,1", "B,,09:31,1", "A,,09:00,1")
-  expect with_rows("{a_to_c}\nT2,,{cancelled},cancelled") fails BadRow { line: 5, .. }
-  expect with_rows("{a_to_c}\nT3,,A,,11:00,1,\nT2,,B,09:30,09:31,1,cancelled") fails BadRow {
+  expect timetable_of("{a_to_c}\nT2,,{cancelled},cancelled") fails BadRow { line: 5, .. }
+  expect timetable_of("{a_to_c}\nT3,,A,,11:00,1,\nT2,,B,09:30,09:31,1,cancelled") fails BadRow {
     line: 6,
     message: "train T2 already has a row for this stop at B, but a stop is one row",
   }
 }
 
 test "refuses a stop that's listed as cancelled and again as running" {
-  expect with_rows("T2,,B,09:30,09:31,1,cancelled\n{a_to_c}") fails BadRow { line: 4, .. }
+  expect timetable_of("T2,,B,09:30,09:31,1,cancelled\n{a_to_c}") fails BadRow { line: 4, .. }
 }
 
 test "a cancelled stop isn't undone by a row a little later, if the train went nowhere between" {
   cancelled = "T2,,B,09:28,09:29,1,cancelled"
-  expect with_rows("{cancelled}\n{a_to_c}") fails BadRow { line: 4, .. }
-  expect with_rows("T2,,A,,09:00,1,\n{cancelled}\nT2,,B,09:30,09:31,1,") fails BadRow {
+  expect timetable_of("{cancelled}\n{a_to_c}") fails BadRow { line: 4, .. }
+  expect timetable_of("T2,,A,,09:00,1,\n{cancelled}\nT2,,B,09:30,09:31,1,") fails BadRow {
     line: 4,
     ..,
   }
@@ -158,7 +155,7 @@ test "a cancelled stop isn't undone by a row a little later, if the train went n
 
 test "refuses a stop that's listed twice, even if the train takes no time to get anywhere" {
   status = each("", "cancelled")
-  expect with_rows("1,,A,,09:00,1,\n1,,B,09:00,,1,\n1,,A,,09:00,4,{status}") fails BadRow {
+  expect timetable_of("1,,A,,09:00,1,\n1,,B,09:00,,1,\n1,,A,,09:00,4,{status}") fails BadRow {
     line: 4,
     ..,
   }
@@ -207,6 +204,6 @@ test "any of a train's stops can be cancelled by marking their rows" (hops: [Hop
     lines.add("1,,S{station},{clock.format(arrives)},{clock.format(time)},1,{status}\n")
   }
 
-  expect with_rows(lines).portions[0].calls.map(call => call.is_cancelled)
+  expect timetable_of(lines).portions[0].calls.map(call => call.is_cancelled)
     == hops.map(hop => hop.is_cancelled)[..]
 }
