@@ -81,7 +81,7 @@ fn report_error(exit_code: u8, message: Str) -> u8 {
   io.report(exit_code, "assist: {system.unquoted_line(message)}")
 }
 
-fn main() -> u8 {
+pub fn main() -> u8 {
   options = cli.read<Options>("assist") catch e { return cli.report(e) }
   has_calls = run(options) catch failure {
     return match failure {

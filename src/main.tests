@@ -1,30 +1,18 @@
-// These tests run the real main on a simulated machine, with the files in example/.
+// These tests run the real main on a simulated machine.
 import csv
 import printf
 import unicode
 import server/scenarios { CommandResult, run_command, start_command, write_file }
 import ./bookings { Leg }
+import ./end_to_end/command {
+  arguments, example_bookings, example_files, run_on, run_on_files, with_example,
+}
 import ./examples { time_of }
 import ./model_day { ModelDay }
 import ./model_offers { Railway }
 import ./names { Name }
 import ./stretches
 import ./wording
-
-const example_bookings: [u8] = embed "../example/bookings.csv"
-const example_timetable: [u8] = embed "../example/timetable.csv"
-const example_walks: [u8] = embed "../example/walks.csv"
-
-const arguments = "bookings timetable walks --date 2027-01-07"
-
-fn with_example(scene: fn()) {
-  scenarios.run(main, autostart: false, () => {
-    write_file("bookings", example_bookings)
-    write_file("timetable", example_timetable)
-    write_file("walks", example_walks)
-    scene()
-  })
-}
 
 fn totals(options: Str) -> Text {
   run_command("{arguments} {options}").stdout.lines().last() else panic("nothing was printed")
@@ -101,8 +89,7 @@ test "damaged input is refused, or else every booking is printed and counted" (
   position: u16,
   new_byte: u8?,
 ) with scenarios {
-  (name, original) =
-    each(("bookings", example_bookings), ("timetable", example_timetable), ("walks", example_walks))
+  (name, original) = each(example_files)
   var damaged = copy original
   index = Int(position) % damaged.size
   if new_byte is some(byte) { damaged[index] = byte } else { damaged.truncate(index) }
@@ -142,27 +129,20 @@ fn entries(sheet: Str) -> List<Text> {
 }
 
 test "prints just the meetings and calls that a plain model does" (day: ModelDay) with scenarios {
-  scenarios.run(main, autostart: false, () => {
-    write_file("bookings", day.bookings())
-    write_file("walks", day.walks())
-    results = day.timetables().map(trains => {
-      write_file("timetable", trains)
-      run_command("{arguments} {day.options()}")
-    })
+  results =
+    day.timetables().map(trains => run_on_files(day.bookings(), trains, day.walks(), day.options()))
+  expect results[0] == results[1]
 
-    expect results[0] == results[1]
+  (sheet, some(call_list)) =
+    results[0].stdout.cut_text("\nCALL LIST for ") else panic("there's no call list")
+  printed = entries(sheet)
+  expect printed.sorted() == day.expected_entries()
+  expect printed.map(entry => entry.first_bytes("A 09:00".size)).is_sorted()
 
-    (sheet, some(call_list)) =
-      results[0].stdout.cut_text("\nCALL LIST for ") else panic("there's no call list")
-    printed = entries(sheet)
-    expect printed.sorted() == day.expected_entries()
-    expect printed.map(entry => entry.first_bytes("A 09:00".size)).is_sorted()
-
-    calls = day.expected_calls()
-    expect titles(call_list).sorted() == calls
-    expect call_list.ends_with("3 bookings: {3 - calls.size} to meet, {calls.size} to call.\n")
-    expect results[0].exit_code == if calls.is_empty() { 0 } else { 1 }
-  })
+  calls = day.expected_calls()
+  expect titles(call_list).sorted() == calls
+  expect call_list.ends_with("3 bookings: {3 - calls.size} to meet, {calls.size} to call.\n")
+  expect results[0].exit_code == if calls.is_empty() { 0 } else { 1 }
 }
 
 test "a reader that goes away ends the tool with 141" with scenarios {
@@ -171,14 +151,6 @@ test "a reader that goes away ends the tool with 141" with scenarios {
     process.close_output()
     expect process.wait_for_exit(1m) == 141
   })
-}
-
-// Runs the command on these rows, each file's under the example's header.
-fn run_on(booking_rows: Str, train_rows: Str, walk_rows: Str, options: Str = "") -> CommandResult {
-  write_file("bookings", concat([example_bookings.cut('\n').0, "\n{booking_rows}"]))
-  write_file("timetable", concat([example_timetable.cut('\n').0, "\n{train_rows}"]))
-  write_file("walks", concat([example_walks.cut('\n').0, "\n{walk_rows}"]))
-  run_command("{arguments} {options}")
 }
 
 const ann = "B1,Ann Lee,07700 900101,2027-01-07,yes,0,08:45,Avonford,09:10,Carrick,10:05,1A10\n"
@@ -195,13 +167,11 @@ test "a closure with a misspelled place or station stops the run" with scenarios
     ("Avonford,footbridge,platform 3,2,lift,closed", `"platform 3" at Avonford`),
     ("Carick,entrance,2,2,ramp,closed", `"2" at Carick`),
   )
-  with_example(() => {
-    expect run_on(ann, to_carrick, "{walks}\n{closure}") == CommandResult {
-      exit_code: 2,
-      stderr: "assist: walks: line 5: this closure names {unknown}, "
-        + "which is in no other row and isn't a platform in the timetable\n",
-    }
-  })
+  expect run_on(ann, to_carrick, "{walks}\n{closure}") == CommandResult {
+    exit_code: 2,
+    stderr: "assist: walks: line 5: this closure names {unknown}, "
+      + "which is in no other row and isn't a platform in the timetable\n",
+  }
 }
 
 test "a closure can name a cancelled stop's platform, or another closure's place" with scenarios {
@@ -229,9 +199,7 @@ test "a closure can name a cancelled stop's platform, or another closure's place
     1 booking: 0 to meet, 1 to call.
 
     """
-  with_example(() => {
-    expect run_on(ann, trains, walks) == CommandResult { exit_code: 1, stdout }
-  })
+  expect run_on(ann, trains, walks) == CommandResult { exit_code: 1, stdout }
 }
 
 const bo = "B2,Bo Sandhu,07700 900102,2027-01-07,no,0,08:50,Avonford,09:10,Carrick,10:05,1A10\n"
@@ -264,9 +232,7 @@ test "only a step-free passenger is called if their station's walks have no entr
     2 bookings: 1 to meet, 1 to call.
 
     """
-  with_example(() => {
-    expect run_on(ann + bo, to_carrick, walks) == CommandResult { exit_code: 1, stdout }
-  })
+  expect run_on(ann + bo, to_carrick, walks) == CommandResult { exit_code: 1, stdout }
 }
 
 test "a missing entrance is reported at each end, among the other reasons" with scenarios {
@@ -295,9 +261,7 @@ test "a missing entrance is reported at each end, among the other reasons" with 
     1 booking: 0 to meet, 1 to call.
 
     """
-  with_example(() => {
-    expect run_on(booking, trains, walks) == CommandResult { exit_code: 1, stdout }
-  })
+  expect run_on(booking, trains, walks) == CommandResult { exit_code: 1, stdout }
 }
 
 test "no entrance is needed to change trains, or at a station with no walks" with scenarios {
@@ -339,9 +303,7 @@ test "no entrance is needed to change trains, or at a station with no walks" wit
     1 booking: 1 to meet, 0 to call.
 
     """
-  with_example(() => {
-    expect run_on(booking, trains, "Brayton,1,4,8,ramp,") == CommandResult { exit_code: 0, stdout }
-  })
+  expect run_on(booking, trains, "Brayton,1,4,8,ramp,") == CommandResult { exit_code: 0, stdout }
 }
 
 test "a bay is called a platform where trains use it, and a floor isn't" with scenarios {
@@ -378,18 +340,14 @@ test "a bay is called a platform where trains use it, and a floor isn't" with sc
     2 bookings: 1 to meet, 1 to call.
 
     """
-  with_example(() => {
-    expect run_on(ann + bo, to_carrick.replace("09:10,3", "09:10,Bay"), walks)
-      == CommandResult { exit_code: 1, stdout }
-  })
+  expect run_on(ann + bo, to_carrick.replace("09:10,3", "09:10,Bay"), walks)
+    == CommandResult { exit_code: 1, stdout }
 }
 
 test "a closure can't name a platform that's yet to be confirmed" with scenarios {
   trains = to_carrick.replace("10:05,,2", "10:05,,TBC")
-  with_example(() => {
-    expect run_on(ann, trains, "Carrick,entrance,TBC,2,lift,closed").stderr
-      .starts_with(`assist: walks: line 2: this closure names "TBC" at Carrick`)
-  })
+  expect run_on(ann, trains, "Carrick,entrance,TBC,2,lift,closed").stderr
+    .starts_with(`assist: walks: line 2: this closure names "TBC" at Carrick`)
 }
 
 // In the timetable, "-" counts as blank.
@@ -410,9 +368,7 @@ test "a place is called a platform just if it is one there, or is named like one
   )
   walks = "Carrick,2,{name},1,lift,\nCarrick,{name},entrance,1,lift,"
   called = if (is_platform and name != "-") or looks_like_one { "platform {name}" } else { name }
-  with_example(() => {
-    expect run_on(bo, to_carrick + stop, walks).stdout.contains("(2 min): by lift to {called},")
-  })
+  expect run_on(bo, to_carrick + stop, walks).stdout.contains("(2 min): by lift to {called},")
 }
 
 test "a missed connection and a shortened train get offers, and the sheet is unchanged"
@@ -494,9 +450,7 @@ test "a missed connection and a shortened train get offers, and the sheet is unc
     3 bookings: 1 to meet, 2 to call.
 
     """
-  with_example(() => {
-    expect run_on(booked, trains, walks, "--offers") == CommandResult { exit_code: 1, stdout }
-  })
+  expect run_on(booked, trains, walks, "--offers") == CommandResult { exit_code: 1, stdout }
 }
 
 test "a fourth train is only offered if four were booked, and some calls get no offer"
@@ -580,9 +534,7 @@ test "a fourth train is only offered if four were booked, and some calls get no 
     5 bookings: 0 to meet, 5 to call.
 
     """
-  with_example(() => {
-    expect run_on(booked, trains, walks, "--offers") == CommandResult { exit_code: 1, stdout }
-  })
+  expect run_on(booked, trains, walks, "--offers") == CommandResult { exit_code: 1, stdout }
 }
 
 test "each passenger's offer suits their own needs" with scenarios {
@@ -638,9 +590,7 @@ test "each passenger's offer suits their own needs" with scenarios {
     3 bookings: 0 to meet, 3 to call.
 
     """
-  with_example(() => {
-    expect run_on(booked, trains, walks, "--offers") == CommandResult { exit_code: 1, stdout }
-  })
+  expect run_on(booked, trains, walks, "--offers") == CommandResult { exit_code: 1, stdout }
 }
 
 test "an earlier offer can be the booked train, or the only offer, but not too much earlier"
@@ -692,9 +642,7 @@ test "an earlier offer can be the booked train, or the only offer, but not too m
     3 bookings: 0 to meet, 3 to call.
 
     """
-  with_example(() => {
-    expect run_on(booked, trains, walks, "--offers") == CommandResult { exit_code: 1, stdout }
-  })
+  expect run_on(booked, trains, walks, "--offers") == CommandResult { exit_code: 1, stdout }
 }
 
 test "a change counts as 15 minutes, and the latest meeting settles a tie" with scenarios {
@@ -746,9 +694,7 @@ test "a change counts as 15 minutes, and the latest meeting settles a tie" with 
     2 bookings: 0 to meet, 2 to call.
 
     """
-  with_example(() => {
-    expect run_on(booked, trains, walks, "--offers") == CommandResult { exit_code: 1, stdout }
-  })
+  expect run_on(booked, trains, walks, "--offers") == CommandResult { exit_code: 1, stdout }
 }
 
 test "an offer can ride past a platform with no step-free way out, and come back" with scenarios {
@@ -794,9 +740,7 @@ test "an offer can ride past a platform with no step-free way out, and come back
     1 booking: 0 to meet, 1 to call.
 
     """
-  with_example(() => {
-    expect run_on(booked, trains, walks, "--offers") == CommandResult { exit_code: 1, stdout }
-  })
+  expect run_on(booked, trains, walks, "--offers") == CommandResult { exit_code: 1, stdout }
 }
 
 test "a train isn't offered if booking it would get the passenger called" with scenarios {
@@ -845,9 +789,7 @@ test "a train isn't offered if booking it would get the passenger called" with s
     1 booking: 0 to meet, 1 to call.
 
     """
-  with_example(() => {
-    expect run_on(booked, trains, walks, "--offers") == CommandResult { exit_code: 1, stdout }
-  })
+  expect run_on(booked, trains, walks, "--offers") == CommandResult { exit_code: 1, stdout }
 }
 
 test "offers follow the options" with scenarios {
@@ -904,10 +846,8 @@ test "offers follow the options" with scenarios {
     3 bookings: 0 to meet, 3 to call.
 
     """
-  with_example(() => {
-    expect run_on(booked, trains, walks, "--offers --tolerance 5 --boarding 4 --alighting 1")
-      == CommandResult { exit_code: 1, stdout }
-  })
+  expect run_on(booked, trains, walks, "--offers --tolerance 5 --boarding 4 --alighting 1")
+    == CommandResult { exit_code: 1, stdout }
 }
 
 fn Railway.run(self, booking_rows: Str, options: Str = "") -> CommandResult {
@@ -1021,12 +961,10 @@ fn expect_met_as_offered(railway: Railway, offer: [Text]) {
 }
 
 fn expect_each_offer_met(railway: Railway) {
-  with_example(() => {
-    printed = sentences(railway.run(railway.booking(), "--offers").stdout)
-    for at, sentence in printed {
-      if sentence.contains("OFFER: meet by ") { expect_met_as_offered(railway, printed[at..]) }
-    }
-  })
+  printed = sentences(railway.run(railway.booking(), "--offers").stdout)
+  for at, sentence in printed {
+    if sentence.contains("OFFER: meet by ") { expect_met_as_offered(railway, printed[at..]) }
+  }
 }
 
 test "an offer that's booked as it's printed is on the sheet, with those trains and warnings" (
@@ -1058,41 +996,35 @@ test "an offer of two trips on one train needs the time to change, though the pa
     booked_trains: 1,
   }
 
-  with_example(() => {
-    offer = sentences(railway.run(railway.booking(), "--offers").stdout).filter(is_about_offers)
-    if has_time {
-      expect offer.first_items(3) == [
-        "OFFER: meet by 08:57, arrive 10:00 (as booked)",
-        "Take 7 (front portion) or 7 (rear portion) from A at 09:00 to B at 09:30",
-        "Take 7 (rear portion) from B at 09:35 to E at 10:00",
-      ]
-      expect_met_as_offered(railway, offer)
-    } else {
-      expect offer == ["NO OFFER: no suitable journey was found"]
-    }
-  })
+  offer = sentences(railway.run(railway.booking(), "--offers").stdout).filter(is_about_offers)
+  if has_time {
+    expect offer.first_items(3) == [
+      "OFFER: meet by 08:57, arrive 10:00 (as booked)",
+      "Take 7 (front portion) or 7 (rear portion) from A at 09:00 to B at 09:30",
+      "Take 7 (rear portion) from B at 09:35 to E at 10:00",
+    ]
+    expect_met_as_offered(railway, offer)
+  } else {
+    expect offer == ["NO OFFER: no suitable journey was found"]
+  }
 }
 
 test "offers only replace the leads, and don't depend on the order of the trains" (seed: u64)
     with scenarios {
   railway = Railway(seed)
-  with_example(() => {
-    plain = railway.run(railway.booking())
-    offered = railway.run(railway.booking(), "--offers")
-    expect offered.exit_code == plain.exit_code
-    expect sentences(offered.stdout).filter(sentence => not is_about_offers(sentence))
-      == sentences(plain.stdout).filter(sentence => not sentence.contains(" direct train"))
+  plain = railway.run(railway.booking())
+  offered = railway.run(railway.booking(), "--offers")
+  expect offered.exit_code == plain.exit_code
+  expect sentences(offered.stdout).filter(sentence => not is_about_offers(sentence))
+    == sentences(plain.stdout).filter(sentence => not sentence.contains(" direct train"))
 
-    reversed = Railway { ..railway, portions: railway.portions.reversed() }
-    expect reversed.run(railway.booking(), "--offers") == offered
-  })
+  reversed = Railway { ..railway, portions: railway.portions.reversed() }
+  expect reversed.run(railway.booking(), "--offers") == offered
 }
 
 test "an unreadable booking gets no offer, and no NO OFFER" with scenarios {
-  with_example(() => {
-    booking = ann.replace("yes", "maybe")
-    expect run_on(booking, to_carrick, "", "--offers") == run_on(booking, to_carrick, "")
-  })
+  booking = ann.replace("yes", "maybe")
+  expect run_on(booking, to_carrick, "", "--offers") == run_on(booking, to_carrick, "")
 }
 
 const walks_to_elmsea = """
@@ -1137,9 +1069,7 @@ test "a passenger stays on a train that now makes both of their trips" with scen
     1 booking: 1 to meet, 0 to call.
 
     """
-  with_example(() => {
-    expect run_on(booked, trains, walks_to_elmsea) == CommandResult { exit_code: 0, stdout }
-  })
+  expect run_on(booked, trains, walks_to_elmsea) == CommandResult { exit_code: 0, stdout }
 }
 
 test "a passenger stays on however long the train stands, and the entry is always marked as changed"
@@ -1176,9 +1106,7 @@ test "a passenger stays on however long the train stands, and the entry is alway
     1 booking: 1 to meet, 0 to call.
 
     """
-  with_example(() => {
-    expect run_on(booked, trains, walks_to_elmsea) == CommandResult { exit_code: 0, stdout }
-  })
+  expect run_on(booked, trains, walks_to_elmsea) == CommandResult { exit_code: 0, stdout }
 }
 
 test "three trips share one entry, and staying on needs no time or platform" with scenarios {
@@ -1218,9 +1146,7 @@ test "three trips share one entry, and staying on needs no time or platform" wit
     1 booking: 1 to meet, 0 to call.
 
     """
-  with_example(() => {
-    expect run_on(booked, trains, walks_to_elmsea) == CommandResult { exit_code: 0, stdout }
-  })
+  expect run_on(booked, trains, walks_to_elmsea) == CommandResult { exit_code: 0, stdout }
 }
 
 test "a passenger is met for a change, and then stays on" with scenarios {
@@ -1266,9 +1192,7 @@ test "a passenger is met for a change, and then stays on" with scenarios {
     1 booking: 1 to meet, 0 to call.
 
     """
-  with_example(() => {
-    expect run_on(booked, trains, walks_to_elmsea) == CommandResult { exit_code: 0, stdout }
-  })
+  expect run_on(booked, trains, walks_to_elmsea) == CommandResult { exit_code: 0, stdout }
 }
 
 test "a call lists every booked train, and no reason where the passenger stays on" with scenarios {
@@ -1307,10 +1231,8 @@ test "a call lists every booked train, and no reason where the passenger stays o
     1 booking: 0 to meet, 1 to call.
 
     """
-  with_example(() => {
-    expect run_on(booked, trains, walks_to_elmsea, "--offers")
-      == CommandResult { exit_code: 1, stdout }
-  })
+  expect run_on(booked, trains, walks_to_elmsea, "--offers")
+    == CommandResult { exit_code: 1, stdout }
 }
 
 test "a passenger still changes to their booked train, though the first one runs through"
@@ -1355,9 +1277,7 @@ test "a passenger still changes to their booked train, though the first one runs
     1 booking: 1 to meet, 0 to call.
 
     """
-  with_example(() => {
-    expect run_on(booked, trains, walks_to_elmsea) == CommandResult { exit_code: 0, stdout }
-  })
+  expect run_on(booked, trains, walks_to_elmsea) == CommandResult { exit_code: 0, stdout }
 }
 
 test "a train that leaves and comes round again is still a change" with scenarios {
@@ -1401,9 +1321,7 @@ test "a train that leaves and comes round again is still a change" with scenario
     1 booking: 1 to meet, 0 to call.
 
     """
-  with_example(() => {
-    expect run_on(booked, trains, walks_to_elmsea) == CommandResult { exit_code: 0, stdout }
-  })
+  expect run_on(booked, trains, walks_to_elmsea) == CommandResult { exit_code: 0, stdout }
 }
 
 const joined_rows = "a quote that opens here takes in the next row"
@@ -1414,10 +1332,8 @@ test "ditto marks side by side don't lose a booking" with scenarios {
     B302,",",",yes,0,11:00,Avonford,11:30,Dunmere,12:40,1D24
     B303,Cy Okafor,",2027-01-07,no,0,10:40,Avonford,11:00,Brayton,11:30,1D22
     """
-  with_example(() => {
-    expect run_on(booked, to_carrick, walks_to_elmsea)
-      == CommandResult { exit_code: 2, stderr: "assist: bookings: line 3: {joined_rows}\n" }
-  })
+  expect run_on(booked, to_carrick, walks_to_elmsea)
+    == CommandResult { exit_code: 2, stderr: "assist: bookings: line 3: {joined_rows}\n" }
 }
 
 test "ditto marks side by side don't lose a closure" with scenarios {
@@ -1426,10 +1342,8 @@ test "ditto marks side by side don't lose a closure" with scenarios {
     ",",",3,lift,closed
     ",",",2,stairs,
     """
-  with_example(() => {
-    expect run_on(ann, to_carrick, walks)
-      == CommandResult { exit_code: 2, stderr: "assist: walks: line 3: {joined_rows}\n" }
-  })
+  expect run_on(ann, to_carrick, walks)
+    == CommandResult { exit_code: 2, stderr: "assist: walks: line 3: {joined_rows}\n" }
 }
 
 test "ditto marks side by side don't lose a cancelled stop" with scenarios {
@@ -1438,10 +1352,8 @@ test "ditto marks side by side don't lose a cancelled stop" with scenarios {
     ",",",09:40,,1,cancelled
     ",",",10:05,,2,
     """
-  with_example(() => {
-    expect run_on(ann, trains, walks_to_elmsea)
-      == CommandResult { exit_code: 2, stderr: "assist: timetable: line 3: {joined_rows}\n" }
-  })
+  expect run_on(ann, trains, walks_to_elmsea)
+    == CommandResult { exit_code: 2, stderr: "assist: timetable: line 3: {joined_rows}\n" }
 }
 
 test "a platform that's yet to be confirmed is neither used nor offered" with scenarios {
@@ -1507,9 +1419,7 @@ test "a platform that's yet to be confirmed is neither used nor offered" with sc
     3 bookings: 1 to meet, 2 to call.
 
     """
-  with_example(() => {
-    expect run_on(booked, trains, walks, "--offers") == CommandResult { exit_code: 1, stdout }
-  })
+  expect run_on(booked, trains, walks, "--offers") == CommandResult { exit_code: 1, stdout }
 }
 
 test "a passenger stays in their portion when it joins one that comes first by name"
@@ -1554,10 +1464,8 @@ test "a passenger stays in their portion when it joins one that comes first by n
     1 booking: 1 to meet, 0 to call.
 
     """
-  with_example(() => {
-    expect run_on(booked, trains.replace("09:47", each("09:47", "09:52")), walks)
-      == CommandResult { exit_code: 0, stdout }
-  })
+  expect run_on(booked, trains.replace("09:47", each("09:47", "09:52")), walks)
+    == CommandResult { exit_code: 0, stdout }
 }
 
 test "a passenger boards the portion that runs through, unless only the other journey works"
@@ -1626,9 +1534,7 @@ test "a passenger boards the portion that runs through, unless only the other jo
     3 bookings: 2 to meet, 1 to call.
 
     """
-  with_example(() => {
-    expect run_on(booked, trains, walks) == CommandResult { exit_code: 1, stdout }
-  })
+  expect run_on(booked, trains, walks) == CommandResult { exit_code: 1, stdout }
 }
 
 // Train 7 can't be booked from A to E, since train 8 fits equally well.
@@ -1649,19 +1555,17 @@ test "an accepted offer is moved to a portion that runs through, but only if tha
     booked_trains: 1,
   }
 
-  with_example(() => {
-    offer = sentences(railway.run(railway.booking(), "--offers").stdout).filter(is_about_offers)
-    expect offer.first_items(3) == [
-      "OFFER: meet by 08:56, arrive 10:00 (as booked)",
-      "Take 7 (front portion) from A at 09:00 to B at 09:30",
-      "Take 7 (rear portion) from B at 09:35 to E at 10:00",
-    ]
-    expect_met_as_offered(railway, offer)
+  offer = sentences(railway.run(railway.booking(), "--offers").stdout).filter(is_about_offers)
+  expect offer.first_items(3) == [
+    "OFFER: meet by 08:56, arrive 10:00 (as booked)",
+    "Take 7 (front portion) from A at 09:00 to B at 09:30",
+    "Take 7 (rear portion) from B at 09:35 to E at 10:00",
+  ]
+  expect_met_as_offered(railway, offer)
 
-    accepted = "B1,Ann,0123,2027-01-07,no,0,08:56,A,09:00,B,09:30,7\nB1,,,,,,,B,09:35,E,10:00,7"
-    boarding = if is_reachable { "7 (rear portion) to E" } else { "7 (front portion) to B" }
-    expect railway.run(accepted).stdout.contains("Board {boarding}. Leaves 09:00")
-  })
+  accepted = "B1,Ann,0123,2027-01-07,no,0,08:56,A,09:00,B,09:30,7\nB1,,,,,,,B,09:35,E,10:00,7"
+  boarding = if is_reachable { "7 (rear portion) to E" } else { "7 (front portion) to B" }
+  expect railway.run(accepted).stdout.contains("Board {boarding}. Leaves 09:00")
 }
 
 test "notes with another separator on each line don't get the bookings refused" with scenarios {
@@ -1710,12 +1614,8 @@ test "notes with another separator on each line don't get the bookings refused" 
     2 bookings: 2 to meet, 0 to call.
 
     """
-  with_example(() => {
-    write_file("bookings", booked.replace(";", each(";", "\t", "|")))
-    write_file("timetable", trains)
-    write_file("walks", walks)
-    expect run_command(arguments) == CommandResult { exit_code: 0, stdout }
-  })
+  expect run_on_files(booked.replace(";", each(";", "\t", "|")), trains, walks)
+    == CommandResult { exit_code: 0, stdout }
 }
 
 test "a call that names other trains says what happened to the booked one too" with scenarios {
@@ -1767,9 +1667,7 @@ test "a call that names other trains says what happened to the booked one too" w
     3 bookings: 0 to meet, 3 to call.
 
     """
-  with_example(() => {
-    expect run_on(booked, trains, walks_to_elmsea) == CommandResult { exit_code: 1, stdout }
-  })
+  expect run_on(booked, trains, walks_to_elmsea) == CommandResult { exit_code: 1, stdout }
 }
 
 test "a call gives the booked number's new times, if it keeps one of the old ones" with scenarios {
@@ -1821,8 +1719,6 @@ test "a call gives the booked number's new times, if it keeps one of the old one
     3 bookings: 0 to meet, 3 to call.
 
     """
-  with_example(() => {
-    expect run_on(booked, trains, walks_to_elmsea, "--offers")
-      == CommandResult { exit_code: 1, stdout }
-  })
+  expect run_on(booked, trains, walks_to_elmsea, "--offers")
+    == CommandResult { exit_code: 1, stdout }
 }
