@@ -79,3 +79,17 @@ pub fn calling(portion: Str, stations: Str) -> Text {
     .map(stop => "{portion},{stop},1,\n")
     .join("")
 }
+
+// Two passengers, of whom only Ann needs step-free access, and the train that they're booked on.
+pub const ann = "B1,Ann Lee,07700 900101,2027-01-07,yes,0,08:45,Avonford,09:10,Carrick,10:05,1A10\n"
+pub const bo = "B2,Bo Sandhu,07700 900102,2027-01-07,no,0,08:50,Avonford,09:10,Carrick,10:05,1A10\n"
+pub const to_carrick = "1A10,,Avonford,,09:10,3,\n1A10,,Carrick,10:05,,2,\n"
+
+pub const walks_to_elmsea = """
+  Avonford,entrance,1,1,level,
+  Brayton,1,4,2,stairs,
+  Brayton,1,4,8,ramp,
+  Carrick,entrance,2,2,ramp,
+  Carrick,2,3,4,lift,
+  Elmsea,entrance,1,1,level,
+  """

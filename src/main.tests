@@ -1,14 +1,9 @@
 // These tests run the real main on a simulated machine.
-import csv
-import printf
-import unicode
 import server/scenarios { CommandResult, run_command, start_command, write_file }
 import ./bookings { Leg }
-import ./end_to_end/command {
-  arguments, example_bookings, example_files, run_on, run_on_files, with_example,
-}
-import ./examples { time_of }
-import ./model_day { ModelDay }
+import ./end_to_end/command { arguments, example_bookings, run_on, with_example }
+import ./end_to_end/output { entries, sentences, sheet_and_calls }
+import ./examples { ann, bo, to_carrick, walks_to_elmsea, time_of }
 import ./model_offers { Railway }
 import ./names { Name }
 import ./stretches
@@ -53,98 +48,6 @@ test "a file that can't be used stops the run, with no sheet" with scenarios {
   })
 }
 
-// The references in a bookings file's first column, with the number of rows that each has.
-fn references_in(file: [u8]) -> List<(Text, Int)> {
-  var reader = csv.named_reader(file.utf8_lossy(), csv.guess_separator(file.utf8_lossy()))
-  reader.read_all()
-    .filter(row => not row.all(cell => cell.is_blank()))
-    .group_by(row => unicode.name_key(row[0]))
-    .map((_, rows) => (printf.replace_control_chars(unicode.trim(rows[0][0])), rows.size))
-}
-
-// The first line of each entry, after its time.
-fn titles(part: Str) -> List<Text> {
-  part.lines()
-    .filter(line => line.starts_with("  ") and not line.starts_with("   "))
-    .map(line => copy line[9..])
-}
-
-// Each booking has a meeting at the entrance and two for each train, or else one call. There are no
-// other entries.
-fn expect_each_printed(references: [(Text, Int)], output: Str) {
-  (sheet, some(call_list)) = output.cut_text("\nCALL LIST for ") else panic("there's no call list")
-  var printed = 0
-  for (reference, row_count) in references {
-    meetings = titles(sheet).count(title => title.contains(": {reference} "))
-    calls = titles(call_list).count(title => title.starts_with("{reference} "))
-    expect (meetings, calls) == (1 + 2 * row_count, 0) or (meetings, calls) == (0, 1)
-    printed += meetings + calls
-  }
-
-  expect printed == titles(output).size
-}
-
-// Changes one byte of one file, or cuts the file short there.
-test "damaged input is refused, or else every booking is printed and counted" (
-  position: u16,
-  new_byte: u8?,
-) with scenarios {
-  (name, original) = each(example_files)
-  var damaged = copy original
-  index = Int(position) % damaged.size
-  if new_byte is some(byte) { damaged[index] = byte } else { damaged.truncate(index) }
-
-  with_example(() => {
-    write_file(name, damaged)
-    result = run_command("{arguments} {each("", "--offers")}")
-    if result.exit_code == 2 {
-      expect result.stdout == "" and result.stderr.starts_with("assist: {name}: ")
-    } else {
-      expect result.exit_code <= 1 and result.stderr == ""
-      counts = result.stdout.lines().last_items(1)[0].words().filter_map(word => word.to_int())
-      expect counts[0] == counts[1] + counts[2]
-
-      references = references_in(if name == "bookings" { damaged } else { example_bookings })
-      expect counts[0] == references.size
-      expect_each_printed(references, result.stdout)
-    }
-  })
-}
-
-// Each entry of a meeting sheet on one line, after its station.
-fn entries(sheet: Str) -> List<Text> {
-  var found = List<Text>(), station = ""
-  for line in sheet.lines()[1..] {
-    words = line.words().list().join(" ")
-    if line.starts_with("   ") {
-      found[found.size - 1].add(" {words}")
-    } else if line.starts_with("  ") {
-      found.push("{station} {words}")
-    } else {
-      station = words
-    }
-  }
-
-  found
-}
-
-test "prints just the meetings and calls that a plain model does" (day: ModelDay) with scenarios {
-  results =
-    day.timetables().map(trains => run_on_files(day.bookings(), trains, day.walks(), day.options()))
-  expect results[0] == results[1]
-
-  (sheet, some(call_list)) =
-    results[0].stdout.cut_text("\nCALL LIST for ") else panic("there's no call list")
-  printed = entries(sheet)
-  expect printed.sorted() == day.expected_entries()
-  expect printed.map(entry => entry.first_bytes("A 09:00".size)).is_sorted()
-
-  calls = day.expected_calls()
-  expect titles(call_list).sorted() == calls
-  expect call_list.ends_with("3 bookings: {3 - calls.size} to meet, {calls.size} to call.\n")
-  expect results[0].exit_code == if calls.is_empty() { 0 } else { 1 }
-}
-
 test "a reader that goes away ends the tool with 141" with scenarios {
   with_example(() => {
     process = start_command(arguments)
@@ -152,9 +55,6 @@ test "a reader that goes away ends the tool with 141" with scenarios {
     expect process.wait_for_exit(1m) == 141
   })
 }
-
-const ann = "B1,Ann Lee,07700 900101,2027-01-07,yes,0,08:45,Avonford,09:10,Carrick,10:05,1A10\n"
-const to_carrick = "1A10,,Avonford,,09:10,3,\n1A10,,Carrick,10:05,,2,\n"
 
 test "a closure with a misspelled place or station stops the run" with scenarios {
   walks = """
@@ -201,8 +101,6 @@ test "a closure can name a cancelled stop's platform, or another closure's place
     """
   expect run_on(ann, trains, walks) == CommandResult { exit_code: 1, stdout }
 }
-
-const bo = "B2,Bo Sandhu,07700 900102,2027-01-07,no,0,08:50,Avonford,09:10,Carrick,10:05,1A10\n"
 
 test "only a step-free passenger is called if their station's walks have no entrance"
     with scenarios {
@@ -856,11 +754,6 @@ fn Railway.run(self, booking_rows: Str, options: Str = "") -> CommandResult {
   run_on(booking_rows, @portions.join(""), @walks, "{times} {options}")
 }
 
-// A run's sentences, without their wrapping or their full stops.
-fn sentences(output: Str) -> List<Text> {
-  output.words().list().join(" ").split_text(". ").map(sentence => copy sentence)
-}
-
 fn is_about_offers(sentence: Str) -> Bool {
   ["OFFER: ", "EARLIER OFFER: ", "NO OFFER: ", "Take ", "ROUTE NOT CHECKED at "].any(
     start => sentence.starts_with(start)
@@ -946,7 +839,7 @@ fn expect_met_as_offered(railway: Railway, offer: [Text]) {
 
   result = railway.run(railway.rows_for(time_of(meet), legs))
   expect result.exit_code == 0
-  printed = entries(result.stdout.cut_text("\nCALL LIST for ").0)
+  printed = entries(sheet_and_calls(result.stdout).0)
   expect has_boardings(printed, boardings)
     or (railway.further_boardings(legs) is some(further) and has_boardings(printed, further))
   expect warnings
@@ -1026,15 +919,6 @@ test "an unreadable booking gets no offer, and no NO OFFER" with scenarios {
   booking = ann.replace("yes", "maybe")
   expect run_on(booking, to_carrick, "", "--offers") == run_on(booking, to_carrick, "")
 }
-
-const walks_to_elmsea = """
-  Avonford,entrance,1,1,level,
-  Brayton,1,4,2,stairs,
-  Brayton,1,4,8,ramp,
-  Carrick,entrance,2,2,ramp,
-  Carrick,2,3,4,lift,
-  Elmsea,entrance,1,1,level,
-  """
 
 test "a passenger stays on a train that now makes both of their trips" with scenarios {
   booked = """
@@ -1324,38 +1208,6 @@ test "a train that leaves and comes round again is still a change" with scenario
   expect run_on(booked, trains, walks_to_elmsea) == CommandResult { exit_code: 0, stdout }
 }
 
-const joined_rows = "a quote that opens here takes in the next row"
-
-test "ditto marks side by side don't lose a booking" with scenarios {
-  booked = """
-    B301,Ann Lee,07700 900301,2027-01-07,yes,0,08:45,Avonford,09:10,Carrick,10:05,1A10
-    B302,",",",yes,0,11:00,Avonford,11:30,Dunmere,12:40,1D24
-    B303,Cy Okafor,",2027-01-07,no,0,10:40,Avonford,11:00,Brayton,11:30,1D22
-    """
-  expect run_on(booked, to_carrick, walks_to_elmsea)
-    == CommandResult { exit_code: 2, stderr: "assist: bookings: line 3: {joined_rows}\n" }
-}
-
-test "ditto marks side by side don't lose a closure" with scenarios {
-  walks = """
-    Carrick,entrance,2,3,lift,
-    ",",",3,lift,closed
-    ",",",2,stairs,
-    """
-  expect run_on(ann, to_carrick, walks)
-    == CommandResult { exit_code: 2, stderr: "assist: walks: line 3: {joined_rows}\n" }
-}
-
-test "ditto marks side by side don't lose a cancelled stop" with scenarios {
-  trains = """
-    1A10,,Avonford,,09:10,3,
-    ",",",09:40,,1,cancelled
-    ",",",10:05,,2,
-    """
-  expect run_on(ann, trains, walks_to_elmsea)
-    == CommandResult { exit_code: 2, stderr: "assist: timetable: line 3: {joined_rows}\n" }
-}
-
 test "a platform that's yet to be confirmed is neither used nor offered" with scenarios {
   booked = """
     B301,Ann Lee,07700 900301,2027-01-07,yes,0,08:45,Avonford,09:10,Brayton,09:40,1A10
@@ -1566,56 +1418,6 @@ test "an accepted offer is moved to a portion that runs through, but only if tha
   accepted = "B1,Ann,0123,2027-01-07,no,0,08:56,A,09:00,B,09:30,7\nB1,,,,,,,B,09:35,E,10:00,7"
   boarding = if is_reachable { "7 (rear portion) to E" } else { "7 (front portion) to B" }
   expect railway.run(accepted).stdout.contains("Board {boarding}. Leaves 09:00")
-}
-
-test "notes with another separator on each line don't get the bookings refused" with scenarios {
-  booked = """
-    booking,passenger,phone,date,step_free,extra_minutes,meet,from,departs,to,arrives,train,notes
-    B301,Ann Lee,07700 900301,2027-01-07,yes,0,08:45,Avonford,09:10,Carrick,10:05,1A10,"Wheelchair; needs ramp
-    Two bags, a coat; one heavy"
-    B302,Bo Sandhu,07700 900302,2027-01-07,no,0,08:50,Avonford,09:10,Carrick,10:05,1A10,"Blind; has a dog
-    Deaf; please text"
-    """
-  trains = """
-    train;portion;station;arrives;departs;platform;status
-    1A10;;Avonford;;09:10;1;
-    1A10;;Carrick;10:05;;2;
-    """
-  walks = """
-    station\tfrom\tto\tminutes\tway\tstatus
-    Avonford\tentrance\t1\t1\tlevel\t
-    Carrick\tentrance\t2\t2\tramp\t
-    """
-  stdout = """
-    MEETING SHEET for 2027-01-07
-
-    Avonford
-      08:45  Entrance: B301 Ann Lee (step-free)
-             Go to platform 1 for 09:07 (1 min): on the level to platform 1.
-      08:50  Entrance: B302 Bo Sandhu
-             Go to platform 1 for 09:07 (1 min): on the level to platform 1.
-      09:07  Platform 1: B301 Ann Lee (step-free)
-             Board 1A10 to Carrick. Leaves 09:10, arrives 10:05.
-      09:07  Platform 1: B302 Bo Sandhu
-             Board 1A10 to Carrick. Leaves 09:10, arrives 10:05.
-
-    Carrick
-      10:05  Platform 2: B301 Ann Lee (step-free)
-             Help off 1A10.
-             Go to the entrance (2 min): by ramp to entrance.
-      10:05  Platform 2: B302 Bo Sandhu
-             Help off 1A10.
-             Go to the entrance (2 min): by ramp to entrance.
-
-    CALL LIST for 2027-01-07
-
-    Nobody to call.
-
-    2 bookings: 2 to meet, 0 to call.
-
-    """
-  expect run_on_files(booked.replace(";", each(";", "\t", "|")), trains, walks)
-    == CommandResult { exit_code: 0, stdout }
 }
 
 test "a call that names other trains says what happened to the booked one too" with scenarios {
