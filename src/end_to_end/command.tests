@@ -1,7 +1,9 @@
 // Ways to run the real main on a simulated machine.
 import server/scenarios { CommandResult, run_command }
 import ../examples { bookings_header, timetable_header, walks_header }
+import ../journeys { Allowances }
 import ../main
+import ../model_offers { Railway }
 
 pub const example_bookings: [u8] = embed "../../example/bookings.csv"
 const example_timetable: [u8] = embed "../../example/timetable.csv"
@@ -34,4 +36,11 @@ pub fn run_on_files(bookings: Str, timetable: Str, walks: Str, options: Str = ""
 // Runs the command once on these rows, each file's under its usual header.
 pub fn run_on(bookings: Str, trains: Str, walks: Str, options: Str = "") -> CommandResult {
   run_on_files(bookings_header + bookings, timetable_header + trains, walks_header + walks, options)
+}
+
+// Runs the command once on these rows of bookings, with the railway's trains, walks and allowances.
+pub fn run_on_railway(railway: Railway, bookings: Str, options: Str = "") -> CommandResult {
+  Allowances { tolerance, boarding, alighting } = railway.allowances
+  times = "--tolerance {tolerance} --boarding {boarding} --alighting {alighting}"
+  run_on(bookings, railway.portions.join(""), railway.walks, "{times} {options}")
 }

@@ -34,3 +34,9 @@ pub fn entries(sheet: Str) -> List<Text> {
 pub fn sentences(output: Str) -> List<Text> {
   output.words().list().join(" ").split_text(". ").map(sentence => copy sentence)
 }
+
+pub fn is_about_offers(sentence: Str) -> Bool {
+  ["OFFER: ", "EARLIER OFFER: ", "NO OFFER: ", "Take ", "ROUTE NOT CHECKED at "].any(
+    start => sentence.starts_with(start)
+  )
+}
