@@ -107,3 +107,165 @@ test "a call gives the booked number's new times, if it keeps one of the old one
   expect run_on(booked, trains, walks_to_elmsea, "--offers")
     == CommandResult { exit_code: 1, stdout }
 }
+
+test "if the booked train is cancelled, and so is a nearer one, just the nearer is named"
+    with scenarios {
+  booked = """
+    B401,Ann Lee,07700 900401,2027-01-07,yes,0,08:45,Avonford,09:10,Carrick,10:05,1A10
+    """
+  trains = """
+    1A10,,Avonford,,09:15,1,cancelled
+    1A10,,Carrick,10:10,,2,cancelled
+    2B20,,Avonford,,09:12,1,cancelled
+    2B20,,Carrick,10:07,,2,cancelled
+    """
+  walks = """
+    Avonford,entrance,1,1,level,
+    Carrick,entrance,2,2,ramp,
+    """
+  stdout = """
+    MEETING SHEET for 2027-01-07
+
+    Nobody to meet.
+
+    CALL LIST for 2027-01-07
+
+      08:45  B401 Ann Lee (step-free): 07700 900401
+             Booked Avonford to Carrick: 1A10, 09:10 to 10:05.
+             CANCELLED: 2B20 (09:12 to 10:07) no longer runs from Avonford to
+             Carrick. There's no direct train.
+
+    1 booking: 0 to meet, 1 to call.
+
+    """
+  expect run_on(booked, trains, walks) == CommandResult { exit_code: 1, stdout }
+}
+
+test "a shortened train's number casts doubt on its neighbor" with scenarios {
+  booked = """
+    B401,Ann Lee,07700 900401,2027-01-07,yes,0,08:45,Avonford,09:10,Carrick,10:05,1A10
+    """
+  trains = """
+    1A10,,Avonford,,09:10,1,
+    1A10,,Brayton,09:40,,1,
+    2B20,,Avonford,,09:15,1,
+    2B20,,Carrick,10:10,,2,
+    """
+  walks = """
+    Avonford,entrance,1,1,level,
+    Carrick,entrance,2,2,ramp,
+    """
+  stdout = """
+    MEETING SHEET for 2027-01-07
+
+    Nobody to meet.
+
+    CALL LIST for 2027-01-07
+
+      08:45  B401 Ann Lee (step-free): 07700 900401
+             Booked Avonford to Carrick: 1A10, 09:10 to 10:05.
+             WHICH TRAIN? 2B20 (09:15 to 10:10) runs from Avonford to Carrick, but
+             may be another train, since 1A10 is still listed nearer to the booked
+             time at one of those stations.
+
+    1 booking: 0 to meet, 1 to call.
+
+    """
+  expect run_on(booked, trains, walks) == CommandResult { exit_code: 1, stdout }
+}
+
+test "an unknown destination is only blamed if there's nothing to say of the booked number"
+    with scenarios {
+  booked = """
+    B401,Ann Lee,07700 900401,2027-01-07,yes,0,08:45,Avonford,09:10,Carrick,10:05,1A10
+    B402,Bo Sandhu,07700 900402,2027-01-07,no,0,08:50,Avonfrod,09:10,Carrick,10:05,1A10
+    B403,Cy Okafor,07700 900403,2027-01-07,no,0,08:55,Avonford,09:10,Carick,10:05,1A10
+    B404,Di Novak,07700 900404,2027-01-07,no,0,12:45,Avonford,13:10,Carick,14:05,1A30
+    """
+  trains = """
+    1A10,front,Avonford,,09:10,1,
+    1A10,front,Brayton,09:40,,1,
+    1A10,rear,Brayton,,09:45,1,
+    1A10,rear,Carrick,10:05,,2,
+    """
+  walks = """
+    Avonford,entrance,1,1,level,
+    Carrick,entrance,2,2,ramp,
+    """
+  stdout = """
+    MEETING SHEET for 2027-01-07
+
+    Nobody to meet.
+
+    CALL LIST for 2027-01-07
+
+      08:45  B401 Ann Lee (step-free): 07700 900401
+             Booked Avonford to Carrick: 1A10, 09:10 to 10:05.
+             NO TRAIN: nothing runs from Avonford to Carrick at about the booked
+             times. 1A10 picks up in its front portion, but sets down from its rear
+             portion. There's no direct train.
+
+      08:50  B402 Bo Sandhu: 07700 900402
+             Booked Avonfrod to Carrick: 1A10, 09:10 to 10:05.
+             NO TRAIN: nothing runs from Avonfrod to Carrick at about the booked
+             times. The timetable has no station called Avonfrod. There's no direct
+             train.
+
+      08:55  B403 Cy Okafor: 07700 900403
+             Booked Avonford to Carick: 1A10, 09:10 to 10:05.
+             NO TRAIN: nothing runs from Avonford to Carick at about the booked
+             times. 1A10 leaves at 09:10, but doesn't go on to Carick. There's no
+             direct train.
+
+      12:45  B404 Di Novak: 07700 900404
+             Booked Avonford to Carick: 1A30, 13:10 to 14:05.
+             NO TRAIN: nothing runs from Avonford to Carick at about the booked
+             times. The timetable has no station called Carick. There's no direct
+             train.
+
+    4 bookings: 0 to meet, 4 to call.
+
+    """
+  expect run_on(booked, trains, walks) == CommandResult { exit_code: 1, stdout }
+}
+
+test "unreadable bookings are called first, with every name and phone number" with scenarios {
+  booked = """
+    B402,Bo Sandhu,07700 900402,2027-01-07,no,0,09:07,Avonford,09:10,Carrick,10:05,1A10
+    B403,,,2027-01-07,maybe,0,10:45,Avonford,11:10,Carrick,12:05,1A20
+    B401,Ann Lee,07700 900401,2027-01-07,yes,0,08:45,Avonford,09:10,Carrick,10:05,1A10
+    B401,Cy Okafor,07700 900403,,,,,Carrick,10:20,Elmsea,10:45,2E18
+    """
+  trains = """
+    1A10,,Avonford,,09:10,1,
+    1A10,,Carrick,10:05,,2,
+    """
+  walks = """
+    Avonford,entrance,1,1,level,
+    Carrick,entrance,2,2,ramp,
+    """
+  stdout = """
+    MEETING SHEET for 2027-01-07
+
+    Nobody to meet.
+
+    CALL LIST for 2027-01-07
+
+      --:--  B403 (no name): NO PHONE NUMBER
+             NOT CHECKED: the bookings have a mistake on line 3: step_free is
+             "maybe", but should be yes or no.
+
+      --:--  B401 Ann Lee / Cy Okafor: 07700 900401 / 07700 900403
+             NOT CHECKED: the bookings have a mistake on line 5: passenger differs
+             from line 4, which has the same reference.
+
+      09:07  B402 Bo Sandhu: 07700 900402
+             Booked Avonford to Carrick: 1A10, 09:10 to 10:05.
+             MEETING TOO LATE: at Avonford, the meeting is at 09:07 and the train
+             leaves at 09:10. That needs 4 min: 1 to walk, 3 to board.
+
+    3 bookings: 0 to meet, 3 to call.
+
+    """
+  expect run_on(booked, trains, walks) == CommandResult { exit_code: 1, stdout }
+}

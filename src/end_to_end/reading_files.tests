@@ -91,6 +91,24 @@ test "ditto marks side by side don't lose a cancelled stop" with scenarios {
     == CommandResult { exit_code: 2, stderr: "assist: timetable: line 3: {joined_rows}\n" }
 }
 
+test "a stray quote in the header doesn't lose the only closure" with scenarios {
+  booked = """
+    booking,passenger,phone,date,step_free,extra_minutes,meet,from,departs,to,arrives,train
+    B401,Ann Lee,07700 900401,2027-01-07,yes,0,08:45,Avonford,09:10,Carrick,10:05,1A10
+    """
+  trains = """
+    train,portion,station,arrives,departs,platform,status
+    1A10,,Avonford,,09:10,1,
+    1A10,,Carrick,10:05,,2,
+    """
+  walks = """
+    station,from,to,minutes,way,status,"
+    Carrick,entrance,2,2,ramp,closed,"
+    """
+  expect run_on_files(booked, trains, walks)
+    == CommandResult { exit_code: 2, stderr: "assist: walks: line 1: {joined_rows}\n" }
+}
+
 test "notes with another separator on each line don't get the bookings refused" with scenarios {
   booked = """
     booking,passenger,phone,date,step_free,extra_minutes,meet,from,departs,to,arrives,train,notes
@@ -139,4 +157,67 @@ test "notes with another separator on each line don't get the bookings refused" 
     """
   expect run_on_files(booked.replace(";", each(";", "\t", "|")), trains, walks)
     == CommandResult { exit_code: 0, stdout }
+}
+
+test "each file has its own separator and order of columns" with scenarios {
+  booked = """
+    booking,passenger,phone,date,step_free,extra_minutes,meet,from,departs,to,arrives,train
+    B401,Ann Lee,07700 900401,2027-01-07,yes,0,08:45,Avonford,09:10,Carrick,10:05,1A10
+    """
+  trains = """
+    train|portion|station|arrives|departs|platform|status
+    1A10||Avonford||09:10|1|cancelled
+    1A10||Carrick|10:05||2|cancelled
+    1Z10||Avonford||09:10|1|
+    1Z10||Carrick|10:05||2|
+    """
+  walks = """
+    WAY;Status;station;minutes;to;from
+    lift;;Avonford;2;1;entrance
+    lift;;AVONFORD;6;entrance;1
+    ramp;;Carrick;2;2;entrance
+    """
+  stdout = """
+    MEETING SHEET for 2027-01-07
+
+    Avonford
+      08:45  Entrance: B401 Ann Lee (step-free)
+             Go to platform 1 for 09:07 (6 min): by lift to platform 1.
+      09:07  Platform 1: B401 Ann Lee (step-free)
+             Board 1Z10 to Carrick. Leaves 09:10, arrives 10:05.
+             Changed: booked as 1A10, 09:10 to 10:05.
+
+    Carrick
+      10:05  Platform 2: B401 Ann Lee (step-free)
+             Help off 1Z10.
+             Go to the entrance (2 min): by ramp to entrance.
+
+    CALL LIST for 2027-01-07
+
+    Nobody to call.
+
+    1 booking: 1 to meet, 0 to call.
+
+    """
+  expect run_on_files(booked, trains, walks) == CommandResult { exit_code: 0, stdout }
+}
+
+test "a second row that cancels a stop stops the run" with scenarios {
+  booked = """
+    B401,Ann Lee,07700 900401,2027-01-07,yes,0,08:45,Avonford,09:10,Carrick,10:05,1A10
+    """
+  trains = """
+    1A10,,Avonford,,09:10,1,
+    1A10,,Carrick,10:05,,2,
+    1A10,,Carrick,10:05,,2,cancelled
+    """
+  walks = """
+    Avonford,entrance,1,1,level,
+    Carrick,entrance,2,2,ramp,
+    """
+  expect run_on(booked, trains, walks) == CommandResult {
+    exit_code: 2,
+    stderr: "assist: timetable: line 4: train 1A10 already has a row for this stop at Carrick, "
+      + "but a stop is one row\n",
+  }
 }

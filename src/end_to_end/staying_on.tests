@@ -405,3 +405,56 @@ test "a passenger boards the portion that runs through, unless only the other jo
     """
   expect run_on(booked, trains, walks) == CommandResult { exit_code: 1, stdout }
 }
+
+test "a move to another portion is made as late as it can be" with scenarios {
+  booked = """
+    B401,Ann Lee,07700 900401,2027-01-07,yes,0,08:45,Avonford,09:10,Brayton,09:40,1A10
+    B401,,,,,,,Brayton,09:50,Carrick,10:10,2C12
+    B401,,,,,,,Carrick,10:20,Elmsea,10:45,2E18
+    """
+  trains = """
+    1K40,front,Avonford,,09:10,1,
+    1K40,front,Brayton,09:40,09:50,1,
+    1K40,front,Carrick,10:10,,2,
+    1K40,rear,Brayton,,09:50,1,
+    1K40,rear,Carrick,10:10,10:15,2,
+    1K40,rear,Elmsea,10:45,,1,
+    """
+  walks = """
+    Avonford,entrance,1,1,level,
+    Carrick,entrance,2,2,ramp,
+    Elmsea,entrance,1,1,level,
+    """
+  stdout = """
+    MEETING SHEET for 2027-01-07
+
+    Avonford
+      08:45  Entrance: B401 Ann Lee (step-free)
+             Go to platform 1 for 09:07 (1 min): on the level to platform 1.
+      09:07  Platform 1: B401 Ann Lee (step-free)
+             Board 1K40 (front portion) to Carrick. Leaves 09:10, arrives 10:10.
+             Stay on at Brayton.
+             Changed: booked as 1A10, 09:10 to 09:40, then 2C12, 09:50 to 10:10.
+
+    Carrick
+      10:10  Platform 2: B401 Ann Lee (step-free)
+             Help off 1K40 (front portion).
+             Stay on platform 2, to start boarding at 10:12.
+      10:12  Platform 2: B401 Ann Lee (step-free)
+             Board 1K40 (rear portion) to Elmsea. Leaves 10:15, arrives 10:45.
+             Changed: booked as 2E18, 10:20 to 10:45.
+
+    Elmsea
+      10:45  Platform 1: B401 Ann Lee (step-free)
+             Help off 1K40 (rear portion).
+             Go to the entrance (1 min): on the level to entrance.
+
+    CALL LIST for 2027-01-07
+
+    Nobody to call.
+
+    1 booking: 1 to meet, 0 to call.
+
+    """
+  expect run_on(booked, trains, walks) == CommandResult { exit_code: 0, stdout }
+}
