@@ -2,6 +2,7 @@
 import csv
 import unicode
 import ./clock { Minutes, Time }
+import ./headers
 import ./names { Name }
 
 pub data BadRow { line: Int, message: Text }
@@ -16,12 +17,12 @@ pub type Row { pub readonly line: Int, cells: Map<Text, Text> }
 // whose cells may be blank, so that a misspelled heading can't hide a closure or a passenger's
 // need.
 pub fn each_row<E>(text: Str, columns: [Str], handle: fn(Row) fails E) {
-  separator = find_separator(text, columns)
+  separator = headers.find_separator(text, columns)
   var reader = csv.reader(text, separator)
   _ = reader.next() catch e { fail malformed(e) }
   (headings, header_line) = (copy reader.row, copy reader.line)
   check_quotes(headings, header_line, separator, width: headings.size)
-  header = headings.map(column_name)
+  header = headings.map(headers.column_name)
   positions = columns.map(column => find_column(header, column, header_line))
 
   var has_rows = false
@@ -44,31 +45,6 @@ pub fn each_row<E>(text: Str, columns: [Str], handle: fn(Row) fails E) {
     check_quotes(headings, header_line, separator, width: last + 2)
   }
 }
-
-const known_separators: [csv.Separator; 4] = [',', ';', '\t', '|']
-
-// The separator that finds the most of `columns` in the header. The rows have no say, since a note
-// can hold anything.
-fn find_separator(text: Str, columns: [Str]) -> csv.Separator {
-  known_separators.max_by(separator => header_fit(text, columns, separator))
-    else panic("there are separators to try")
-}
-
-// How many of `columns` the header has with this separator, and whether it's valid CSV. They're
-// counted even if it isn't, so that a stray quote isn't reported as a missing column.
-fn header_fit(text: Str, columns: [Str], separator: csv.Separator) -> (Int, Bool) {
-  var reader = csv.reader(text, separator)
-  is_valid = reader.next() catch _ { false }
-  names = if is_valid {
-    reader.row.map(column_name)
-  } else {
-    text.trim_start().cut('\n').0.replace("\"", "").split(separator).map(column_name)
-  }
-
-  (columns.count(column => names.has(column)), is_valid)
-}
-
-fn column_name(heading: Str) -> Text { heading.trim().lower_ascii() }
 
 fn find_column(header: [Text], column: Str, line: Int) -> Size {
   if header.count(name => name == column) > 1 {
