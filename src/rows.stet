@@ -4,6 +4,7 @@ import unicode
 import ./clock { Minutes, Time }
 import ./headers
 import ./names { Name }
+import ./stray_quotes
 
 pub data BadRow { line: Int, message: Text }
 
@@ -13,80 +14,65 @@ pub BadRow is Shown {
 
 pub type Row { pub readonly line: Int, cells: Map<Text, Text> }
 
+// `positions` says where each of the needed columns is among the headings.
+data Header { line: Int, headings: List<Text>, positions: List<Size> }
+
 // Passes each row that isn't blank to `handle`. The header has to have all of `columns`, even those
 // whose cells may be blank, so that a misspelled heading can't hide a closure or a passenger's
 // need.
 pub fn each_row<E>(text: Str, columns: [Str], handle: fn(Row) fails E) {
   separator = headers.find_separator(text, columns)
   var reader = csv.reader(text, separator)
-  _ = reader.next() catch e { fail malformed(e) }
-  (headings, header_line) = (copy reader.row, copy reader.line)
-  check_quotes(headings, header_line, separator, width: headings.size)
-  header = headings.map(headers.column_name)
-  positions = columns.map(column => find_column(header, column, header_line))
+  header = read_header(edit reader, separator, columns)
 
   var has_rows = false
   while (reader.next() catch e { fail malformed(e) }) {
     has_rows = true
-    if reader.row.size != header.size {
+    if reader.row.size != header.headings.size {
       fail malformed(csv.ParseError { line: reader.line, kind: :wrong_cell_count })
     }
 
-    check_quotes(reader.row, reader.line, separator, width: header.size)
+    if stray_quotes.have_joined_rows(reader.row, separator) { fail joined_rows(reader.line) }
     if reader.row.all(cell => cell.is_blank()) { continue }
     var cells = Map<Text, Text>()
-    for at, column in columns { cells[column] = unicode.trim(reader.row[positions[at]]) }
+    for at, column in columns {
+      cells[column] = unicode.trim(reader.row[header.positions[at]])
+    }
+
     handle(Row { line: reader.line, cells })
   }
 
-  // A header that has taken in all of the rows may have more cells than they did. They'd have had
-  // the needed columns, and after those the one with the stray quote.
-  if not has_rows and positions.max() is some(last) {
-    check_quotes(headings, header_line, separator, width: last + 2)
+  if not has_rows { header.check_hides_no_rows(separator) }
+}
+
+fn read_header(edit reader: csv.Reader, separator: csv.Separator, columns: [Str]) -> Header {
+  _ = reader.next() catch e { fail malformed(e) }
+  if stray_quotes.have_joined_rows(reader.row, separator) { fail joined_rows(reader.line) }
+
+  names = reader.row.map(headers.column_name)
+  positions = columns.map(column => find_column(names, column, reader.line))
+  Header { line: reader.line, headings: reader.row, positions }
+}
+
+// A file may have no rows, or only seem to because a quote in its header runs to the last of them.
+fn Header.check_hides_no_rows(self, separator: csv.Separator) {
+  last_needed = @positions.max() else return
+  if stray_quotes.have_hidden_every_row(@headings, separator, last_needed) {
+    fail joined_rows(@line)
   }
 }
 
-fn find_column(header: [Text], column: Str, line: Int) -> Size {
-  if header.count(name => name == column) > 1 {
+fn find_column(names: [Text], column: Str, line: Int) -> Size {
+  if names.count(name => name == column) > 1 {
     fail BadRow { line, message: "two columns are called {column}" }
   }
 
-  header.find_where(name => name == column)
+  names.find_where(name => name == column)
     else fail BadRow { line, message: "there's no column called {column}" }
 }
 
-// Stray quotes, such as ditto marks, make one valid row of all the lines between them. A whole row
-// has `width` cells.
-fn check_quotes(cells: [Text], line: Int, separator: csv.Separator, width: Int) {
-  if not cells.any(cell => cell.has('\n')) { return }
-  if has_two_whole_lines(cells, separator, width) or spans_two_rows(cells, separator, width) {
-    fail BadRow { line, message: "a quote that opens here takes in the next row" }
-  }
-}
-
-fn has_two_whole_lines(cells: [Text], separator: csv.Separator, width: Int) -> Bool {
-  lines = cells.join("{Char(separator)}").lines()
-  lines.count(line => parts_of(line, separator) >= width) >= 2
-}
-
-// Whether one cell's first line ends a whole row, and its last line starts another. Either row may
-// have a real note of several lines too, and so be on no one line. Such a note counts as one cell.
-fn spans_two_rows(cells: [Text], separator: csv.Separator, width: Int) -> Bool {
-  widths = cells.map(cell => if cell.has('\n') { 1 } else { parts_of(cell, separator) })
-  for at, cell in cells {
-    (first_line, some(rest)) = cell.cut('\n') else continue
-    last_line = rest.cut_last('\n').1 else rest
-    if widths[..at].sum() + parts_of(first_line, separator) >= width
-        and parts_of(last_line, separator) + widths[at + 1..].sum() >= width {
-      return true
-    }
-  }
-
-  false
-}
-
-fn parts_of(text: Str, separator: csv.Separator) -> Int {
-  1 + text.bytes.count(byte => byte == separator)
+fn joined_rows(line: Int) -> BadRow {
+  BadRow { line, message: "a quote that opens here takes in the next row" }
 }
 
 fn malformed(error: csv.ParseError) -> BadRow {
