@@ -70,8 +70,8 @@ fn describe(day: Day, problem: Problem, with_lead: Bool) -> Text {
     :unreadable(mistake) => "NOT CHECKED: the bookings have a mistake on {mistake}."
     :other_day(date) => "NOT CHECKED: it's booked for {date}, and this timetable is for {day.date}."
     :no_match(leg, mismatch) => describe_mismatch(day, leg, mismatch, with_lead)
-    :no_platform(station, stop) => {
-      "NO PLATFORM: the timetable gives none at {station} for the train at {clock.format(stop.time)}."
+    :no_platform(station, end) => {
+      "NO PLATFORM: the timetable gives none at {station} for the train at {clock.format(end.time)}."
     }
     :needs_steps(transfer) => {
       "NOT STEP-FREE: every open route {between(day, transfer)} uses stairs or an escalator."

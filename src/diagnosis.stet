@@ -1,5 +1,5 @@
 // Works out what has probably happened to a booked train that can't be found. This only words the
-// phone call, and never decides whether a journey works.
+// phone stop, and never decides whether a journey works.
 import ./bookings { Leg }
 import ./clock { Minutes, Time }
 import ./matching { Ride }
@@ -23,7 +23,7 @@ fn Sighting.is_among(self, rides: [Ride]) -> Bool {
 }
 
 pub fn find_clue(today: Timetable, leg: Leg, tolerance: Minutes) -> Clue? {
-  if today.calls_at(leg.from).is_empty() { return :unknown_station(leg.from) }
+  if today.stops_at(leg.from).is_empty() { return :unknown_station(leg.from) }
 
   // A train that makes the trip at other times has been retimed, and not divided or shortened.
   direct = matching.direct_rides(today, leg).filter(ride => not ride.is_cancelled)
@@ -65,7 +65,7 @@ pub fn find_clue(today: Timetable, leg: Leg, tolerance: Minutes) -> Clue? {
     return :misses_origin(seen.portion.train, seen.time)
   }
 
-  if today.calls_at(leg.to).is_empty() { :unknown_station(leg.to) } else { none }
+  if today.stops_at(leg.to).is_empty() { :unknown_station(leg.to) } else { none }
 }
 
 // The clue, but only if it's about the booked number.
@@ -99,15 +99,15 @@ fn sightings(
   tolerance: Minutes,
 ) -> List<Sighting> {
   var found = List<Sighting>()
-  for position in today.calls_at(station) {
-    call = today.call(position)
+  for position in today.stops_at(station) {
+    stop = today.stop(position)
     listed = match event {
-      :arrival => call.arrives
-      :departure => call.departs
+      :arrival => stop.arrives
+      :departure => stop.departs
     }
 
     if listed is some(time)
-        and not call.is_cancelled
+        and not stop.is_cancelled
         and matching.is_near(time, booked, tolerance) {
       found.push(Sighting { portion: today.portions[position.portion], time })
     }

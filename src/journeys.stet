@@ -2,7 +2,7 @@
 import time
 import ./bookings { Booking, Journey, Leg, Needs }
 import ./clock { Minutes, Time }
-import ./matching { Match, Mismatch, Ride, Stop }
+import ./matching { Match, Mismatch, Ride, RideEnd }
 import ./names { Name }
 import ./rows { BadRow }
 import ./stations { Route, Stations, Transfer }
@@ -31,12 +31,12 @@ pub type Problem =
   | unreadable(BadRow)
   | other_day(time.Date)
   | no_match(Leg, Mismatch)
-  | no_platform(station: Name, Stop)
+  | no_platform(station: Name, RideEnd)
   | needs_steps(Transfer)
   | no_route(Transfer)
   | no_entrance(station: Name)
-  | late_meeting(station: Name, meet: Time, leaving: Stop, TimeNeeded)
-  | tight_change(station: Name, arriving: Stop, leaving: Stop, TimeNeeded)
+  | late_meeting(station: Name, meet: Time, leaving: RideEnd, TimeNeeded)
+  | tight_change(station: Name, arriving: RideEnd, leaving: RideEnd, TimeNeeded)
 
 pub type Verdict = works(Journey, Itinerary) | broken(List<Problem>)
 
@@ -70,12 +70,12 @@ spec fn leads_if_listed(
 }
 
 // Rule 3 of NOTES.md, for someone who can set off at `ready`.
-spec fn is_in_time(day: Day, needs: Needs, ready: Int, route: Route?, leaving: Stop) -> Bool {
+spec fn is_in_time(day: Day, needs: Needs, ready: Int, route: Route?, leaving: RideEnd) -> Bool {
   walking = if route is some(known) { known.walks.sum(walk => walk.minutes) } else { 0 }
   ready + walking + day.allowances.boarding + needs.extra_minutes <= leaving.time
 }
 
-spec fn starts_well(day: Day, journey: Journey, route: Route?, leaving: Stop) -> Bool {
+spec fn starts_well(day: Day, journey: Journey, route: Route?, leaving: RideEnd) -> Bool {
   leads_if_listed(
     day,
     journey.needs,
@@ -90,9 +90,9 @@ spec fn connects(
   day: Day,
   needs: Needs,
   station: Name,
-  arriving: Stop,
+  arriving: RideEnd,
   route: Route?,
-  leaving: Stop,
+  leaving: RideEnd,
 ) -> Bool {
   route is some(known)
     and leads(day, needs, station, arriving.platform, leaving.platform, known)
@@ -255,7 +255,7 @@ fn check_stretches(day: Day, journey: Journey, all: [Stretch]) -> Verdict {
 
   proof ends_are_kept(all, journey.legs)
   var stages = List<Stage>(), problems = List<Problem>()
-  var arrival: Stop? = none  // Of the train before, if that was found.
+  var arrival: RideEnd? = none  // Of the train before, if that was found.
   for at, stretch in all {
     invariant are_only_at_ends(all, problems)
     invariant if problems.is_empty() {
@@ -281,8 +281,8 @@ fn check_stretches(day: Day, journey: Journey, all: [Stretch]) -> Verdict {
     check_platform(legs[0].from, leaving, edit problems)
     if at == 0 {
       stages.push(Stage { approach: way_in(day, journey, leaving, edit problems), legs, train })
-    } else if arriving is some(stop) {
-      approach = change(day, journey.needs, legs[0].from, stop, leaving, edit problems)
+    } else if arriving is some(previous) {
+      approach = change(day, journey.needs, legs[0].from, previous, leaving, edit problems)
       stages.push(Stage { approach, legs, train })
     }
 
@@ -290,13 +290,13 @@ fn check_stretches(day: Day, journey: Journey, all: [Stretch]) -> Verdict {
     arrival = train.ride.alight
   }
 
-  last_stop = arrival else return :broken(problems)
+  last_arrival = arrival else return :broken(problems)
   destination = journey.legs[journey.legs.size - 1].to
   way_out = entrance_route(
     day,
     journey.needs,
     destination,
-    last_stop.platform,
+    last_arrival.platform,
     stations.entrance,
     edit problems,
   )
@@ -317,13 +317,13 @@ proof fn ends_are_kept(all: [Stretch], legs: [Leg]) {
   prove legs[0] == all[0].legs[0]
 }
 
-fn check_platform(station: Name, stop: Stop, edit problems: List<Problem>) {
-  if stop.platform is none { problems.push(:no_platform(station, stop)) }
+fn check_platform(station: Name, end: RideEnd, edit problems: List<Problem>) {
+  if end.platform is none { problems.push(:no_platform(station, end)) }
 }
 
 // The passenger comes at the time that they were told, since nobody calls them if the journey
 // works.
-fn way_in(day: Day, journey: Journey, leaving: Stop, edit problems: List<Problem>) -> Route? {
+fn way_in(day: Day, journey: Journey, leaving: RideEnd, edit problems: List<Problem>) -> Route? {
   claim problems.size >= old problems.size
   claim if problems.is_empty() and leaving.platform is not none {
     starts_well(day, journey, result, leaving)
@@ -350,8 +350,8 @@ fn change(
   day: Day,
   needs: Needs,
   station: Name,
-  arriving: Stop,
-  leaving: Stop,
+  arriving: RideEnd,
+  leaving: RideEnd,
   edit problems: List<Problem>,
 ) -> Route? {
   claim problems.size >= old problems.size

@@ -119,7 +119,7 @@ fn Faults.rows(self, first: Str, second: Str) -> Text {
 fn summary(problem: Problem) -> Text {
   match problem {
     :no_match(leg, _) => "no train from {leg.from}"
-    :no_platform(station, stop) => "no platform at {station} {clock.format(stop.time)}"
+    :no_platform(station, end) => "no platform at {station} {clock.format(end.time)}"
     :needs_steps(transfer) => "steps at {transfer.station}"
     :no_entrance(station) => "no entrance at {station}"
     :late_meeting(station, _, _, _) | :tight_change(station, _, _, _) => "no time at {station}"

@@ -2,13 +2,13 @@
 import ./bookings { Leg }
 import ./clock { Minutes, Time }
 import ./names { Name }
-import ./timetable { Call, PlatformName, Portion, Timetable }
+import ./timetable { PlatformName, Portion, Stop, Timetable }
 
-// One end of a ride. `call` is its position among its portion's calls.
-pub data Stop { time: Time, platform: PlatformName?, call: Size }
+// One end of a ride. `stop` is its position among its portion's stops.
+pub data RideEnd { time: Time, platform: PlatformName?, stop: Size }
 
 // A trip on one portion, from a leg's first station to its second.
-pub data Ride { train: Name, portion: Name?, board: Stop, alight: Stop, is_cancelled: Bool }
+pub data Ride { train: Name, portion: Name?, board: RideEnd, alight: RideEnd, is_cancelled: Bool }
 
 // `coupled` has any other portions that make the very same trip, so that either will do.
 pub data Match { ride: Ride, coupled: List<Ride> }
@@ -21,7 +21,7 @@ pub type Mismatch =
   | ambiguous(Ride, Ride)
   | doubtful(Ride, booked_train: Name)
 
-spec fn is_ride_on(portion: Portion, first: Call, second: Call, leg: Leg, ride: Ride) -> Bool {
+spec fn is_ride_on(portion: Portion, first: Stop, second: Stop, leg: Leg, ride: Ride) -> Bool {
   ride.train == portion.train
     and ride.portion == portion.name
     and first.station.key == leg.from.key
@@ -34,19 +34,19 @@ spec fn is_ride_on(portion: Portion, first: Call, second: Call, leg: Leg, ride: 
 }
 
 spec fn is_ride_between(portion: Portion, start: Int, end: Int, leg: Leg, ride: Ride) -> Bool {
-  0 <= start < end < portion.calls.size
-    and ride.board.call == start
-    and ride.alight.call == end
-    and is_ride_on(portion, portion.calls[start], portion.calls[end], leg, ride)
-    and timetable.runs_through(portion.calls, start, end)
+  0 <= start < end < portion.stops.size
+    and ride.board.stop == start
+    and ride.alight.stop == end
+    and is_ride_on(portion, portion.stops[start], portion.stops[end], leg, ride)
+    and timetable.runs_through(portion.stops, start, end)
 }
 
-// One portion calls at both of the leg's stations, in order and with no cut between, just as the
+// One portion stops at both of the leg's stations, in order and with no cut between, just as the
 // ride says.
 pub spec fn is_in_timetable(today: Timetable, leg: Leg, ride: Ride) -> Bool {
   any portion in today.portions {
-    any start in 0..portion.calls.size {
-      any end in start + 1..portion.calls.size { is_ride_between(portion, start, end, leg, ride) }
+    any start in 0..portion.stops.size {
+      any end in start + 1..portion.stops.size { is_ride_between(portion, start, end, leg, ride) }
     }
   }
 }
@@ -68,7 +68,7 @@ pub spec fn serves(today: Timetable, leg: Leg, tolerance: Int, ride: Ride) -> Bo
 pub spec fn joins(first: Ride, second: Ride, whole: Ride) -> Bool {
   first.train.key == second.train.key
     and first.portion?.key == second.portion?.key
-    and first.alight.call == second.board.call
+    and first.alight.stop == second.board.stop
     and whole == Ride { ..first, alight: second.alight }
 }
 
@@ -116,20 +116,20 @@ spec fn runs_as(today: Timetable, leg: Leg, tolerance: Int, ride: Ride, number: 
   }
 }
 
-spec fn keeps_time_better(call: Call, leg: Leg, ride: Ride) -> Bool {
-  (call.station.key == leg.from.key
-      and call.departs is some(departure)
+spec fn keeps_time_better(stop: Stop, leg: Leg, ride: Ride) -> Bool {
+  (stop.station.key == leg.from.key
+      and stop.departs is some(departure)
       and (departure - leg.departs).abs() < (ride.board.time - leg.departs).abs())
-    or (call.station.key == leg.to.key
-      and call.arrives is some(arrival)
+    or (stop.station.key == leg.to.key
+      and stop.arrives is some(arrival)
       and (arrival - leg.arrives).abs() < (ride.alight.time - leg.arrives).abs())
 }
 
-spec fn has_nearer_call(today: Timetable, number: Name, leg: Leg, ride: Ride) -> Bool {
+spec fn has_nearer_stop(today: Timetable, number: Name, leg: Leg, ride: Ride) -> Bool {
   opaque
   any portion in today.portions {
     portion.train.key == number.key
-      and any call in portion.calls { keeps_time_better(call, leg, ride) }
+      and any stop in portion.stops { keeps_time_better(stop, leg, ride) }
   }
 }
 
@@ -152,7 +152,7 @@ spec fn is_unrivaled(today: Timetable, leg: Leg, tolerance: Int, ride: Ride) -> 
     }
   }
     and if leg.train is some(booked) {
-      runs_as(today, leg, tolerance, ride, booked) or not has_nearer_call(today, booked, leg, ride)
+      runs_as(today, leg, tolerance, ride, booked) or not has_nearer_stop(today, booked, leg, ride)
     }
 }
 
@@ -338,20 +338,20 @@ pub fn direct_rides(today: Timetable, leg: Leg) -> List<Ride> {
     if is_in_timetable(today, leg, ride) { result.has(ride) }
   }
 
-  positions = today.calls_at(leg.from)
+  positions = today.stops_at(leg.from)
   var rides = List<Ride>()
   for at, position in positions {
     invariant every done in 0..at {
-      has_rides_from(rides, today.portions[positions[done].portion], positions[done].call, leg)
+      has_rides_from(rides, today.portions[positions[done].portion], positions[done].stop, leg)
     }
 
-    rides.append(rides_from(today.portions[position.portion], position.call, leg))
+    rides.append(rides_from(today.portions[position.portion], position.stop, leg))
   }
 
   prove every at, portion in today.portions {
-    every start in 0..portion.calls.size {
-      if portion.calls[start].station.key == leg.from.key {
-        positions.has(timetable.Position { portion: at, call: start })
+    every start in 0..portion.stops.size {
+      if portion.stops[start].station.key == leg.from.key {
+        positions.has(timetable.Position { portion: at, stop: start })
           and has_rides_from(rides, portion, start, leg)
       }
     }
@@ -362,27 +362,27 @@ pub fn direct_rides(today: Timetable, leg: Leg) -> List<Ride> {
 
 spec fn has_rides_from(rides: [Ride], portion: Portion, start: Int, leg: Leg) -> Bool {
   every ride: Ride {
-    every end in start + 1..portion.calls.size {
+    every end in start + 1..portion.stops.size {
       if is_ride_between(portion, start, end, leg, ride) { rides.has(ride) }
     }
   }
 }
 
-// The rides that start at one call of a portion. On a circular line there may be several.
+// The rides that start at one stop of a portion. On a circular line there may be several.
 fn rides_from(portion: Portion, start: Size, leg: Leg) -> List<Ride> {
-  require start < portion.calls.size
-  proved require portion.calls[start].station.key == leg.from.key
+  require start < portion.stops.size
+  proved require portion.stops[start].station.key == leg.from.key
   claim every ride: Ride {
-    result.has(ride) == any end in start + 1..portion.calls.size {
+    result.has(ride) == any end in start + 1..portion.stops.size {
       is_ride_between(portion, start, end, leg, ride)
     }
   }
 
-  first = portion.calls[start]
+  first = portion.stops[start]
   departs = first.departs else return []
   var rides = List<Ride>()
-  for later in start + 1..portion.calls.size {
-    second = portion.calls[later]
+  for later in start + 1..portion.stops.size {
+    second = portion.stops[later]
     if second.station.key != leg.to.key { continue }
     arrives = second.arrives else continue
 
@@ -391,8 +391,8 @@ fn rides_from(portion: Portion, start: Size, leg: Leg) -> List<Ride> {
     rides.push(Ride {
       train: portion.train,
       portion: portion.name,
-      board: Stop { time: departs, platform: first.platform, call: start },
-      alight: Stop { time: arrives, platform: second.platform, call: later },
+      board: RideEnd { time: departs, platform: first.platform, stop: start },
+      alight: RideEnd { time: arrives, platform: second.platform, stop: later },
       is_cancelled: first.is_cancelled or second.is_cancelled,
     })
   }
@@ -422,23 +422,23 @@ fn Ride.is_same_trip(self, other: Ride) -> Bool {
   @board.is_same(other.board) and @alight.is_same(other.alight)
 }
 
-fn Stop.is_same(self, other: Stop) -> Bool {
+fn RideEnd.is_same(self, other: RideEnd) -> Bool {
   @time == other.time and @platform?.key == other.platform?.key
 }
 
 // A number never identifies a train, but it can cast doubt. If the booked number keeps one of the
 // booked times better than `best` does, it has probably been shortened, and `best` is its neighbor.
 fn is_listed_nearer(today: Timetable, booked: Name, leg: Leg, best: Ride) -> Bool {
-  claim result == has_nearer_call(today, booked, leg, best)
+  claim result == has_nearer_stop(today, booked, leg, best)
 
-  leaves_nearer = today.calls_at(leg.from).any(position => {
+  leaves_nearer = today.stops_at(leg.from).any(position => {
     today.portions[position.portion].train.key == booked.key
-      and is_nearer(today.call(position).departs, best.board.time, leg.departs)
+      and is_nearer(today.stop(position).departs, best.board.time, leg.departs)
   })
 
-  arrives_nearer = today.calls_at(leg.to).any(position => {
+  arrives_nearer = today.stops_at(leg.to).any(position => {
     today.portions[position.portion].train.key == booked.key
-      and is_nearer(today.call(position).arrives, best.alight.time, leg.arrives)
+      and is_nearer(today.stop(position).arrives, best.alight.time, leg.arrives)
   })
 
   leaves_nearer or arrives_nearer

@@ -2,7 +2,7 @@
 import ./bookings { Booking, Leg, Needs }
 import ./clock
 import ./journeys { Day, Stage }
-import ./matching { Match, Stop }
+import ./matching { Match, RideEnd }
 import ./names { Name }
 import ./plan { Meeting }
 import ./stations { Route }
@@ -86,8 +86,8 @@ fn go_to(day: Day, needs: Needs, station: Name, stage: Stage) -> Text {
   "Go to platform {platform} for {time}{directions(day, station, stage.approach)}"
 }
 
-fn platform_of(stop: Stop) -> Name {
-  stop.platform else panic("a journey that works has platforms")
+fn platform_of(end: RideEnd) -> Name {
+  end.platform else panic("a journey that works has platforms")
 }
 
 // The end of a sentence that says where to go.

@@ -147,8 +147,8 @@ fn Railway.works(self, day: Day, meet: Time, legs: [Leg]) -> Bool {
 fn all_legs(day: Day) -> List<Leg> {
   var legs = List<Leg>()
   for portion in day.timetable.portions {
-    for at, first in portion.calls {
-      for second in portion.calls[at + 1..] {
+    for at, first in portion.stops {
+      for second in portion.stops[at + 1..] {
         (some(departs), some(arrives)) = (first.departs, second.arrives) else continue
         legs.push_unique(Leg {
           from: Name(first.station.key),

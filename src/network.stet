@@ -4,9 +4,9 @@ import ./bookings { Leg }
 import ./clock { Time }
 import ./names { Name }
 import ./stations { Stations }
-import ./timetable { Call, Portion, Position, Timetable }
+import ./timetable { Portion, Position, Stop, Timetable }
 
-// A call that isn't cancelled. Its run, station and platform are numbers in the network.
+// A stop that isn't cancelled. Its run, station and platform are numbers in the network.
 pub data Halt {
   position: Position,
   run: Size,
@@ -73,11 +73,11 @@ pub fn Network.new(today: Timetable, walks: Stations) -> Network {
 
 fn Network.add_portion(edit self, portion: Portion, number: Size) {
   var start = 0
-  while start < portion.calls.size {
+  while start < portion.stops.size {
     end = portion.end_of_run(start)
     for at in start..end {
-      call = portion.calls[at]
-      if not call.is_cancelled { @add_halt(call, Position { portion: number, call: at }) }
+      stop = portion.stops[at]
+      if not stop.is_cancelled { @add_halt(stop, Position { portion: number, stop: at }) }
     }
 
     @runs.push(Run { train: portion.train, end: @halts.size })
@@ -85,29 +85,29 @@ fn Network.add_portion(edit self, portion: Portion, number: Size) {
   }
 }
 
-fn Network.add_halt(edit self, call: Call, position: Position) {
-  station = copy @stations_by_key.get_or_insert(call.station.key, @stations.size)
-  if station == @stations.size { @stations.push(Station { name: call.station }) }
+fn Network.add_halt(edit self, stop: Stop, position: Position) {
+  station = copy @stations_by_key.get_or_insert(stop.station.key, @stations.size)
+  if station == @stations.size { @stations.push(Station { name: stop.station }) }
 
   var platform: Size? = none
-  if call.platform is some(name) {
+  if stop.platform is some(name) {
     number = copy @stations[station].platforms.get_or_insert(name.key, @platforms.size)
     if number == @platforms.size { @platforms.push(Platform { name }) }
     platform = number
   }
 
   visit = Visit { halt: @halts.size, run: @runs.size }
-  if call.departs is some(time) { @departing.get_or_insert((station, time), []).push(visit) }
+  if stop.departs is some(time) { @departing.get_or_insert((station, time), []).push(visit) }
 
-  if call.arrives is some(time) { @arriving.get_or_insert((station, time), []).push(visit) }
+  if stop.arrives is some(time) { @arriving.get_or_insert((station, time), []).push(visit) }
 
   @halts.push(Halt {
     position,
     run: @runs.size,
     station,
     platform,
-    arrives: call.arrives,
-    departs: call.departs,
+    arrives: stop.arrives,
+    departs: stop.departs,
   })
 }
 
@@ -177,8 +177,8 @@ fn Network.have_one_number(self, one: Hop, other: Hop) -> Bool {
 
 // The hop as it would be booked, with its stations spelled as in its own rows.
 pub fn Network.leg(self, today: Timetable, hop: Hop) -> Leg {
-  first = today.call(@halts[hop.board].position)
-  second = today.call(@halts[hop.alight].position)
+  first = today.stop(@halts[hop.board].position)
+  second = today.stop(@halts[hop.alight].position)
   Leg {
     from: first.station,
     departs: first.departs else panic("a hop starts with a departure"),

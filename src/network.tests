@@ -14,7 +14,7 @@ test "a cut starts a new run, and a cancelled stop is passed through" {
     7,,D,,09:40,1,
     7,,E,09:50,,,
     """)
-  expect network.halts.map(halt => (halt.position.call, halt.run))
+  expect network.halts.map(halt => (halt.position.stop, halt.run))
     == [(0, 0), (2, 0), (3, 1), (4, 1)]
   expect network.runs.map(run => run.end) == [2, 4]
   expect network.platforms_at(Name("B")) == [] and network.platforms_at(Name("E")) == []
@@ -78,7 +78,7 @@ test "a hop can be booked just if the booking would be matched to its platforms"
   for board, first in network.halts {
     for alight in board + 1..network.runs[first.run].end {
       hop = Hop { board, alight }
-      own = [board, alight].map(halt => day.timetable.call(network.halts[halt].position).platform)
+      own = [board, alight].map(halt => day.timetable.stop(network.halts[halt].position).platform)
       is_matched = {
         ride = matching.identify(day.timetable, network.leg(day.timetable, hop), 10)[0].ride
         [ride.board.platform, ride.alight.platform][..] == own

@@ -118,21 +118,21 @@ spec fn helps_on(
   meeting: Meeting,
 ) -> Bool {
   stage = itinerary.stages.get(at) else return false
-  stop = stage.train.ride.board
-  ready = stop.time - day.allowances.boarding - journey.needs.extra_minutes
-  is_at(meeting, stage.legs[0].from, stop.platform, ready, :board(stage.legs, stage.train))
+  end = stage.train.ride.board
+  ready = end.time - day.allowances.boarding - journey.needs.extra_minutes
+  is_at(meeting, stage.legs[0].from, end.platform, ready, :board(stage.legs, stage.train))
 }
 
 spec fn helps_off(itinerary: Itinerary, at: Int, meeting: Meeting) -> Bool {
   stage = itinerary.stages.get(at) else return false
-  stop = stage.train.ride.alight
+  end = stage.train.ride.alight
   onward = if at + 1 < itinerary.stages.size {
     Task.change(stage.train, itinerary.stages[at + 1])
   } else {
     Task.leave(stage.train, itinerary.way_out)
   }
 
-  is_at(meeting, stage.legs[stage.legs.size - 1].to, stop.platform, stop.time, onward)
+  is_at(meeting, stage.legs[stage.legs.size - 1].to, end.platform, end.time, onward)
 }
 
 // Rule 5 of NOTES.md. The tasks are the checked itinerary's own trains and routes, and

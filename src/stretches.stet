@@ -291,7 +291,7 @@ fn carried_on(first: Ride, leaving: Match) -> List<Ride> {
 // The same number isn't enough, since another portion may go elsewhere. Nor is the same station,
 // since a train may come round to it again.
 fn carries_on(first: Ride, second: Ride) -> Bool {
-  first.is_on_portion_of(second) and first.alight.call == second.board.call
+  first.is_on_portion_of(second) and first.alight.stop == second.board.stop
 }
 
 proof fn through_trains_are_right(

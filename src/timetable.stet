@@ -4,7 +4,7 @@ import ./clock { Time }
 import ./names { Name }
 import ./rows { Row }
 
-// Rule 13 of NOTES.md. Every ride and meeting takes its platform from a call, and keeps this type.
+// Rule 13 of NOTES.md. Every ride and meeting takes its platform from a stop, and keeps this type.
 pub type PlatformName = Name where not is_placeholder(it)
 
 // What a timetable says of a platform that isn't known yet.
@@ -13,9 +13,9 @@ fn is_placeholder(name: Name) -> Bool {
     or not name.text.chars.any(char => unicode.is_letter(char) or unicode.is_digit(char))
 }
 
-// A stop at a station. Passengers can only get off if it has an arrival time, and only board if it
+// Passengers can only get off at a stop if it has an arrival time, and can only board there if it
 // has a departure time.
-pub data Call {
+pub data Stop {
   station: Name,
   arrives: Time?,
   departs: Time?,
@@ -30,64 +30,64 @@ fn has_times_in_order(arrives: Time?, departs: Time?) -> Bool {
 }
 
 // What one row of the file says.
-pub data Listing { train: Name, portion: Name?, call: Call }
+pub data Listing { train: Name, portion: Name?, stop: Stop }
 
-// Coaches that stay together, with all of their calls, even if their run is cut in the middle. A
+// Coaches that stay together, with all of their stops, even if their run is cut in the middle. A
 // train that doesn't divide is one portion with no name.
-pub data Portion { train: Name, name: Name?, calls: List<Call> }
+pub data Portion { train: Name, name: Name?, stops: List<Stop> }
 
-spec fn ends_before(calls: [Call], end: Int, next: Int) -> Bool {
-  0 <= end < next <= calls.size
-    and calls[end].departs is none
-    and every between in end + 1..next { calls[between].is_cancelled }
+spec fn ends_before(stops: [Stop], end: Int, next: Int) -> Bool {
+  0 <= end < next <= stops.size
+    and stops[end].departs is none
+    and every between in end + 1..next { stops[between].is_cancelled }
 }
 
-// There's no cut from the call `first` to the call `last`.
-pub spec fn runs_through(calls: [Call], first: Int, last: Int) -> Bool {
-  0 <= first and last < calls.size and every start in first..last + 1 {
-    calls[start].arrives is not none
-      or every end in first..start { not ends_before(calls, end, start) }
+// There's no cut from the stop `first` to the stop `last`.
+pub spec fn runs_through(stops: [Stop], first: Int, last: Int) -> Bool {
+  0 <= first and last < stops.size and every start in first..last + 1 {
+    stops[start].arrives is not none
+      or every end in first..start { not ends_before(stops, end, start) }
   }
 }
 
-// A passenger who boards at the call `first` can stay on for the calls before this one. A train
+// A passenger who boards at the stop `first` can stay on for the stops before this one. A train
 // that ends at one station and starts from the next doesn't run between them, even if it keeps its
 // number, as when a line is closed in the middle. Cancelling either stop doesn't reopen the line.
 pub fn Portion.end_of_run(self, first: Size) -> Size {
-  require first < @calls.size
-  claim result <= @calls.size
-  claim every last in first..@calls.size { (last < result) == runs_through(@calls, first, last) }
+  require first < @stops.size
+  claim result <= @stops.size
+  claim every last in first..@stops.size { (last < result) == runs_through(@stops, first, last) }
 
   var has_ended = false
-  for at in first..@calls.size {
-    invariant has_ended == any end in first..at { ends_before(@calls, end, at) }
+  for at in first..@stops.size {
+    invariant has_ended == any end in first..at { ends_before(@stops, end, at) }
 
-    call = @calls[at]
-    if has_ended and call.arrives is none { return at }
-    has_ended = call.departs is none or (has_ended and call.is_cancelled)
+    stop = @stops[at]
+    if has_ended and stop.arrives is none { return at }
+    has_ended = stop.departs is none or (has_ended and stop.is_cancelled)
   }
 
-  @calls.size
+  @stops.size
 }
 
-pub data Position { portion: Size, call: Size }
+pub data Position { portion: Size, stop: Size }
 
 pub type Timetable {
   pub readonly portions: List<Portion> = [],
   portions_by_train: Map<Text, List<Size>> = Map(),
-  calls_by_station: Map<Text, List<Position>> = Map(),
+  stops_by_station: Map<Text, List<Position>> = Map(),
   platforms: Set<(Text, Text)> = Set(),               // The key is a station's and a platform's.
   listed: ProofOnly<List<Listing>> = proof_only([]),  // Every row so far, in the file's order.
 }
   // A portion has all of its own rows, in order, and no others. No row is left out.
   claim every portion in @portions {
-    portion.calls == calls_listed(@listed, portion.train, portion.name)
+    portion.stops == stops_listed(@listed, portion.train, portion.name)
   }
   claim every listing in @listed {
     any portion in @portions { is_row_of(listing, portion.train, portion.name) }
   }
 
-  claim every portion in @portions { is_consistent(portion.calls) }
+  claim every portion in @portions { is_consistent(portion.stops) }
 
   // The indexes have all that they should, and nothing else.
   claim every key, siblings in @portions_by_train {
@@ -102,52 +102,52 @@ pub type Timetable {
         or @portions[other].name?.key != portion.name?.key
     }
   }
-  claim every key, positions in @calls_by_station {
+  claim every key, positions in @stops_by_station {
     every position in positions { is_at_station(@portions, position, key) }
   }
   claim every at, portion in @portions {
-    every number, call in portion.calls {
-      @calls_by_station.get(call.station.key) is some(positions)
-        and positions.has(Position { portion: at, call: number })
+    every number, stop in portion.stops {
+      @stops_by_station.get(stop.station.key) is some(positions)
+        and positions.has(Position { portion: at, stop: number })
     }
   }
   claim every place: (Text, Text) {
-    @platforms.has(place) == any listing in @listed { is_on_platform(listing.call, place) }
+    @platforms.has(place) == any listing in @listed { is_on_platform(listing.stop, place) }
   }
 
 spec fn is_row_of(listing: Listing, train: Name, portion: Name?) -> Bool {
   listing.train.key == train.key and listing.portion?.key == portion?.key
 }
 
-spec fn calls_listed(listed: [Listing], train: Name, portion: Name?) -> [Call] {
-  listed.filter(listing => is_row_of(listing, train, portion)).map(listing => listing.call)
+spec fn stops_listed(listed: [Listing], train: Name, portion: Name?) -> [Stop] {
+  listed.filter(listing => is_row_of(listing, train, portion)).map(listing => listing.stop)
 }
 
-// The minutes from the last time of one call to the first of another.
-spec fn gap(upper: Call, lower: Call) -> Int {
+// The minutes from the last time of one stop to the first of another.
+spec fn gap(upper: Stop, lower: Stop) -> Int {
   (lower.arrives else lower.departs else 0) - (upper.departs else upper.arrives else 0)
 }
 
-// The running calls never go back in time, and no running call is contradicted by another row.
-spec fn is_consistent(calls: [Call]) -> Bool {
-  every at in 0..calls.size { can_follow(calls[..at], calls[at]) }
+// The running stops never go back in time, and no running stop is contradicted by another row.
+spec fn is_consistent(stops: [Stop]) -> Bool {
+  every at in 0..stops.size { can_follow(stops[..at], stops[at]) }
 }
 
-spec fn can_follow(above: [Call], next: Call) -> Bool {
-  is_revisit = any call in above {
-    not call.is_cancelled and call.station.key == next.station.key
+spec fn can_follow(above: [Stop], next: Stop) -> Bool {
+  is_revisit = any stop in above {
+    not stop.is_cancelled and stop.station.key == next.station.key
   }
 
-  every at, call in above {
-    (call.is_cancelled or (next.is_cancelled and not is_revisit) or gap(call, next) >= 0)
-      and (call.station.key != next.station.key
-        or (call.is_cancelled and next.is_cancelled)
+  every at, stop in above {
+    (stop.is_cancelled or (next.is_cancelled and not is_revisit) or gap(stop, next) >= 0)
+      and (stop.station.key != next.station.key
+        or (stop.is_cancelled and next.is_cancelled)
         or is_later_visit(above, at, next))
   }
 }
 
-// The train leaves the call `first`, is listed somewhere else, and only then comes back for `next`.
-spec fn is_later_visit(above: [Call], first: Int, next: Call) -> Bool {
+// The train leaves the stop `first`, is listed somewhere else, and only then comes back for `next`.
+spec fn is_later_visit(above: [Stop], first: Int, next: Stop) -> Bool {
   0 <= first < above.size and gap(above[first], next) > 0 and any between in first + 1..above.size {
     above[between].station.key != next.station.key
       and gap(above[first], above[between]) >= 0
@@ -157,32 +157,32 @@ spec fn is_later_visit(above: [Call], first: Int, next: Call) -> Bool {
 
 spec fn is_at_station(portions: [Portion], position: Position, key: Str) -> Bool {
   position.portion < portions.size
-    and position.call < portions[position.portion].calls.size
-    and portions[position.portion].calls[position.call].station.key == key
+    and position.stop < portions[position.portion].stops.size
+    and portions[position.portion].stops[position.stop].station.key == key
 }
 
-pub fn Timetable.calls_at(self, station: Name) -> [Position] {
+pub fn Timetable.stops_at(self, station: Name) -> [Position] {
   claim every position in result { is_at_station(@portions, position, station.key) }
   claim every at, portion in @portions {
-    every number, call in portion.calls {
-      if call.station.key == station.key { result.has(Position { portion: at, call: number }) }
+    every number, stop in portion.stops {
+      if stop.station.key == station.key { result.has(Position { portion: at, stop: number }) }
     }
   }
 
-  @calls_by_station.get(station.key) else return []
+  @stops_by_station.get(station.key) else return []
 }
 
-pub fn Timetable.call(self, position: Position) -> read Call {
-  @portions[position.portion].calls[position.call]
+pub fn Timetable.stop(self, position: Position) -> read Stop {
+  @portions[position.portion].stops[position.stop]
 }
 
-spec fn is_on_platform(call: Call, place: (Text, Text)) -> Bool {
-  call.platform is some(platform) and (call.station.key, platform.key) == place
+spec fn is_on_platform(stop: Stop, place: (Text, Text)) -> Bool {
+  stop.platform is some(platform) and (stop.station.key, platform.key) == place
 }
 
 // A platform counts even if every stop there is cancelled.
 pub fn Timetable.has_platform(self, station: Name, place: Name) -> Bool {
-  claim result == any listing in @listed { is_on_platform(listing.call, (station.key, place.key)) }
+  claim result == any listing in @listed { is_on_platform(listing.stop, (station.key, place.key)) }
 
   @platforms.has((station.key, place.key))
 }
@@ -206,16 +206,16 @@ fn Timetable.add_row(edit self, row: Row) {
   at = known else @portions.size
   if known is none {
     @portions_by_train.get_or_insert(listing.train.key, []).push(at)
-    @portions.push(Portion { train: listing.train, name: listing.portion, calls: [] })
+    @portions.push(Portion { train: listing.train, name: listing.portion, stops: [] })
   }
 
-  if listing.call.platform is some(platform) {
-    @platforms.add((listing.call.station.key, platform.key))
+  if listing.stop.platform is some(platform) {
+    @platforms.add((listing.stop.station.key, platform.key))
   }
 
-  position = Position { portion: at, call: @portions[at].calls.size }
-  @calls_by_station.get_or_insert(listing.call.station.key, []).push(position)
-  @portions[at].calls.push(listing.call)
+  position = Position { portion: at, stop: @portions[at].stops.size }
+  @stops_by_station.get_or_insert(listing.stop.station.key, []).push(position)
+  @portions[at].stops.push(listing.stop)
 }
 
 // The portion that the row continues, or none if it starts one.
@@ -239,31 +239,31 @@ fn Timetable.find_portion(self, listing: Listing, row: Row) -> Size? {
 }
 
 fn Portion.check_next(self, listing: Listing, row: Row) {
-  claim if succeeds and is_consistent(@calls) { is_consistent(@calls + [listing.call]) }
-  claim if fails { not can_follow(@calls, listing.call) }
+  claim if succeeds and is_consistent(@stops) { is_consistent(@stops + [listing.stop]) }
+  claim if fails { not can_follow(@stops, listing.stop) }
 
-  Listing { train, call, .. } = listing
-  if @goes_back_in_time(call) { fail row.error(backwards) }
-  if @repeats_stop(call) {
+  Listing { train, stop, .. } = listing
+  if @goes_back_in_time(stop) { fail row.error(backwards) }
+  if @repeats_stop(stop) {
     fail row.error(
-      "train {train} already has a row for this stop at {call.station}, but a stop is one row"
+      "train {train} already has a row for this stop at {stop.station}, but a stop is one row"
     )
   }
 }
 
 fn parse_listing(row: Row) -> Listing {
-  Listing { train: row.name("train"), portion: row.optional_name("portion"), call: parse_call(row) }
+  Listing { train: row.name("train"), portion: row.optional_name("portion"), stop: parse_stop(row) }
 }
 
 const backwards = "the train's times go backwards (after midnight, write 24:10 for 00:10)"
 
-fn parse_call(row: Row) -> Call {
+fn parse_stop(row: Row) -> Stop {
   arrives = row.optional_time("arrives")
   departs = row.optional_time("departs")
   if arrives is none and departs is none { fail row.error("arrives and departs are both blank") }
   if not has_times_in_order(arrives, departs) { fail row.error(backwards) }
 
-  Call {
+  Stop {
     station: row.name("station"),
     arrives,
     departs,
@@ -272,48 +272,48 @@ fn parse_call(row: Row) -> Call {
   }
 }
 
-fn Portion.last_running_call(self) -> read Call? {
-  @calls.last_where(call => not call.is_cancelled)
+fn Portion.last_running_stop(self) -> read Stop? {
+  @stops.last_where(stop => not stop.is_cancelled)
 }
 
-// Cancelled calls are left out, since they often keep their old times when the others change.
-fn Portion.goes_back_in_time(self, next: Call) -> Bool {
+// Cancelled stops are left out, since they often keep their old times when the others change.
+fn Portion.goes_back_in_time(self, next: Stop) -> Bool {
   not next.is_cancelled and @has_gone_past(next)
 }
 
-fn Portion.has_gone_past(self, next: Call) -> Bool {
-  claim if is_consistent(@calls) {
-    result == any call in @calls { not call.is_cancelled and gap(call, next) < 0 }
+fn Portion.has_gone_past(self, next: Stop) -> Bool {
+  claim if is_consistent(@stops) {
+    result == any stop in @stops { not stop.is_cancelled and gap(stop, next) < 0 }
   }
 
-  @last_running_call() is some(last) and next.start() < last.end()
+  @last_running_stop() is some(last) and next.start() < last.end()
 }
 
 // A train can come back to a station, as on a circular line. Any other second row is about the same
 // stop, and there's no telling which of the two is right.
-fn Portion.repeats_stop(self, next: Call) -> Bool {
-  for at, call in @calls {
-    if call.station.key != next.station.key or (call.is_cancelled and next.is_cancelled) {
+fn Portion.repeats_stop(self, next: Stop) -> Bool {
+  for at, stop in @stops {
+    if stop.station.key != next.station.key or (stop.is_cancelled and next.is_cancelled) {
       continue
     }
 
-    if not call.is_cancelled and @has_gone_past(next) { return true }
+    if not stop.is_cancelled and @has_gone_past(next) { return true }
     if not @comes_back(at, next) { return true }
   }
 
   false
 }
 
-fn Portion.comes_back(self, first: Size, next: Call) -> Bool {
-  require first < @calls.size
-  claim result == is_later_visit(@calls, first, next)
+fn Portion.comes_back(self, first: Size, next: Stop) -> Bool {
+  require first < @stops.size
+  claim result == is_later_visit(@stops, first, next)
 
-  left = @calls[first].end()
-  left < next.start() and @calls[first + 1..].any(call => {
-    call.station.key != next.station.key and left <= call.start() and call.end() <= next.start()
+  left = @stops[first].end()
+  left < next.start() and @stops[first + 1..].any(stop => {
+    stop.station.key != next.station.key and left <= stop.start() and stop.end() <= next.start()
   })
 }
 
-fn Call.start(self) -> Time { @arrives else @departs else panic("every call has a time") }
+fn Stop.start(self) -> Time { @arrives else @departs else panic("every stop has a time") }
 
-fn Call.end(self) -> Time { @departs else @arrives else panic("every call has a time") }
+fn Stop.end(self) -> Time { @departs else @arrives else panic("every stop has a time") }

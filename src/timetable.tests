@@ -5,9 +5,9 @@ fn runs(lines: Str) -> List<Text> {
   var found = List<Text>()
   for portion in timetable_of(lines).portions {
     var start = 0
-    while start < portion.calls.size {
+    while start < portion.stops.size {
       end = portion.end_of_run(start)
-      stations = portion.calls[start..end].map(call => call.station.text)
+      stations = portion.stops[start..end].map(stop => stop.station.text)
       found.push("{portion.train}:{stations.join("")}")
       start = end
     }
@@ -28,10 +28,10 @@ test "each portion has its own run, even if the rows are mixed" {
   expect runs(lines) == ["1:AB", "1:AC", "2:AB"]
 
   timetable = timetable_of(lines)
-  calls = timetable.calls_at(Name("b")).map(position => timetable.call(position))
-  expect calls.map(call => call.is_cancelled) == [false, true]
-  expect calls[1].arrives == 1450 and calls[1].departs is none and calls[1].platform is none
-  expect timetable.calls_at(Name("D")).is_empty()
+  stops = timetable.stops_at(Name("b")).map(position => timetable.stop(position))
+  expect stops.map(stop => stop.is_cancelled) == [false, true]
+  expect stops[1].arrives == 1450 and stops[1].departs is none and stops[1].platform is none
+  expect timetable.stops_at(Name("D")).is_empty()
 }
 
 test "a platform is blank just if it's marked as not yet known, or has no letter or digit" (
@@ -61,7 +61,7 @@ test "a platform is blank just if it's marked as not yet known, or has no letter
     .join("")
 
   timetable = timetable_of("1,,A,,09:00,{cell},{each("", "cancelled")}")
-  expect timetable.portions[0].calls[0].platform?.text == if is_blank { none } else { some(cell) }
+  expect timetable.portions[0].stops[0].platform?.text == if is_blank { none } else { some(cell) }
   expect timetable.has_platform(Name("A"), Name(cell)) == not is_blank
 }
 
@@ -204,6 +204,6 @@ test "any of a train's stops can be cancelled by marking their rows" (hops: [Hop
     lines.add("1,,S{station},{clock.format(arrives)},{clock.format(time)},1,{status}\n")
   }
 
-  expect timetable_of(lines).portions[0].calls.map(call => call.is_cancelled)
+  expect timetable_of(lines).portions[0].stops.map(stop => stop.is_cancelled)
     == hops.map(hop => hop.is_cancelled)[..]
 }
