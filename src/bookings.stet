@@ -4,7 +4,8 @@ import ./clock { Minutes, Time }
 import ./names { Name }
 import ./rows { BadRow, Row }
 
-// One booked train. `train` is the number that it had then, which another train may have today.
+// A booked trip on one train. `train` is the number that it had then, which another train may have
+// today.
 pub data Leg { from: Name, departs: Time, to: Name, arrives: Time, train: Name? }
 
 pub data Needs { is_step_free: Bool, extra_minutes: Minutes }

@@ -18,18 +18,18 @@ table Kind  | is_step_free: Bool | words: Str {
   escalator | false              | "by escalator"
 }
 
-table Trip | first_stop: Int | last_stop: Int {
-  a_to_c   | 0               | 3
-  a_to_b   | 0               | 1
-  b_to_c   | 2               | 3
+table Journey | first_stop: Int | last_stop: Int {
+  a_to_c      | 0               | 3
+  a_to_b      | 0               | 1
+  b_to_c      | 2               | 3
 }
 
-data Visit { shift: Shift, platform: Platform }
+data Stop { shift: Shift, platform: Platform }
 data Passage { minutes: Few, kind: Kind }
-data Rider { trip: Trip, is_step_free: Bool, extra: Few, spare: Shift }
+data Rider { journey: Journey, is_step_free: Bool, extra: Few, spare: Shift }
 
 pub data ModelDay {
-  visits: [Visit; 4],
+  stops: [Stop; 4],
   passages: [Passage; 6],  // For each station, for each platform.
   riders: [Rider; 3],
   cancelled: StopNumber,
@@ -46,13 +46,13 @@ const booked_times = [540, 570, 577, 600]
 
 fn hh_mm(minutes: Int) -> Text { "{(minutes / 60).zero_pad(2)}:{(minutes % 60).zero_pad(2)}" }
 
-fn ModelDay.time(self, stop: Int) -> Int { booked_times[stop] + @visits[stop].shift }
+fn ModelDay.time(self, stop: Int) -> Int { booked_times[stop] + @stops[stop].shift }
 
 fn ModelDay.tolerance(self) -> Int {
   if @is_strict { 2 } else { 3 }
 }
 
-fn Rider.meet(self) -> Int { booked_times[@trip.first_stop] - 8 - @spare }
+fn Rider.meet(self) -> Int { booked_times[@journey.first_stop] - 8 - @spare }
 
 pub fn ModelDay.options(self) -> Text {
   "--tolerance {@tolerance()} --boarding {@boarding} --alighting {@alighting}"
@@ -62,7 +62,7 @@ pub fn ModelDay.options(self) -> Text {
 fn ModelDay.portions(self) -> List<[Text; 2]> {
   (to_b, to_x) = if @is_rear_to_b { ("rear", "front") } else { ("front", "rear") }
   ends = [0, 1, 2, 3].map(stop => {
-    "{@visits[stop].platform},{if stop == @cancelled { "cancelled" } else { "" }}\n"
+    "{@stops[stop].platform},{if stop == @cancelled { "cancelled" } else { "" }}\n"
   })
 
   [
@@ -98,7 +98,7 @@ pub fn ModelDay.bookings(self) -> Text {
     "booking,passenger,phone,date,step_free,extra_minutes,meet,from,departs,to,arrives,train\n"
   for stop in [0, 2] {
     for at, rider in @riders {
-      if not (rider.trip.first_stop <= stop < rider.trip.last_stop) { continue }
+      if not (rider.journey.first_stop <= stop < rider.journey.last_stop) { continue }
       needs = "{if rider.is_step_free { "yes" } else { "no" }},{rider.extra}"
       ends =
         [stop, stop + 1].map(end => "{station_names[station_of[end]]},{hh_mm(booked_times[end])}")
@@ -111,7 +111,7 @@ pub fn ModelDay.bookings(self) -> Text {
 
 // The walk between a stop's platform and the entrance, if the rider can use it.
 fn ModelDay.passage(self, rider: Rider, stop: Int) -> Passage? {
-  at = station_of[stop] * 2 + @visits[stop].platform - 1
+  at = station_of[stop] * 2 + @stops[stop].platform - 1
   if at == @closed or (rider.is_step_free and not @passages[at].kind.is_step_free) { return none }
   @passages[at]
 }
@@ -127,11 +127,11 @@ fn ModelDay.boarding_time(self, rider: Rider, stop: Int) -> Int {
 // What staff are told to do after meeting the rider, to get them to the train at `stop`. It's none
 // if that can't be done.
 fn ModelDay.way_to(self, rider: Rider, stop: Int) -> Text? {
-  platform = @visits[stop].platform
+  platform = @stops[stop].platform
   due = @boarding_time(rider, stop)
-  is_change = stop != rider.trip.first_stop
+  is_change = stop != rider.journey.first_stop
   ready = if is_change { @time(stop - 1) + @alighting } else { rider.meet() }
-  if is_change and @visits[stop - 1].platform == platform {
+  if is_change and @stops[stop - 1].platform == platform {
     if ready > due { return none }
     return "Stay on platform {platform}, to start boarding at {hh_mm(due)}."
   }
@@ -159,19 +159,19 @@ fn ModelDay.who(self, at: Int) -> Text {
 // A rider's entries on the sheet, each on one line after its station. It's none if they're called.
 fn ModelDay.entries(self, at: Int) -> List<Text>? {
   rider = @riders[at]
-  (first, last) = (rider.trip.first_stop, rider.trip.last_stop)
+  (first, last) = (rider.journey.first_stop, rider.journey.last_stop)
   welcome = try @way_to(rider, first)
   var found: List<Text> = [
     "{station_names[station_of[first]]} {hh_mm(rider.meet())} Entrance: {@who(at)} {welcome}",
   ]
   for stop in first..=last {
-    if stop == @cancelled or @visits[stop].shift.abs() > @tolerance() { return none }
+    if stop == @cancelled or @stops[stop].shift.abs() > @tolerance() { return none }
     station = station_names[station_of[stop]]
-    title = "Platform {@visits[stop].platform}: {@who(at)}"
+    title = "Platform {@stops[stop].platform}: {@who(at)}"
     if stop % 2 == 0 {
       times = "Leaves {hh_mm(@time(stop))}, arrives {hh_mm(@time(stop + 1))}."
       var task = "Board {@train(stop)} to {station_names[station_of[stop + 1]]}. {times}"
-      if @visits[stop].shift != 0 or @visits[stop + 1].shift != 0 {
+      if @stops[stop].shift != 0 or @stops[stop + 1].shift != 0 {
         task.add(
           " Changed: booked as {hh_mm(booked_times[stop])} to {hh_mm(booked_times[stop + 1])}."
         )

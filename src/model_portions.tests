@@ -3,10 +3,10 @@
 import random
 
 // A portion's stop. It's `shift` minutes from the booked times.
-data Visit { shift: Int, platform: Int }
+data Stop { shift: Int, platform: Int }
 
 // A portion, which runs from the station `first` to the station `last`.
-data Coaches { first: Int, last: Int, visits: List<Visit> }
+data Coaches { first: Int, last: Int, stops: List<Stop> }
 
 // Platform 1 of each station is on the level, and platform 2 may only have stairs.
 pub data DividedTrain { portions: List<Coaches>, has_stairs: List<Bool>, pub extra: Int }
@@ -18,15 +18,15 @@ pub fn DividedTrain.new(edit rng: random.Rng) -> DividedTrain {
   var portions = List<Coaches>()
   for _ in 0..2 + rng.below(4) {
     first = [0, 0, 1, 2][rng.below(4)]
-    var visits = List<Visit>()
+    var stops = List<Stop>()
     for _ in station_names {
-      visits.push(Visit {
+      stops.push(Stop {
         shift: [0, 0, 0, 0, 0, 0, -1, 1][rng.below(8)],
         platform: 1 + rng.below(2),
       })
     }
 
-    portions.push(Coaches { first, last: first + 1 + rng.below(3 - first), visits })
+    portions.push(Coaches { first, last: first + 1 + rng.below(3 - first), stops })
   }
 
   has_stairs = station_names.map(_ => rng.below(3) == 0)
@@ -40,7 +40,7 @@ pub fn DividedTrain.rows(self) -> List<Text> {
   List.filled_by(@portions.size, at => {
     var rows = ""
     for station in @portions[at].first..=@portions[at].last {
-      Visit { shift, platform } = @portions[at].visits[station]
+      Stop { shift, platform } = @portions[at].stops[station]
       times = "{hh_mm(arrivals[station] + shift)},{hh_mm(arrivals[station] + shift + 5)}"
       rows.add("7,{at},{station_names[station]},{times},{platform},\n")
     }
@@ -64,14 +64,14 @@ fn DividedTrain.nearest(self, trip: Int) -> List<Int> {
   running = List
     .filled_by(@portions.size, at => Int(at))
     .filter(at => @portions[at].first <= trip < @portions[at].last)
-  distances = @portions.map(its => its.visits[trip].shift.abs() + its.visits[trip + 1].shift.abs())
+  distances = @portions.map(its => its.stops[trip].shift.abs() + its.stops[trip + 1].shift.abs())
   running.filter(at => running.all(other => distances[at] <= distances[other]))
 }
 
 // Those that count as one train with this portion, for that trip.
 fn DividedTrain.coupled(self, portion: Int, trip: Int) -> List<Int> {
   @nearest(trip).filter(other => {
-    @portions[other].visits[trip..trip + 2] == @portions[portion].visits[trip..trip + 2]
+    @portions[other].stops[trip..trip + 2] == @portions[portion].stops[trip..trip + 2]
   })
 }
 
@@ -102,15 +102,15 @@ fn DividedTrain.boardings(self, goes_furthest: Bool) -> List<Boarding> {
   all
 }
 
-fn DividedTrain.visit(self, boarding: Boarding, station: Int) -> Visit? {
-  @portions[try boarding.portions.first()].visits[station]
+fn DividedTrain.stop(self, boarding: Boarding, station: Int) -> Stop? {
+  @portions[try boarding.portions.first()].stops[station]
 }
 
 fn DividedTrain.reasons(self, all: [Boarding]) -> List<Text> {
   var found = List<Text>()
   for at, boarding in all {
     name = station_names[boarding.from]
-    on = @visit(boarding, boarding.from) else {
+    on = @stop(boarding, boarding.from) else {
       found.push("no train from {name}")
       continue
     }
@@ -118,13 +118,13 @@ fn DividedTrain.reasons(self, all: [Boarding]) -> List<Text> {
     has_stairs = @has_stairs[boarding.from]
     if at == 0 {
       if has_stairs and on.platform == 2 { found.push("steps at A") }
-    } else if @visit(all[at - 1], boarding.from) is some(off) {
+    } else if @stop(all[at - 1], boarding.from) is some(off) {
       if has_stairs and on.platform != off.platform { found.push("steps at {name}") }
       if on.shift - off.shift < @extra { found.push("no time at {name}") }
     }
   }
 
-  if @has_stairs[3] and @visit(all[all.size - 1], 3)?.platform == 2 { found.push("steps at D") }
+  if @has_stairs[3] and @stop(all[all.size - 1], 3)?.platform == 2 { found.push("steps at D") }
   found
 }
 

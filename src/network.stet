@@ -7,7 +7,7 @@ import ./stations { Stations }
 import ./timetable { Portion, Position, Stop, Timetable }
 
 // A stop that isn't cancelled. Its run, station and platform are numbers in the network.
-pub data Halt {
+pub data RunningStop {
   position: Position,
   run: Size,
   station: Size,
@@ -16,12 +16,12 @@ pub data Halt {
   departs: Time?,
 }
 
-// A portion's halts from one cut to the next. They're numbered in order, and `end` is past the
+// A portion's stops from one cut to the next. They're numbered in order, and `end` is past the
 // last.
 pub data Run { train: Name, end: Size }
 
-// `first_stop` is the first later halt that a ride from this one can be booked to.
-pub data Departure { time: Time, halt: Size, run: Size, first_stop: Size }
+// `first_alight` is the first later stop that a ride from this one can be booked to.
+pub data Departure { time: Time, stop: Size, run: Size, first_alight: Size }
 
 // The quickest walk to a platform of the same station, which may be the same platform.
 pub data Link { to: Size, minutes: Int }
@@ -34,19 +34,19 @@ pub data Platform {
   step_free_links: List<Link> = [],
 }
 
-// A halt with its run, which saves looking that up at a busy station.
-data Visit { halt: Size, run: Size }
+// A stop's number and its run's, which saves looking that up at a busy station.
+data IndexEntry { stop: Size, run: Size }
 
 data Station { name: Name, platforms: Map<Text, Size> = Map() }
 
 pub type Network {
-  pub readonly halts: List<Halt> = [],
+  pub readonly stops: List<RunningStop> = [],
   pub readonly runs: List<Run> = [],
   pub readonly platforms: List<Platform> = [],
   stations: List<Station> = [],
   stations_by_key: Map<Text, Size> = Map(),
-  departing: Map<(Size, Time), List<Visit>> = Map(),  // The halts at each station and minute.
-  arriving: Map<(Size, Time), List<Visit>> = Map(),
+  departing: Map<(Size, Time), List<IndexEntry>> = Map(),  // The stops at each station and minute.
+  arriving: Map<(Size, Time), List<IndexEntry>> = Map(),
 }
 
 pub fn Network.new(today: Timetable, walks: Stations) -> Network {
@@ -55,7 +55,7 @@ pub fn Network.new(today: Timetable, walks: Stations) -> Network {
 
   var network = Network {}
   for at in order { network.add_portion(today.portions[at], at) }
-  for halt in 0..network.halts.size { network.add_departure(halt) }
+  for stop in 0..network.stops.size { network.add_departure(stop) }
   for edit platform in network.platforms {
     platform.departures.sort_by(departure => departure.time)
   }
@@ -77,15 +77,15 @@ fn Network.add_portion(edit self, portion: Portion, number: Size) {
     end = portion.end_of_run(start)
     for at in start..end {
       stop = portion.stops[at]
-      if not stop.is_cancelled { @add_halt(stop, Position { portion: number, stop: at }) }
+      if not stop.is_cancelled { @add_stop(stop, Position { portion: number, stop: at }) }
     }
 
-    @runs.push(Run { train: portion.train, end: @halts.size })
+    @runs.push(Run { train: portion.train, end: @stops.size })
     start = end
   }
 }
 
-fn Network.add_halt(edit self, stop: Stop, position: Position) {
+fn Network.add_stop(edit self, stop: Stop, position: Position) {
   station = copy @stations_by_key.get_or_insert(stop.station.key, @stations.size)
   if station == @stations.size { @stations.push(Station { name: stop.station }) }
 
@@ -96,12 +96,12 @@ fn Network.add_halt(edit self, stop: Stop, position: Position) {
     platform = number
   }
 
-  visit = Visit { halt: @halts.size, run: @runs.size }
-  if stop.departs is some(time) { @departing.get_or_insert((station, time), []).push(visit) }
+  entry = IndexEntry { stop: @stops.size, run: @runs.size }
+  if stop.departs is some(time) { @departing.get_or_insert((station, time), []).push(entry) }
 
-  if stop.arrives is some(time) { @arriving.get_or_insert((station, time), []).push(visit) }
+  if stop.arrives is some(time) { @arriving.get_or_insert((station, time), []).push(entry) }
 
-  @halts.push(Halt {
+  @stops.push(RunningStop {
     position,
     run: @runs.size,
     station,
@@ -111,12 +111,12 @@ fn Network.add_halt(edit self, stop: Stop, position: Position) {
   })
 }
 
-// This needs all of the halts, since any of them may belong to a rival.
-fn Network.add_departure(edit self, halt: Size) {
-  Halt { run, platform: some(platform), departs: some(time), .. } = @halts[halt] else return
-  for alight in halt + 1..@runs[run].end {
-    if @halts[alight].arrives is not none and @can_be_booked(Hop { board: halt, alight }) {
-      @platforms[platform].departures.push(Departure { time, halt, run, first_stop: alight })
+// This needs all of the stops, since any of them may belong to a rival.
+fn Network.add_departure(edit self, stop: Size) {
+  RunningStop { run, platform: some(platform), departs: some(time), .. } = @stops[stop] else return
+  for alight in stop + 1..@runs[run].end {
+    if @stops[alight].arrives is not none and @can_be_booked(Hop { board: stop, alight }) {
+      @platforms[platform].departures.push(Departure { time, stop, run, first_alight: alight })
       return
     }
   }
@@ -132,7 +132,7 @@ pub fn Network.platforms_at(self, station: Name) -> List<Size> {
   @stations[number].platforms.values()
 }
 
-// A ride from one halt to a later one of the same run.
+// A ride from one stop to a later one of the same run.
 pub data Hop { board: Size, alight: Size }
 
 // Whether a booking with the hop's stations and exact times would put the passenger on this
@@ -140,7 +140,7 @@ pub data Hop { board: Size, alight: Size }
 // has to ask too often to call it. With exact times, the only rivals are running trains at those
 // same times.
 pub fn Network.can_be_booked(self, hop: Hop) -> Bool {
-  if @halts[hop.board].station == @halts[hop.alight].station { return false }
+  if @stops[hop.board].station == @stops[hop.alight].station { return false }
 
   rivals = @hops_at_same_times(hop)
   taken = rivals.first_where(candidate => {
@@ -154,36 +154,36 @@ pub fn Network.can_be_booked(self, hop: Hop) -> Bool {
 
 // The hop itself is among them. They're in order of number and then of portion.
 fn Network.hops_at_same_times(self, hop: Hop) -> List<Hop> {
-  first = @halts[hop.board]
-  second = @halts[hop.alight]
+  first = @stops[hop.board]
+  second = @stops[hop.alight]
   departs = first.departs else panic("a hop starts with a departure")
   arrives = second.arrives else panic("a hop ends with an arrival")
   boardings = @departing.get((first.station, departs)) else panic("each departure is indexed")
   alightings = @arriving.get((second.station, arrives)) else panic("each arrival is indexed")
   boardings.filter_map(board => {
-    alight = try alightings.get(alightings.partition_point(visit => visit.halt <= board.halt))
-    if alight.run == board.run { Hop { board: board.halt, alight: alight.halt } } else { none }
+    alight = try alightings.get(alightings.partition_point(entry => entry.stop <= board.stop))
+    if alight.run == board.run { Hop { board: board.stop, alight: alight.stop } } else { none }
   })
 }
 
 fn Network.are_coupled(self, one: Hop, other: Hop) -> Bool {
-  @halts[one.board].platform == @halts[other.board].platform
-    and @halts[one.alight].platform == @halts[other.alight].platform
+  @stops[one.board].platform == @stops[other.board].platform
+    and @stops[one.alight].platform == @stops[other.alight].platform
 }
 
 fn Network.have_one_number(self, one: Hop, other: Hop) -> Bool {
-  @runs[@halts[one.board].run].train.key == @runs[@halts[other.board].run].train.key
+  @runs[@stops[one.board].run].train.key == @runs[@stops[other.board].run].train.key
 }
 
 // The hop as it would be booked, with its stations spelled as in its own rows.
 pub fn Network.leg(self, today: Timetable, hop: Hop) -> Leg {
-  first = today.stop(@halts[hop.board].position)
-  second = today.stop(@halts[hop.alight].position)
+  first = today.stop(@stops[hop.board].position)
+  second = today.stop(@stops[hop.alight].position)
   Leg {
     from: first.station,
     departs: first.departs else panic("a hop starts with a departure"),
     to: second.station,
     arrives: second.arrives else panic("a hop ends with an arrival"),
-    train: @runs[@halts[hop.board].run].train,
+    train: @runs[@stops[hop.board].run].train,
   }
 }

@@ -14,7 +14,7 @@ test "a cut starts a new run, and a cancelled stop is passed through" {
     7,,D,,09:40,1,
     7,,E,09:50,,,
     """)
-  expect network.halts.map(halt => (halt.position.stop, halt.run))
+  expect network.stops.map(stop => (stop.position.stop, stop.run))
     == [(0, 0), (2, 0), (3, 1), (4, 1)]
   expect network.runs.map(run => run.end) == [2, 4]
   expect network.platforms_at(Name("B")) == [] and network.platforms_at(Name("E")) == []
@@ -25,9 +25,9 @@ test "trains are numbered by name, and a platform's departures are in order of t
     "9,,A,,09:00,1,\n8,rear,a,,09:20,1,\n8,front,A,,09:10,1,\n"
       + "9,,B,10:00,,1,\n8,rear,B,10:00,,1,\n8,front,B,10:00,,1,"
   )
-  expect network.halts.map(halt => halt.position.portion) == [2, 2, 1, 1, 0, 0]
+  expect network.stops.map(stop => stop.position.portion) == [2, 2, 1, 1, 0, 0]
   expect network.platforms_at(Name("A")) == [0]
-  expect network.platforms[0].departures.map(departure => departure.halt) == [4, 0, 2]
+  expect network.platforms[0].departures.map(departure => departure.stop) == [4, 0, 2]
 }
 
 test "a platform is linked to itself, and to the others by each kind of passenger's route" {
@@ -75,10 +75,10 @@ test "a hop can be booked just if the booking would be matched to its platforms"
   for at, rival in reverse rivals { trains.add(rival?.rows(at) else "") }
   day = day_of(trains, "")
   network = Network(day.timetable, day.stations)
-  for board, first in network.halts {
+  for board, first in network.stops {
     for alight in board + 1..network.runs[first.run].end {
       hop = Hop { board, alight }
-      own = [board, alight].map(halt => day.timetable.stop(network.halts[halt].position).platform)
+      own = [board, alight].map(stop => day.timetable.stop(network.stops[stop].position).platform)
       is_matched = {
         ride = matching.identify(day.timetable, network.leg(day.timetable, hop), 10)[0].ride
         [ride.board.platform, ride.alight.platform][..] == own

@@ -5,7 +5,7 @@ import ./clock { Time }
 import ./journeys { Day, Itinerary }
 import ./matching { Match }
 import ./network { Departure, Network }
-import ./search { Traveler, Trip }
+import ./search { Candidate, Traveler }
 
 const usual_max_trains = 3
 const change_penalty = 15  // The minutes that each change counts for, in comparing journeys.
@@ -20,7 +20,7 @@ pub data Offers { best: Offer?, earlier: Offer? }
 // A first train, with the latest meeting that leaves time to board it.
 data Start { meet: Time, departure: Departure }
 
-data Proposal { meet: Time, trip: Trip }
+data Proposal { meet: Time, candidate: Candidate }
 
 spec fn arrival(journey: Journey) -> Int { journey.legs[journey.legs.size - 1].arrives }
 
@@ -149,7 +149,7 @@ fn starts_for(day: Day, network: Network, booked: Journey) -> List<Start> {
   starts
 }
 
-fn penalty(trip: Trip) -> Int { change_penalty * (trip.hops.size - 1) }
+fn penalty(candidate: Candidate) -> Int { change_penalty * (candidate.hops.size - 1) }
 
 // The best OFFER.
 fn soonest_arrival(
@@ -163,8 +163,11 @@ fn soonest_arrival(
   }
 
   departures = starts.map(start => start.departure)
-  trips = search.soonest_trips(network, traveler, departures, clock.last_minute, max_trains)
-  best = try trips.min_by(trip => (trip.arrives + penalty(trip), trip.hops.size))
+  candidates =
+    search.soonest_candidates(network, traveler, departures, clock.last_minute, max_trains)
+  best = try candidates.min_by(
+    candidate => (candidate.arrives + penalty(candidate), candidate.hops.size)
+  )
   last_chance(network, traveler, starts, best.arrives, best.hops.size)
 }
 
@@ -182,14 +185,16 @@ fn latest_meeting(
 
   var proposals = List<Proposal>(), limit = max_trains
   while limit > 0 and last_chance(network, traveler, starts, deadline, limit) is some(proposal) {
-    limit = proposal.trip.hops.size - 1
+    limit = proposal.candidate.hops.size - 1
     proposals.push(proposal)
   }
 
-  proposals.min_by(proposal => (penalty(proposal.trip) - proposal.meet, proposal.trip.hops.size))
+  proposals.min_by(
+    proposal => (penalty(proposal.candidate) - proposal.meet, proposal.candidate.hops.size)
+  )
 }
 
-// Of the trips that arrive by the deadline, the one with the latest meeting, then the fewest
+// Of the candidates that arrive by the deadline, the one with the latest meeting, then the fewest
 // trains, then the earliest arrival.
 fn last_chance(
   network: Network,
@@ -209,9 +214,9 @@ fn last_chance(
     middle = if found is none { 0 } else { (low + high) / 2 }
     meet = starts[middle].meet
     departures = starts.filter(start => start.meet >= meet).map(start => start.departure)
-    if search.soonest_trips(network, traveler, departures, deadline, max_trains).first()
-        is some(trip) {
-      found = Proposal { meet, trip }
+    if search.soonest_candidates(network, traveler, departures, deadline, max_trains).first()
+        is some(candidate) {
+      found = Proposal { meet, candidate }
       low = middle + 1
     } else {
       high = middle
@@ -232,7 +237,7 @@ fn checked(
   claim can_be_offered(day, booked, result)
   claim result.journey.meet == proposal.meet and arrival(result.journey) <= deadline
 
-  legs = proposal.trip.hops.map(hop => network.leg(day.timetable, hop))
+  legs = proposal.candidate.hops.map(hop => network.leg(day.timetable, hop))
   journey = Journey { ..booked, meet: proposal.meet, legs }
   if journeys.check_journey(day, journey) is :broken(_) {
     panic("the search only proposes journeys that work")

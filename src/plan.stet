@@ -39,7 +39,7 @@ pub fn make(day: Day, all: [Booking]) -> Plan {
   }
 
   verdicts = all.map(booking => journeys.check(day, booking))
-  Plan { meetings: meeting_sheet(day, verdicts), calls: call_list(day, all, verdicts) }
+  Plan { meetings: sorted_meetings(day, verdicts), calls: sorted_calls(day, all, verdicts) }
 }
 
 spec fn is_on_sheet_if_it_works(day: Day, at: Int, verdict: Verdict, meetings: [Meeting]) -> Bool {
@@ -50,7 +50,7 @@ spec fn is_on_sheet_if_it_works(day: Day, at: Int, verdict: Verdict, meetings: [
   }
 }
 
-fn meeting_sheet(day: Day, verdicts: [Verdict]) -> List<Meeting> {
+fn sorted_meetings(day: Day, verdicts: [Verdict]) -> List<Meeting> {
   claim every at, verdict in verdicts { is_on_sheet_if_it_works(day, at, verdict, result) }
   claim every meeting in result { meeting.booking < verdicts.size }
 
@@ -76,7 +76,7 @@ spec fn is_called_if_broken(at: Int, verdict: Verdict, calls: [PhoneCall]) -> Bo
   }
 }
 
-fn call_list(day: Day, all: [Booking], verdicts: [Verdict]) -> List<PhoneCall> {
+fn sorted_calls(day: Day, all: [Booking], verdicts: [Verdict]) -> List<PhoneCall> {
   claim every at, verdict in verdicts { is_called_if_broken(at, verdict, result) }
   claim every call in result { call.booking < verdicts.size }
 

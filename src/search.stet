@@ -1,13 +1,14 @@
 // Finds the journeys that arrive soonest. Each round takes one more train, from every platform that
 // the round before reached sooner than ever, so no departure is boarded twice after a change.
 import ./clock { Time }
-import ./network { Departure, Halt, Hop, Network }
+import ./network { Departure, Hop, Network, RunningStop }
 
 // `exits` are the platforms where the journey can end, including any from which the traveler can
 // walk to another of them. A change takes `change_minutes` besides the walk.
 pub data Traveler { is_step_free: Bool, change_minutes: Int, exits: List<Size> }
 
-pub data Trip { hops: List<Hop>, arrives: Time } where hops.size > 0
+// A whole journey that the search has found, and that hasn't yet been checked.
+pub data Candidate { hops: List<Hop>, arrives: Time } where hops.size > 0
 
 // `after` is the arrival that the passenger changes from, as a position in the search's `arrivals`.
 data Arrival { hop: Hop, platform: Size, time: Time, after: Size? }
@@ -18,18 +19,18 @@ type Search {
   reached: Map<Size, Size> = Map(),  // This round's best arrival at each platform.
   reached_at: List<Int>,             // The soonest that each platform can be reached.
   ready_at: List<Int>,               // The soonest departure that a change can catch at each.
-  ridden_from: List<Size>,           // The halt from which each run has no sooner stop to give.
+  ridden_from: List<Size>,           // The stop from which each run has no sooner arrival to give.
 }
 
-// The soonest trip with one train, then with two, and so on, leaving out any that's no sooner than
-// one with fewer. Each starts with one of `starts`, and arrives by the deadline.
-pub fn soonest_trips(
+// The soonest journey with one train, then with two, and so on, leaving out any that's no sooner
+// than one with fewer. Each starts with one of `starts`, and arrives by the deadline.
+pub fn soonest_candidates(
   network: Network,
   traveler: Traveler,
   starts: [Departure],
   deadline: Int,
   max_trains: Size,
-) -> List<Trip> {
+) -> List<Candidate> {
   if traveler.exits.is_empty() { return [] }
 
   var search = Search {
@@ -41,12 +42,12 @@ pub fn soonest_trips(
 
   for start in starts { search.ride(network, start, after: none) }
 
-  var trips = List<Trip>()
+  var candidates = List<Candidate>()
   for trains in 1..=max_trains {
     reached = replace(edit search.reached, Map())
     ends = traveler.exits.filter_map(platform => reached.get(platform))
     if ends.min_by(at => search.arrivals[at].time) is some(last) {
-      trips.push(search.trip_to(last))
+      candidates.push(search.candidate_to(last))
       search.deadline = search.arrivals[last].time - 1
     }
 
@@ -58,18 +59,19 @@ pub fn soonest_trips(
     for arrival in arrivals { search.change(network, traveler, arrival) }
   }
 
-  trips
+  candidates
 }
 
 fn Search.ride(edit self, network: Network, departure: Departure, after: Size?) {
   var has_missed_any = false
-  for alight in departure.first_stop..@ridden_from[departure.run] {
-    Halt { arrives: some(time), platform: some(platform), .. } = network.halts[alight] else continue
+  for alight in departure.first_alight..@ridden_from[departure.run] {
+    RunningStop { arrives: some(time), platform: some(platform), .. } =
+      network.stops[alight] else continue
     if time > @deadline { break }
     if time >= @reached_at[platform] { continue }
 
-    hop = Hop { board: departure.halt, alight }
-    if alight == departure.first_stop or network.can_be_booked(hop) {
+    hop = Hop { board: departure.stop, alight }
+    if alight == departure.first_alight or network.can_be_booked(hop) {
       @reached_at[platform] = time
       @reached[platform] = @arrivals.size
       @arrivals.push(Arrival { hop, platform, time, after })
@@ -78,9 +80,9 @@ fn Search.ride(edit self, network: Network, departure: Departure, after: Size?) 
     }
   }
 
-  // A stop that can't be booked from this halt may still be booked from another.
+  // A stop that can't be booked from this one may still be booked from another.
   if not has_missed_any {
-    @ridden_from[departure.run] = min(@ridden_from[departure.run], departure.first_stop)
+    @ridden_from[departure.run] = min(@ridden_from[departure.run], departure.first_alight)
   }
 }
 
@@ -108,12 +110,12 @@ fn Search.change(edit self, network: Network, traveler: Traveler, arrival: Size)
   }
 }
 
-fn Search.trip_to(self, last: Size) -> Trip {
+fn Search.candidate_to(self, last: Size) -> Candidate {
   var hops = List<Hop>(), next: Size? = last
   while next is some(at) {
     hops.push(@arrivals[at].hop)
     next = @arrivals[at].after
   }
 
-  Trip { hops: hops.reversed(), arrives: @arrivals[last].time }
+  Candidate { hops: hops.reversed(), arrives: @arrivals[last].time }
 }
