@@ -114,6 +114,6 @@ fn sightings(
   }
 
   // The first that fits is named, which mustn't depend on the order of the trains.
-  found.sort_by(seen => (seen.portion.train.key[..], seen.portion.name?.key else ""))
+  found.sort_by(seen => seen.portion.order())
   found
 }

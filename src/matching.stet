@@ -409,10 +409,7 @@ pub fn Ride.drift(self, leg: Leg) -> Int {
   (@board.time - leg.departs).abs() + (@alight.time - leg.arrives).abs()
 }
 
-// Breaks a tie by number and name, which doesn't depend on the order of the trains in the file.
-pub fn Ride.order(self) -> (Str, Str) {
-  (@train.key, if @portion is some(name) { name.key[..] } else { "" })
-}
+pub fn Ride.order(self) -> (Str, Str) { timetable.portion_order(@train, @portion) }
 
 // Puts the nearest first.
 pub fn Ride.rank(self, leg: Leg) -> (Int, (Str, Str)) { (@drift(leg), @order()) }

@@ -51,7 +51,7 @@ pub type Network {
 
 pub fn Network.new(today: Timetable, walks: Stations) -> Network {
   var order = List.filled_by(today.portions.size, at => at)
-  order.sort_by(at => (today.portions[at].train.key[..], today.portions[at].name?.key else ""))
+  order.sort_by(at => today.portions[at].order())
 
   var network = Network {}
   for at in order { network.add_portion(today.portions[at], at) }

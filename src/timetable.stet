@@ -36,6 +36,14 @@ pub data Listing { train: Name, portion: Name?, stop: Stop }
 // train that doesn't divide is one portion with no name.
 pub data Portion { train: Name, name: Name?, stops: List<Stop> }
 
+// Sorts portions by number and then by name. Every tie between portions is broken by this, so that
+// the file's order doesn't matter, and the search offers the portion that a booking would be given.
+pub fn portion_order(train: Name, portion: Name?) -> (Str, Str) {
+  (train.key, if portion is some(name) { name.key[..] } else { "" })
+}
+
+pub fn Portion.order(self) -> (Str, Str) { portion_order(@train, @name) }
+
 spec fn ends_before(stops: [Stop], end: Int, next: Int) -> Bool {
   0 <= end < next <= stops.size
     and stops[end].departs is none
