@@ -8,12 +8,15 @@ import ./rows { BadRow, Row }
 // today.
 pub data Leg { from: Name, departs: Time, to: Name, arrives: Time, train: Name? }
 
+// Trips in a row, in the order of travel.
+pub type Legs = List<Leg> where it.size > 0
+
+pub fn last_leg(legs: Legs) -> read Leg { legs[legs.size - 1] }
+
 pub data Needs { is_step_free: Bool, extra_minutes: Minutes }
 
 // `meet` is when the passenger was told to be at the first station's entrance.
-pub data Journey { date: time.Date, needs: Needs, meet: Time, legs: List<Leg> } where legs.size > 0
-
-pub fn Journey.last_leg(self) -> read Leg { @legs[@legs.size - 1] }
+pub data Journey { date: time.Date, needs: Needs, meet: Time, legs: Legs }
 
 // A booking with a mistake in it is kept, so that it can go on the call list.
 pub type Details = journey(Journey) | unreadable(BadRow)
@@ -140,7 +143,7 @@ fn parse_journey(its_rows: [KeyedRow]) -> Journey {
   }
 
   meet = first.time("meet")
-  var legs: List<Leg> = [parse_leg(first)]
+  var legs: Legs = [parse_leg(first)]
   check_meeting(meet, legs[0], first)
   for at in 1..its_rows.size {
     invariant legs.size == at and every done, leg in legs {
@@ -150,7 +153,7 @@ fn parse_journey(its_rows: [KeyedRow]) -> Journey {
     row = its_rows[at].row
     check_same_journey(first, row)
     leg = parse_leg(row)
-    check_follows(legs[legs.size - 1], leg, row)
+    check_follows(last_leg(legs), leg, row)
     legs.push(leg)
   }
 

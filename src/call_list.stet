@@ -1,5 +1,5 @@
 // The call list, as staff read it.
-import ./bookings { Booking, Journey, Leg }
+import ./bookings { Booking, Journey, Leg, last_leg }
 import ./clock
 import ./diagnosis { Clue }
 import ./journeys { Day, Problem, TimeNeeded }
@@ -183,10 +183,10 @@ fn describe_offers(booked: Journey, found: Offers) -> List<Text> {
 
 fn describe_offer(kind: Str, booked: Journey, offer: Offer) -> List<Text> {
   Offer { journey, itinerary } = offer
-  last = journey.last_leg()
+  last = last_leg(journey.legs)
   times = "meet by {clock.format(journey.meet)}, arrive {clock.format(last.arrives)}"
   var lines: List<Text> = [
-    "{kind}: {times} ({lateness(last.arrives - booked.last_leg().arrives)}).",
+    "{kind}: {times} ({lateness(last.arrives - last_leg(booked.legs).arrives)}).",
   ]
   for at, leg in journey.legs {
     start = "from {leg.from} at {clock.format(leg.departs)}"

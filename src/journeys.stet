@@ -1,12 +1,12 @@
 // Checks a whole journey against today's trains, platforms and walking times.
 import time
-import ./bookings { Booking, Journey, Leg, Needs }
+import ./bookings { Booking, Journey, Leg, Legs, Needs, last_leg }
 import ./clock { Minutes, Time }
 import ./matching { Match, Mismatch, Ride, RideEnd }
 import ./names { Name }
 import ./rows { BadRow }
 import ./stations { Route, Stations, Transfer }
-import ./stretches { Choice, Legs, Stretch }
+import ./stretches { Choice, Stretch }
 import ./timetable { Timetable }
 
 pub data Allowances { tolerance: Minutes, boarding: Minutes, alighting: Minutes }
@@ -286,12 +286,12 @@ fn check_stretches(day: Day, journey: Journey, all: [Stretch]) -> Verdict {
       stages.push(Stage { approach, legs, train })
     }
 
-    check_platform(legs[legs.size - 1].to, train.ride.alight, edit problems)
+    check_platform(last_leg(legs).to, train.ride.alight, edit problems)
     arrival = train.ride.alight
   }
 
   last_arrival = arrival else return :broken(problems)
-  destination = journey.legs[journey.legs.size - 1].to
+  destination = last_leg(journey.legs).to
   way_out = entrance_route(
     day,
     journey.needs,

@@ -246,7 +246,7 @@ fn outcome(verdict: Verdict) -> List<Text> {
     :broken(problems) => problems.map(summary)
     :works(_, itinerary) => itinerary.stages.map(stage => {
       portions = stage.train.rides().map(ride => copy ride.portion?.text else "-").join(" ")
-      "{stage.legs[0].from}{stage.legs[stage.legs.size - 1].to} {portions}"
+      "{stage.legs[0].from}{last_leg(stage.legs).to} {portions}"
     })
   }
 }

@@ -1,12 +1,11 @@
 // The meeting sheet, as staff read it.
-import ./bookings { Booking, Leg, Needs }
+import ./bookings { Booking, Leg, Legs, Needs, last_leg }
 import ./clock
 import ./journeys { Day, Stage }
 import ./matching { Match, RideEnd }
 import ./names { Name }
 import ./plan { Meeting }
 import ./stations { Route }
-import ./stretches { Legs }
 import ./wording
 
 pub fn render(day: Day, all: [Booking], meetings: [Meeting]) -> Text {
@@ -54,13 +53,13 @@ fn title(booking: Booking, meeting: Meeting) -> Text {
 }
 
 fn board(legs: Legs, train: Match) -> List<Text> {
-  last = legs.size - 1
+  destination = last_leg(legs).to
   leaves = clock.format(train.ride.board.time)
   arrives = clock.format(train.ride.alight.time)
   var lines: List<Text> = [
-    "Board {wording.portions(train)} to {legs[last].to}. Leaves {leaves}, arrives {arrives}.",
+    "Board {wording.portions(train)} to {destination}. Leaves {leaves}, arrives {arrives}.",
   ]
-  for leg in legs[..last] { lines.push("Stay on at {leg.to}.") }
+  for leg in legs[..legs.size - 1] { lines.push("Stay on at {leg.to}.") }
   if legs.size > 1 or has_changed(legs[0], train) {
     lines.push("Changed: booked as {legs.map(wording.booked_train).join(", then ")}.")
   }

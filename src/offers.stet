@@ -1,6 +1,6 @@
 // The journeys that staff can offer to a passenger whom they call. The search only proposes one,
 // and it's then checked just as a booking is.
-import ./bookings { Booking, Journey, Leg }
+import ./bookings { Booking, Journey, Leg, last_leg }
 import ./clock { Time }
 import ./journeys { Day, Itinerary }
 import ./matching { Match }
@@ -94,7 +94,7 @@ pub fn find(day: Day, network: Network, booked: Journey) -> Offers {
     arrival(offer.journey) > arrival(booked) + day.allowances.tolerance
   }
 
-  last = booked.last_leg()
+  last = last_leg(booked.legs)
   if booked.legs[0].from.key == last.to.key { return Offers { best: none, earlier: none } }
 
   traveler = traveler_for(day, network, booked)
@@ -105,7 +105,7 @@ pub fn find(day: Day, network: Network, booked: Journey) -> Offers {
     .map(proposal => checked(day, network, booked, proposal, clock.last_minute))
 
   deadline = last.arrives + day.allowances.tolerance
-  earlier = if best is some(found) and found.journey.last_leg().arrives <= deadline {
+  earlier = if best is some(found) and last_leg(found.journey.legs).arrives <= deadline {
     none
   } else {
     earlier_starts = starts.filter(start => 1 <= booked.meet - start.meet <= max_minutes_earlier)
@@ -120,7 +120,7 @@ fn max_trains_for(booked: Journey) -> Size { max(usual_max_trains, booked.legs.s
 
 fn traveler_for(day: Day, network: Network, booked: Journey) -> Traveler {
   needs = booked.needs
-  station = booked.last_leg().to
+  station = last_leg(booked.legs).to
   Traveler {
     is_step_free: needs.is_step_free,
     change_minutes: day.allowances.alighting + day.allowances.boarding + needs.extra_minutes,
@@ -246,7 +246,7 @@ fn checked(
   :works(_, itinerary) = journeys.check_without_staying_on(day, journey)
     else panic("the search allows for a change between any two trains")
   offer = Offer { journey, itinerary }
-  if not is_well_formed(day, booked, offer) or journey.last_leg().arrives > deadline {
+  if not is_well_formed(day, booked, offer) or last_leg(journey.legs).arrives > deadline {
     panic("the search only proposes journeys that can be offered")
   }
 
@@ -276,7 +276,7 @@ fn is_well_formed(day: Day, booked: Journey, offer: Offer) -> Bool {
   needed = walking + day.allowances.boarding + journey.needs.extra_minutes
   journey.needs == booked.needs
     and legs[0].from.key == booked.legs[0].from.key
-    and journey.last_leg().to.key == booked.last_leg().to.key
+    and last_leg(journey.legs).to.key == last_leg(booked.legs).to.key
     and legs.size <= max_trains_for(booked)
     and journey.meet + needed == legs[0].departs
     and needed < bookings.half_a_day

@@ -61,7 +61,7 @@ expect offers_for("") == ("none", "none")
 
 fn outline(offer: Offer) -> Outline {
   legs = offer.journey.legs
-  Outline { meet: offer.journey.meet, arrives: legs[legs.size - 1].arrives, trains: legs.size }
+  Outline { meet: offer.journey.meet, arrives: last_leg(legs).arrives, trains: legs.size }
 }
 
 test "the offers are as good as the best that could be booked" (seed: u64) {

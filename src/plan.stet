@@ -1,11 +1,10 @@
 // The day's work for the team: who to meet, where and when, and who to call.
-import ./bookings { Booking, Journey, Needs }
+import ./bookings { Booking, Journey, Legs, Needs, last_leg }
 import ./clock { Time }
 import ./journeys { Day, Itinerary, Problem, Stage, Verdict }
 import ./matching { Match }
 import ./names { Name }
 import ./stations { Route }
-import ./stretches { Legs }
 import ./timetable { PlatformName }
 
 pub type Task =
@@ -204,7 +203,7 @@ fn meetings_for(day: Day, booking: Size, journey: Journey, itinerary: Itinerary)
 
     meetings.push(Meeting {
       booking,
-      station: legs[legs.size - 1].to,
+      station: last_leg(legs).to,
       platform: train.ride.alight.platform,
       time: train.ride.alight.time,
       task: if stages.get(at + 1) is some(next) {

@@ -1,10 +1,8 @@
 // Splits a journey into the stretches that the passenger travels without getting off.
-import ./bookings { Leg }
+import ./bookings { Leg, Legs }
 import ./clock { Minutes }
 import ./matching { Match, Mismatch, Ride }
 import ./timetable { Timetable }
-
-pub type Legs = List<Leg> where it.size > 0
 
 pub type Finding = found(Match) | missing(Mismatch)
 
