@@ -64,7 +64,6 @@ fn title(booking: Booking) -> Text {
   "{wording.passenger(booking)}: {phone}"
 }
 
-// The lead is the nearest direct train, for a booked one that no longer runs.
 fn describe(day: Day, problem: Problem, with_lead: Bool) -> Text {
   match problem {
     :unreadable(mistake) => "NOT CHECKED: the bookings have a mistake on {mistake}."
@@ -93,16 +92,15 @@ fn describe(day: Day, problem: Problem, with_lead: Bool) -> Text {
 
 fn describe_mismatch(day: Day, leg: Leg, mismatch: Mismatch, with_lead: Bool) -> Text {
   trip = "from {leg.from} to {leg.to}"
-  lead = if with_lead and mismatch is :no_train | :cancelled(_) {
-    " {nearest(day, leg)}"
-  } else {
-    ""
-  }
-
-  why = if clue_for(day, leg, mismatch) is some(clue) { " {describe_clue(leg, clue)}" } else { "" }
+  clue = diagnosis.find_clue(day.timetable, leg, day.allowances.tolerance, mismatch)
+  why = if clue is some(found) { " {describe_clue(leg, found)}" } else { "" }
   match mismatch {
-    :no_train => "NO TRAIN: nothing runs {trip} at about the booked times.{why}{lead}"
-    :cancelled(ride) => "CANCELLED: {with_times(ride)} no longer runs {trip}.{why}{lead}"
+    :no_train => {
+      "NO TRAIN: nothing runs {trip} at about the booked times.{why}{lead(day, leg, with_lead)}"
+    }
+    :cancelled(ride) => {
+      "CANCELLED: {with_times(ride)} no longer runs {trip}.{why}{lead(day, leg, with_lead)}"
+    }
     :ambiguous(one, other) => {
       "WHICH TRAIN? {with_times(one)} and {with_times(other)} fit equally well {trip}.{why}"
     }
@@ -111,19 +109,6 @@ fn describe_mismatch(day: Day, leg: Leg, mismatch: Mismatch, with_lead: Bool) ->
       "WHICH TRAIN? {with_times(ride)} runs {trip}, but may be another train, since {doubt}."
     }
   }
-}
-
-// A reason that names only other trains goes on to say what happened to the booked one.
-fn clue_for(day: Day, leg: Leg, mismatch: Mismatch) -> Clue? {
-  named: List<Ride> = match mismatch {
-    :no_train => return diagnosis.find_clue(day.timetable, leg, day.allowances.tolerance)
-    :doubtful(_, _) => return none
-    :cancelled(ride) => [ride]
-    :ambiguous(one, other) => [one, other]
-  }
-
-  if named.any(ride => ride.train.key == leg.train?.key) { return none }
-  diagnosis.find_booked_clue(day.timetable, leg, day.allowances.tolerance)
 }
 
 fn describe_clue(leg: Leg, clue: Clue) -> Text {
@@ -144,9 +129,11 @@ fn describe_clue(leg: Leg, clue: Clue) -> Text {
   }
 }
 
-fn nearest(day: Day, leg: Leg) -> Text {
-  ride = diagnosis.nearest_ride(day.timetable, leg) else return "There's no direct train."
-  "The nearest direct train is {with_times(ride)}, whose access hasn't been checked."
+// The nearest direct train, to follow a reason that says that the booked one no longer runs.
+fn lead(day: Day, leg: Leg, is_wanted: Bool) -> Text {
+  if not is_wanted { return "" }
+  ride = diagnosis.nearest_ride(day.timetable, leg) else return " There's no direct train."
+  " The nearest direct train is {with_times(ride)}, whose access hasn't been checked."
 }
 
 fn with_times(ride: Ride) -> Text {

@@ -44,7 +44,7 @@ test "never blames a train that makes the trip, and blames the booked one before
     + booked[1].rows("1A10,rear")
     + other[0].rows("0B20,front")
     + other[1].rows("0B20,rear")
-  train = blamed(find_clue(timetable_of(lines), booked_leg(), 10))
+  train = blamed(find_clue(timetable_of(lines), booked_leg(), 10, :no_train))
 
   if other.any(run => run.makes_trip()) { expect train != "0B20" }
   expect (train == "1A10")

@@ -369,7 +369,7 @@ spec fn has_rides_from(rides: [Ride], portion: Portion, start: Int, leg: Leg) ->
 }
 
 // The rides that start at one stop of a portion. On a circular line there may be several.
-fn rides_from(portion: Portion, start: Size, leg: Leg) -> List<Ride> {
+pub fn rides_from(portion: Portion, start: Size, leg: Leg) -> List<Ride> {
   require start < portion.stops.size
   proved require portion.stops[start].station.key == leg.from.key
   claim every ride: Ride {

@@ -180,6 +180,21 @@ pub fn Timetable.stops_at(self, station: Name) -> [Position] {
   @stops_by_station.get(station.key) else return []
 }
 
+// The stops at a station of each portion with this number.
+pub fn Timetable.stops_of(self, train: Name, station: Name) -> List<Position> {
+  claim every position in result { is_at_station(@portions, position, station.key) }
+
+  siblings = @portions_by_train.get(train.key) else return []
+  var found = List<Position>()
+  for portion in siblings {
+    for at, stop in @portions[portion].stops {
+      if stop.station.key == station.key { found.push(Position { portion, stop: at }) }
+    }
+  }
+
+  found
+}
+
 pub fn Timetable.stop(self, position: Position) -> read Stop {
   @portions[position.portion].stops[position.stop]
 }
