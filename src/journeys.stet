@@ -173,8 +173,8 @@ spec fn are_only_at_ends(all: [Stretch], problems: [Problem]) -> Bool {
 spec fn lets_passenger_stay_on(day: Day, journey: Journey, verdict: Verdict) -> Bool {
   if stretches.find_longest(day.timetable, journey.legs, day.allowances.tolerance) returns longest {
     match verdict {
-      :works(_, itinerary) => changes_only_if_needed(day, :any_portion, itinerary.stages)
-        or (changes_only_if_needed(day, :first_portion, itinerary.stages)
+      :works(_, itinerary) => changes_only_if_needed(day, :furthest, itinerary.stages)
+        or (changes_only_if_needed(day, :first_named, itinerary.stages)
           and not can_be_made(day, journey, longest.furthest))
       :broken(problems) => are_only_at_ends(longest.furthest, problems)
     }
@@ -201,6 +201,8 @@ pub fn check(day: Day, booking: Booking) -> Verdict {
   }
 }
 
+// Tries the portions that go furthest, and then those that are first by number and name. If neither
+// journey works, the problems are those of the first.
 pub fn check_journey(day: Day, journey: Journey) -> Verdict {
   require journey.date == day.date
   claim match result {
@@ -226,7 +228,9 @@ pub fn check_journey(day: Day, journey: Journey) -> Verdict {
   if fallback is :works(_, _) { fallback } else { verdict }
 }
 
-// Checks the journey with a change between every two booked trains, even if they run as one.
+// Checks the journey with a change between every two booked trains, even if they run as one. An
+// offer needs this, since it lists each train with its own portions and promises the time to change
+// between them. `check_journey` would join those trains, and check neither.
 pub fn check_without_staying_on(day: Day, journey: Journey) -> Verdict {
   require journey.date == day.date
   claim if result is :works(_, itinerary) {

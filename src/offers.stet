@@ -226,6 +226,7 @@ fn last_chance(
   found
 }
 
+// The search isn't proved, so every claim about an offer rests on these checks.
 fn checked(
   day: Day,
   network: Network,
@@ -239,10 +240,13 @@ fn checked(
 
   legs = proposal.candidate.hops.map(hop => network.leg(day.timetable, hop))
   journey = Journey { ..booked, meet: proposal.meet, legs }
+
+  // This is the check that the offer will get as a booking, which lets the passenger stay on.
   if journeys.check_journey(day, journey) is :broken(_) {
     panic("the search only proposes journeys that work")
   }
 
+  // This one also checks the changes that staying on would skip, and gives each train to print.
   :works(_, itinerary) = journeys.check_without_staying_on(day, journey)
     else panic("the search allows for a change between any two trains")
   offer = Offer { journey, itinerary }

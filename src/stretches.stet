@@ -10,20 +10,36 @@ pub type Finding = found(Match) | missing(Mismatch)
 // of the last. A trip whose train is missing is a stretch by itself.
 pub data Stretch { legs: Legs, train: Finding }
 
-// Which of the portions that fit a trip equally well the passenger may take.
-pub type Choice = any_portion | first_portion
+// Which portion a passenger takes, of those that fit a trip equally well.
+pub type Choice =
+  | furthest     // The one that makes the most trips in a row.
+  | first_named  // The first by number and name, wherever it goes next.
 
 // A journey's stretches with each choice. They're the same unless portions fit equally well.
 pub data Longest { furthest: List<Stretch>, first_named: List<Stretch> }
 
-// A booked trip as a stretch by itself, and all of the trains that fit it equally well.
-data Trip { alone: Stretch, trains: List<Match> }
+// A booked trip, with all of the trains that fit it equally well, or else the reason that none do.
+data MatchedLeg { leg: Leg, trains: Fitting }
 
-fn Trip.trains_for(self, choice: Choice) -> [Match] {
+type Fitting = found(Matches) | missing(Mismatch)
+type Matches = List<Match> where it.size > 0
+
+fn MatchedLeg.trains_for(self, choice: Choice) -> [Match] {
+  :found(trains) = @trains else return []
   match choice {
-    :any_portion => @trains
-    :first_portion => @trains.first_items(1)
+    :furthest => trains
+    :first_named => trains.first_items(1)
   }
+}
+
+// The trip as a stretch by itself, on its first train by number and name.
+fn MatchedLeg.alone(self) -> Stretch {
+  train: Finding = match @trains {
+    :found(trains) => :found(trains[0])
+    :missing(mismatch) => :missing(mismatch)
+  }
+
+  Stretch { legs: [@leg], train }
 }
 
 spec fn rides_of(train: Match) -> [Ride] { [train.ride] + train.coupled }
@@ -37,7 +53,7 @@ spec fn can_take(
 ) -> Bool {
   opaque
   matching.identify(today, leg, tolerance) returns trains
-    and (if choice == :any_portion { trains.has(train) } else { trains.first() == train })
+    and (if choice == :furthest { trains.has(train) } else { trains.first() == train })
     and matching.is_booked_match(today, leg, tolerance, train)
 }
 
@@ -61,8 +77,8 @@ spec fn makes_trips(
 
 spec fn runs_on_as(arriving: Match, leaving: Match, train: Match) -> Bool {
   opaque
-  through_train(arriving, leaving) returns _
-    and through_train(arriving, leaving) == train
+  shared_portions(arriving, leaving) returns _
+    and shared_portions(arriving, leaving) == train
     and is_through_train(arriving, leaving, train)
 }
 
@@ -124,7 +140,7 @@ pub fn find_each(today: Timetable, legs: [Leg], tolerance: Minutes) -> List<Stre
   claim result.flat_map(stretch => stretch.legs) == legs
   claim every stretch in result { is_rightly_found(today, tolerance, stretch) }
 
-  legs.map(leg => find(today, leg, tolerance).alone)
+  legs.map(leg => match_leg(today, leg, tolerance).alone())
 }
 
 pub spec fn are_longest(
@@ -143,32 +159,32 @@ pub spec fn are_longest(
 
 // Each stretch goes on for as long as the passenger can stay on.
 pub fn find_longest(today: Timetable, legs: [Leg], tolerance: Minutes) -> Longest {
-  claim are_longest(today, legs, tolerance, :any_portion, result.furthest)
-  claim are_longest(today, legs, tolerance, :first_portion, result.first_named)
+  claim are_longest(today, legs, tolerance, :furthest, result.furthest)
+  claim are_longest(today, legs, tolerance, :first_named, result.first_named)
 
-  trips = legs.map(leg => find(today, leg, tolerance))
+  trips = legs.map(leg => match_leg(today, leg, tolerance))
   Longest {
-    furthest: join(today, legs, tolerance, :any_portion, trips),
-    first_named: join(today, legs, tolerance, :first_portion, trips),
+    furthest: join(today, tolerance, :furthest, trips),
+    first_named: join(today, tolerance, :first_named, trips),
   }
 }
 
-// Of the trains that go furthest, a stretch has the first by number and name.
+// Adds each trip to the last stretch if any train runs through, and otherwise starts a new one. Of
+// the trains that go furthest, a stretch has the first by number and name. Only the claims use
+// `today` and `tolerance`.
 fn join(
   today: Timetable,
-  legs: [Leg],
   tolerance: Minutes,
   choice: Choice,
-  trips: [Trip],
+  trips: [MatchedLeg],
 ) -> List<Stretch> {
-  proved require trips.size == legs.size
-    and every at, leg in legs { is_trip_for(today, leg, tolerance, trips[at]) }
-  claim are_longest(today, legs, tolerance, choice, result)
+  proved require every trip in trips { is_rightly_matched(today, tolerance, trip) }
+  claim are_longest(today, trips.map(trip => trip.leg), tolerance, choice, result)
 
   var all = List<Stretch>()
   var arriving = List<Match>()  // Every train that makes the whole of the last stretch.
-  for at, leg in legs {
-    invariant all.flat_map(stretch => stretch.legs) == legs[..at]
+  for at, trip in trips {
+    invariant all.flat_map(stretch => stretch.legs) == trips[..at].map(done => done.leg)
     invariant every stretch in all { is_rightly_found(today, tolerance, stretch) }
     invariant every done in 1..all.size {
       has_to_change(today, tolerance, choice, all[done - 1].legs, all[done].legs[0])
@@ -180,13 +196,13 @@ fn join(
       arriving.size == 0
     }
 
-    leaving = trips[at].trains_for(choice)
-    through = through_trains(arriving, leaving)
+    leaving = trip.trains_for(choice)
+    through = trains_running_through(arriving, leaving)
     if through.min_by(train => train.ride.order()) is some(train) {
       proof through_trains_are_right(
         today,
         all[all.size - 1].legs,
-        leg,
+        trip.leg,
         tolerance,
         choice,
         arriving,
@@ -194,17 +210,17 @@ fn join(
         through,
       )
       edit last = all[all.size - 1]
-      last.legs.push(leg)
+      last.legs.push(trip.leg)
       last.train = :found(train)
       arriving = through
     } else {
       prove if all.size > 0 {
-        has_to_change(today, tolerance, choice, all[all.size - 1].legs, leg)
+        has_to_change(today, tolerance, choice, all[all.size - 1].legs, trip.leg)
       } by {
         through_trains_are_right(
           today,
           all[all.size - 1].legs,
-          leg,
+          trip.leg,
           tolerance,
           choice,
           arriving,
@@ -213,7 +229,7 @@ fn join(
         )
       }
 
-      all.push(trips[at].alone)
+      all.push(trip.alone())
       arriving = leaving
     }
   }
@@ -221,21 +237,19 @@ fn join(
   all
 }
 
-spec fn is_trip_for(today: Timetable, leg: Leg, tolerance: Minutes, trip: Trip) -> Bool {
-  trip.alone.legs == [leg]
-    and is_rightly_found(today, tolerance, trip.alone)
-    and are_all_trains_for(today, [leg], tolerance, :any_portion, trip.trains)
-    and are_all_trains_for(today, [leg], tolerance, :first_portion, trip.trains.first_items(1))
+spec fn is_rightly_matched(today: Timetable, tolerance: Minutes, matched: MatchedLeg) -> Bool {
+  matched.alone().legs == [matched.leg]
+    and is_rightly_found(today, tolerance, matched.alone())
+    and every choice: Choice {
+      are_all_trains_for(today, [matched.leg], tolerance, choice, matched.trains_for(choice))
+    }
 }
 
-fn find(today: Timetable, leg: Leg, tolerance: Minutes) -> Trip {
-  claim is_trip_for(today, leg, tolerance, result)
+fn match_leg(today: Timetable, leg: Leg, tolerance: Minutes) -> MatchedLeg {
+  claim result.leg == leg and is_rightly_matched(today, tolerance, result)
 
-  trains = matching.identify(today, leg, tolerance) catch mismatch {
-    return Trip { alone: Stretch { legs: [leg], train: :missing(mismatch) }, trains: [] }
-  }
-
-  Trip { alone: Stretch { legs: [leg], train: :found(trains[0]) }, trains }
+  trains = Fitting.found(matching.identify(today, leg, tolerance)) catch e { :missing(e) }
+  MatchedLeg { leg, trains }
 }
 
 spec fn is_through_ride(arriving: Match, leaving: Match, ride: Ride) -> Bool {
@@ -258,37 +272,39 @@ spec fn are_through_trains(arriving: [Match], leaving: [Match], trains: [Match])
   }
 }
 
-fn through_trains(arriving: [Match], leaving: [Match]) -> List<Match> {
+// Every way to stay on, from one of the trains that arrive to one of those that leave.
+fn trains_running_through(arriving: [Match], leaving: [Match]) -> List<Match> {
   claim are_through_trains(arriving, leaving, result)
 
-  arriving.flat_map(first => leaving.filter_map(second => through_train(first, second)))
+  arriving.flat_map(first => leaving.filter_map(second => shared_portions(first, second)))
 }
 
 // The portions that make one trip and then the other, or none if the passenger has to change.
-fn through_train(arriving: Match, leaving: Match) -> Match? {
+fn shared_portions(arriving: Match, leaving: Match) -> Match? {
   claim match result {
     some(found) => is_through_train(arriving, leaving, found)
     none => every ride: Ride { not is_through_ride(arriving, leaving, ride) }
   }
 
-  rides = arriving.rides().flat_map(first => carried_on(first, leaving))
+  rides = arriving.rides().flat_map(first => extend_ride(first, leaving))
   prove every ride: Ride { rides.has(ride) == is_through_ride(arriving, leaving, ride) }
   Match { ride: try rides.first(), coupled: rides[1..] }
 }
 
-fn carried_on(first: Ride, leaving: Match) -> List<Ride> {
+// The ride made longer by the next trip, if its portion is one of those leaving.
+fn extend_ride(first: Ride, leaving: Match) -> List<Ride> {
   claim every ride: Ride {
     result.has(ride) == any second in rides_of(leaving) { matching.joins(first, second, ride) }
   }
 
   leaving.rides()
-    .filter(second => carries_on(first, second))
+    .filter(second => can_stay_on(first, second))
     .map(second => Ride { ..first, alight: second.alight })
 }
 
 // The same number isn't enough, since another portion may go elsewhere. Nor is the same station,
 // since a train may come round to it again.
-fn carries_on(first: Ride, second: Ride) -> Bool {
+fn can_stay_on(first: Ride, second: Ride) -> Bool {
   first.is_on_portion_of(second) and first.alight.stop == second.board.stop
 }
 
