@@ -4,6 +4,8 @@ import ./clock { Minutes }
 import ./matching { Match, Mismatch, Ride }
 import ./timetable { Timetable }
 
+part proofs/stretches
+
 pub type Finding = found(Match) | missing(Mismatch)
 
 // Booked trips in a row, and the train that makes them all, from the start of the first to the end
@@ -198,8 +200,8 @@ fn join(
 
     leaving = trip.trains_for(choice)
     through = trains_running_through(arriving, leaving)
-    if through.min_by(train => train.ride.order()) is some(train) {
-      proof through_trains_are_right(
+    proof if all.size > 0 {
+      through_trains_are_right(
         today,
         all[all.size - 1].legs,
         trip.leg,
@@ -209,26 +211,14 @@ fn join(
         leaving,
         through,
       )
+    }
+
+    if through.min_by(train => train.ride.order()) is some(train) {
       edit last = all[all.size - 1]
       last.legs.push(trip.leg)
       last.train = :found(train)
       arriving = through
     } else {
-      prove if all.size > 0 {
-        has_to_change(today, tolerance, choice, all[all.size - 1].legs, trip.leg)
-      } by {
-        through_trains_are_right(
-          today,
-          all[all.size - 1].legs,
-          trip.leg,
-          tolerance,
-          choice,
-          arriving,
-          leaving,
-          through,
-        )
-      }
-
       all.push(trip.alone())
       arriving = leaving
     }
@@ -306,80 +296,4 @@ fn extend_ride(first: Ride, leaving: Match) -> List<Ride> {
 // since a train may come round to it again.
 fn can_stay_on(first: Ride, second: Ride) -> Bool {
   first.is_on_portion_of(second) and first.alight.stop == second.board.stop
-}
-
-proof fn through_trains_are_right(
-  today: Timetable,
-  legs: [Leg],
-  next: Leg,
-  tolerance: Minutes,
-  choice: Choice,
-  arriving: [Match],
-  leaving: [Match],
-  trains: [Match],
-) {
-  require legs.size > 0 and are_all_trains_for(today, legs, tolerance, choice, arriving)
-  require are_all_trains_for(today, [next], tolerance, choice, leaving)
-  require are_through_trains(arriving, leaving, trains)
-  claim are_all_trains_for(today, legs + [next], tolerance, choice, trains)
-  claim every train in trains { is_train_for(today, legs + [next], tolerance, train) }
-
-  one_more_trip(today, legs, next, tolerance, choice)
-  prove every train: Match {
-    leaving.has(train) == can_take(today, next, tolerance, choice, train)
-  }
-
-  prove every first in arriving {
-    every second in leaving {
-      every train in trains {
-        if runs_on_as(first, second, train) {
-          goes_all_the_way(today, legs + [next], tolerance, train)
-        }
-      }
-    }
-  } by {
-    through_train_goes_all_the_way(today, legs, next, tolerance, first, second, train)
-  }
-}
-
-proof fn through_train_goes_all_the_way(
-  today: Timetable,
-  legs: [Leg],
-  next: Leg,
-  tolerance: Minutes,
-  arriving: Match,
-  leaving: Match,
-  train: Match,
-) {
-  require goes_all_the_way(today, legs, tolerance, arriving)
-  require goes_all_the_way(today, [next], tolerance, leaving)
-  require runs_on_as(arriving, leaving, train)
-  claim goes_all_the_way(today, legs + [next], tolerance, train)
-
-  matching.joined_rides_serve_whole_trip(
-    today,
-    matching.whole_trip(legs[0], legs[legs.size - 1]),
-    next,
-    tolerance,
-  )
-
-  prove every ride in rides_of(train) { is_through_ride(arriving, leaving, ride) }
-  prove every ride in rides_of(leaving) { matching.serves(today, next, tolerance, ride) }
-}
-
-proof fn one_more_trip(
-  today: Timetable,
-  legs: [Leg],
-  next: Leg,
-  tolerance: Minutes,
-  choice: Choice,
-) {
-  require legs.size > 0
-  claim every train: Match {
-    makes_trips(today, legs + [next], tolerance, choice, train) == any arriving: Match {
-      makes_trips(today, legs, tolerance, choice, arriving) and any leaving: Match {
-        can_take(today, next, tolerance, choice, leaving) and runs_on_as(arriving, leaving, train)
-      }
-    }
-  }
 }
