@@ -22,7 +22,13 @@ pub fn render(day: Day, all: [Booking], calls: [PhoneCall], network: Network?) -
       text.contains(entry(day, all[done.booking], done.problems, network))
     }
 
-    text.add("\n{entry(day, all[call.booking], call.problems, network)}")
+    text.add("\n")
+    next = entry(day, all[call.booking], call.problems, network)
+    spec start = text.size
+    text.add(next)
+
+    // This step keeps the proof of the invariant quick.
+    prove appears_at(text.bytes, next.bytes, start)
   }
 
   text
